@@ -1,0 +1,31 @@
+// The routes for a customer's backups.
+import json { Json }
+import server/http { Created, Reply, Request, Response, SignedIn }
+import server/verbs { Verbs }
+import ./access
+import ./state { Backup, BackupName, database, State }
+
+pub fn add_routes(edit router: http.Router<Text>) {
+  router.write("POST /backups", create)
+  router.read("GET /backups/:id", show)
+}
+
+data NewBackup is Json { name: BackupName }
+data BackupView is Json { id: Text, name: Text }
+
+fn view(state: State, caller_id: Str, id: Str) -> BackupView {
+  backup = access.backup(state, caller_id, id)
+  BackupView { id, name: backup.row.name }
+}
+
+fn create(caller: SignedIn<Text>, request: Request, new: NewBackup) -> Response {
+  database.write(request, caller, (state, tx) => {
+    id = tx.new_id()
+    state.backups.insert((tx.user_id, id), Backup { name: new.name })
+    Created(view(state, tx.user_id, id)).respond()
+  })
+}
+
+fn show(caller: SignedIn<Text>, request: Request, id: Str) -> BackupView {
+  database.read(request, state => view(state, caller.id, id))
+}

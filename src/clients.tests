@@ -1,0 +1,14 @@
+// The people and the requests that the scenes share.
+import server/scenarios { TestClient, anonymous, as_user }
+
+fn enter(route: Str, name: Str) -> TestClient {
+  as_user(name).with_login(anonymous().post(route, "name={name}&password={name}+password", :form))
+}
+
+pub fn sign_up(name: Str) -> TestClient { enter("/join", name) }
+pub fn log_in(name: Str) -> TestClient { enter("/login", name) }
+
+// Returns the new backup's id.
+pub fn new_backup(customer: TestClient) -> Text {
+  customer.post("/backups", "\{\"name\":\"{customer.name}'s laptop\"}").text_at("id")
+}

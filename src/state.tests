@@ -1,0 +1,33 @@
+// These tests break each rule in `State.rules` on purpose. The routes seldom do, so nothing else
+// would notice if a rule were weakened or removed.
+
+// Ann has the backup "home".
+fn sample_state() -> State {
+  var state = State {}
+  add_backup(edit state, "ann", "home")
+  state
+}
+
+fn add_backup(edit state: State, customer: Str, id: Str) {
+  state.backups.put((customer, id), Backup { name: "laptop" })
+}
+
+// Returns whether the rules let `user_id` make this edit to the sample state.
+fn is_allowed(user_id: Str, make_edit: fn(edit State)) -> Bool {
+  before = sample_state()
+  var after = copy before, tx = saved_state.fake_tx(user_id, Moment.epoch())
+  make_edit(edit after)
+  saved_state.run_rules(before, after, edit tx)
+  tx.broken_rule is none
+}
+
+test "customers change only their own backups" {
+  expect is_allowed("ann", state => add_backup(edit state, "ann", "new"))
+  expect not is_allowed("bo", state => add_backup(edit state, "ann", "new"))
+  expect not is_allowed("bo", state => state.backups.remove(("ann", "home")))
+}
+
+test "a customer has at most 100 backups" {
+  expect is_allowed("bo", state => for i in 0..100 { add_backup(edit state, "bo", "{i}") })
+  expect not is_allowed("bo", state => for i in 0..101 { add_backup(edit state, "bo", "{i}") })
+}
