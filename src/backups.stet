@@ -3,19 +3,26 @@ import json { Json }
 import server/http { Created, Reply, Request, Response, SignedIn }
 import server/verbs { Verbs }
 import ./access
+import ./pages
 import ./state { Backup, BackupName, database, State }
 
 pub fn add_routes(edit router: http.Router<Text>) {
   router.write("POST /backups", create)
+  router.read("GET /backups", list)
   router.read("GET /backups/:id", show)
 }
 
 data NewBackup is Json { name: BackupName }
-data BackupView is Json { id: Text, name: Text }
+data BackupView is Json { id: Text, name: Text, files: Int, bytes: Int }
 
 fn view(state: State, caller_id: Str, id: Str) -> BackupView {
   backup = access.backup(state, caller_id, id)
-  BackupView { id, name: backup.row.name }
+  BackupView {
+    id,
+    name: backup.row.name,
+    files: state.files.count_under(backup.key()),
+    bytes: backup.row.bytes,
+  }
 }
 
 fn create(caller: SignedIn<Text>, request: Request, new: NewBackup) -> Response {
@@ -28,4 +35,11 @@ fn create(caller: SignedIn<Text>, request: Request, new: NewBackup) -> Response 
 
 fn show(caller: SignedIn<Text>, request: Request, id: Str) -> BackupView {
   database.read(request, state => view(state, caller.id, id))
+}
+
+fn list(caller: SignedIn<Text>, request: Request, wanted: pages.Wanted) -> pages.Page<BackupView> {
+  database.read(request, state => {
+    rows = state.backups.all().under(caller.id)
+    pages.of(rows.page(wanted.from, wanted.limit, ((_, id), _) => view(state, caller.id, id)))
+  })
 }

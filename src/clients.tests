@@ -1,5 +1,5 @@
 // The people and the requests that the scenes share.
-import server/scenarios { TestClient, anonymous, as_user }
+import server/scenarios { Reply, TestClient, anonymous, as_user }
 
 fn enter(route: Str, name: Str) -> TestClient {
   as_user(name).with_login(anonymous().post(route, "name={name}&password={name}+password", :form))
@@ -11,4 +11,8 @@ pub fn log_in(name: Str) -> TestClient { enter("/login", name) }
 // Returns the new backup's id.
 pub fn new_backup(customer: TestClient) -> Text {
   customer.post("/backups", "\{\"name\":\"{customer.name}'s laptop\"}").text_at("id")
+}
+
+pub fn put_file(customer: TestClient, backup: Str, path: Str, bytes: [u8]) -> Reply {
+  customer.call_with_bytes("PUT", "/backups/{backup}/files/{path}", bytes)
 }

@@ -11,11 +11,14 @@ import server/members
 import server/saved_state
 import ./accounts
 import ./backups
+import ./contents
+import ./files
 import ./state { database }
 
 fn add_routes(edit router: http.Router<Text>) {
   accounts.add_routes(edit router)
   backups.add_routes(edit router)
+  files.add_routes(edit router)
   router.health("/healthz", () => true)
 }
 
@@ -35,7 +38,7 @@ fn main() {
 
   // Check the settings first, since opening the data may upgrade it, and that can't be undone.
   http_config.validate(host)
-  with saved_state.Store = database.open() {
+  with saved_state.Store = database.open(), settings.Given = settings.give(contents.open_folder()) {
     cores.each(config.core_count(port), _ => {
       http.serve(
         host,

@@ -4,12 +4,14 @@ import server/access_test { Customer }
 import server/request_search
 import server/scenarios { anonymous }
 import server/two_worlds
-import ./clients { log_in, new_backup, sign_up }
+import ./clients { log_in, new_backup, put_file, sign_up }
 
 pub fn with_server(scene: fn()) { scenarios.run(main, scene) }
 
 fn set_up_customer(name: Str) -> Customer {
   (owner, spare) = (sign_up(name), log_in(name))
+  backup = new_backup(owner)
+  _ = put_file(owner, backup, "{name}.txt", "the diary of {name}")
   Customer { people: [owner], leavers: [(spare, spare.new_request("POST", "/logout", ""))] }
 }
 

@@ -1,36 +1,85 @@
 // The stored data, and the rules that every change to it has to follow.
 import server/saved_state { Tx }
 import server/store
+import ./contents { Content }
+import ./paths { TreePath }
 
 pub type BackupName = Text where 1 <= it.size <= 200
 
 // One folder tree that a customer has uploaded.
-pub data Backup { name: BackupName }
+pub data Backup { name: BackupName, bytes: Size = 0 }
 
 pub type State {
-  pub backups: store.Table<(Text, Text), Backup> = store.Table(),  // by customer and id
+  pub backups: store.Table<(Text, Text), Backup> = store.Table(),       // by customer and id
+  pub files: store.Table<(Text, Text, Text), Content> = store.Table(),  // by those and path
 }
 
 pub State is store.Tables
 
 pub const database = saved_state.Database<State>.new()
 
+// Returns whether a file at `path` would take the place of a folder, or be inside another file.
+pub fn State.clashes(self, customer: Str, backup: Str, path: Str) -> Bool {
+  for at, byte in path.bytes {
+    if byte == '/' and @files.has((customer, backup, path[..at])) { return true }
+  }
+
+  @files.count_prefix((customer, backup, "{path}/")) > 0
+}
+
+// Returns the content that this replaces.
+pub fn State.put_file(
+  edit self,
+  customer: Str,
+  backup: Str,
+  path: TreePath,
+  content: Content,
+) -> Content? {
+  replaced = @files.get((customer, backup, path))
+  @files.put((customer, backup, path), content)
+  _ = @backups.update((customer, backup), row => {
+    row.bytes += content.size - (replaced?.size else 0)
+  })
+
+  replaced
+}
+
 const max_backups_per_customer = 100
+const max_bytes_per_backup = 1 << 44
+
+// A restore is planned in one change, which other writers wait for.
+const max_files_per_backup = 100_000
 
 pub State is saved_state.Stored {
   keeps_members = true
 
   // A rule with a message is one that a request may break, and gets 409. The others catch bugs.
   fn rules(before: State, after: State, edit tx: Tx) {
-    State { backups } = after
+    State { backups, files } = after
 
     own_backups = backups.all_changes(before.backups, ((owner, _), _, _) => owner == tx.user_id)
+      and files.all_changes(before.files, ((owner, _, _), _, _) => owner == tx.user_id)
     tx.guard_rule("customers change only their own backups", own_backups)
 
     tx.guard_rule(
       "a customer's backups are limited",
       backups.count_under(tx.user_id) <= max_backups_per_customer,
       message: "You have too many backups.",
+    )
+
+    within_quota = backups.all_new_values(
+      before.backups,
+      row => row.bytes,
+      bytes => bytes <= max_bytes_per_backup,
+    )
+      and files.all_changes(before.files, ((owner, backup, _), _, _) => {
+        files.count_under((owner, backup)) <= max_files_per_backup
+      })
+
+    tx.guard_rule(
+      "a backup's size is limited",
+      within_quota,
+      message: "A backup holds at most 100,000 files and 16 TiB.",
     )
   }
 }

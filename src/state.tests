@@ -31,3 +31,23 @@ test "a customer has at most 100 backups" {
   expect is_allowed("bo", state => for i in 0..100 { add_backup(edit state, "bo", "{i}") })
   expect not is_allowed("bo", state => for i in 0..101 { add_backup(edit state, "bo", "{i}") })
 }
+
+fn add_file(edit state: State, path: TreePath, size: contents.FileSize) {
+  _ = state.put_file("ann", "home", path, Content { id: path, size, sha256: "" })
+}
+
+test "customers change only their own files" {
+  expect is_allowed("ann", state => add_file(edit state, "a", 0))
+  expect not is_allowed("bo", state => add_file(edit state, "a", 0))
+}
+
+test "a backup holds at most 100,000 files and 16 TiB" {
+  extra = each(0, 1)
+  expect (extra == 0) == is_allowed("ann", state => {
+    add_file(edit state, "a", 1 << 44)
+    add_file(edit state, "b", extra)
+  })
+
+  expect (extra == 0)
+    == is_allowed("ann", state => for i in 0..100_000 + extra { add_file(edit state, "{i}", 0) })
+}

@@ -1,0 +1,82 @@
+// The routes for the files in a backup.
+import error
+import json { Json }
+import server/http { Request, SignedIn }
+import server/verbs { Verbs }
+import ./access
+import ./contents { Content }
+import ./pages
+import ./paths { TreePath }
+import ./state { database }
+
+pub fn add_routes(edit router: http.Router<Text>) {
+  router.read("GET /backups/:id/listing", list)
+  router.stream("GET /backups/:id/files/*", download)
+  router.with(http.Options { max_body: contents.max_file_bytes, stream_body: true }, group => {
+    group.write_stream("PUT /backups/:id/files/*", upload)
+  })
+}
+
+data FileView is Json { path: Text, size: Int, sha256: Text }
+
+fn view(path: Str, content: Content) -> FileView {
+  FileView { path, size: content.size, sha256: content.sha256 }
+}
+
+fn upload(
+  caller: SignedIn<Text>,
+  edit out: http.Stream,
+  request: Request,
+  id: Str,
+  rest: http.Rest,
+) {
+  path = TreePath.of(rest.text)
+    else fail error.bad_request("That path can't be stored.", code: "bad_path")
+  content_id = database.change(caller, (state, tx) => {
+    _ = access.backup(state, tx.user_id, id)
+    tx.new_id()
+  })
+
+  content = contents.save(content_id, () => out.next_chunk(request))
+  was_replaced = database.change(caller, (state, tx) => {
+    backup = access.backup(state, tx.user_id, id)
+    if state.clashes(backup.customer, id, path) {
+      fail error.conflict("A file and a folder can't have the same path.", code: "path_clash")
+    }
+
+    state.put_file(backup.customer, id, path, content) is not none
+  })
+
+  out.send(http.json_of(if was_replaced { 200 } else { 201 }, view(path, content)))
+}
+
+fn download(
+  caller: SignedIn<Text>,
+  edit out: http.Stream,
+  request: Request,
+  id: Str,
+  rest: http.Rest,
+) {
+  content = database.read(request, state => {
+    backup = access.backup(state, caller.id, id)
+    error.found(state.files.get((backup.customer, id, rest.text)))
+  })
+
+  name = rest.text.cut_last('/').1 else rest.text
+  out.send_with(http.download(name, []), to => {
+    to.set_length(content.size)
+    content.read(0, content.size, chunk => to.add(chunk))
+  })
+}
+
+fn list(
+  caller: SignedIn<Text>,
+  request: Request,
+  id: Str,
+  wanted: pages.Wanted,
+) -> pages.Page<FileView> {
+  database.read(request, state => {
+    rows = state.files.all().under(access.backup(state, caller.id, id).key())
+    pages.of(rows.page(wanted.from, wanted.limit, ((_, _, path), content) => view(path, content)))
+  })
+}

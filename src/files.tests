@@ -1,0 +1,59 @@
+import tasks
+import server/scenarios { power_loss, start }
+import ./clients { new_backup, put_file, sign_up }
+import ./main { with_server }
+
+with scenarios
+
+test "a file survives a power loss, and can be replaced" {
+  with_server(() => {
+    ann = sign_up("ann")
+    id = new_backup(ann)
+    reply = put_file(ann, id, "docs/a%20b.txt", "abc")
+    expect reply.status() == 201 and reply.text_at("path") == "docs/a b.txt"
+    expect reply.text_at("sha256").starts_with("ba7816bf8f01cfea")
+
+    power_loss()
+    start([])
+    expect ann.get("/backups/{id}/files/docs/a%20b.txt").body == "abc"
+    expect put_file(ann, id, "docs/a%20b.txt", "longer").status() == 200
+    expect ann.get("/backups/{id}/files/docs/a%20b.txt").body == "longer"
+    backup = ann.get("/backups/{id}")
+    expect backup.int_at("files") == 1 and backup.int_at("bytes") == 6
+  })
+}
+
+test "a file can't have a folder's path, or be inside another file" {
+  with_server(() => {
+    ann = sign_up("ann")
+    id = new_backup(ann)
+    for path in ["a/b/c", "a/b/cd", "a/bc"] { expect put_file(ann, id, path, "").status() == 201 }
+    for path in ["a", "a/b", "a/b/c/d/e"] { expect put_file(ann, id, path, "").status() == 409 }
+    expect put_file(ann, id, "x".repeat(256), "").status() == 400
+  })
+}
+
+test "files are listed in pages" {
+  with_server(() => {
+    ann = sign_up("ann")
+    id = new_backup(ann)
+    for path in ["c", "a", "b"] { _ = put_file(ann, id, path, "") }
+    page = ann.get("/backups/{id}/listing?limit=2")
+    expect page.int_at("items.size") == 2 and page.text_at("items.0.path") == "a"
+    last = ann.get("/backups/{id}/listing?from={page.text_at("next")}")
+    expect last.text_at("items.0.path") == "c" and last.json_at("next") == "null"
+  })
+}
+
+test "whatever fails while two uploads race, the file is one whole version" {
+  with_server(() => {
+    ann = sign_up("ann")
+    id = new_backup(ann)
+    _ = put_file(ann, id, "a", "old")
+    replies = simulate(() => tasks.map_index(2, i => put_file(ann, id, "a", "new {i}")))
+    body = ann.get("/backups/{id}/files/a").body
+    was_acknowledged = replies.any(reply => reply.end is :status(200))
+    expect body == "new 0" or body == "new 1" or (body == "old" and not was_acknowledged)
+    expect ann.get("/backups/{id}").int_at("bytes") == body.size
+  })
+}
