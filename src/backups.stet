@@ -3,6 +3,7 @@ import json { Json }
 import server/http { Created, Reply, Request, Response, SignedIn }
 import server/verbs { Verbs }
 import ./access
+import ./erasure
 import ./pages
 import ./state { Backup, BackupName, database, State }
 
@@ -10,6 +11,7 @@ pub fn add_routes(edit router: http.Router<Text>) {
   router.write("POST /backups", create)
   router.read("GET /backups", list)
   router.read("GET /backups/:id", show)
+  router.write("DELETE /backups/:id", delete)
 }
 
 data NewBackup is Json { name: BackupName }
@@ -41,5 +43,14 @@ fn list(caller: SignedIn<Text>, request: Request, wanted: pages.Wanted) -> pages
   database.read(request, state => {
     rows = state.backups.all().under(caller.id)
     pages.of(rows.page(wanted.from, wanted.limit, ((_, id), _) => view(state, caller.id, id)))
+  })
+}
+
+fn delete(caller: SignedIn<Text>, request: Request, id: Str) -> Response {
+  database.write(request, caller, (state, tx) => {
+    backup = access.backup(state, tx.user_id, id)
+    tx.allow_when_full()
+    erasure.erase_backup(edit state, edit tx, backup)
+    http.empty(204)
   })
 }

@@ -49,3 +49,12 @@ pub fn Content.read(self, start: FileSize, length: FileSize, add: fn([u8]) fails
 
   file.read_with(start, length, add)
 }
+
+pub fn remove(ids: [Text]) {
+  {
+    for id in ids { io.remove(path_of(id), durable: false) }
+    io.sync(settings.Given<Folder>.get().path)
+  } catch e {
+    fail e.error()
+  }
+}

@@ -2,12 +2,14 @@
 import error
 import json { Json }
 import server/http { Request, SignedIn }
+import server/saved_state { Tx }
 import server/verbs { Verbs }
 import ./access
 import ./contents { Content }
+import ./erasure
 import ./pages
 import ./paths { TreePath }
-import ./state { database }
+import ./state { database, State }
 
 pub fn add_routes(edit router: http.Router<Text>) {
   router.read("GET /backups/:id/listing", list)
@@ -34,20 +36,38 @@ fn upload(
     else fail error.bad_request("That path can't be stored.", code: "bad_path")
   content_id = database.change(caller, (state, tx) => {
     _ = access.backup(state, tx.user_id, id)
-    tx.new_id()
+    new_id = tx.new_id()
+    state.uploads.insert(new_id, tx.now)
+    new_id
   })
 
-  content = contents.save(content_id, () => out.next_chunk(request))
-  was_replaced = database.change(caller, (state, tx) => {
-    backup = access.backup(state, tx.user_id, id)
-    if state.clashes(backup.customer, id, path) {
-      fail error.conflict("A file and a folder can't have the same path.", code: "path_clash")
-    }
+  response = {
+    content = contents.save(content_id, () => out.next_chunk(request))
+    database.change(caller, (state, tx) => finish_upload(edit state, edit tx, id, path, content))
+  } catch e {
+    as_cleanup(() => erasure.abandon_upload(content_id))
+    fail e
+  }
 
-    state.put_file(backup.customer, id, path, content) is not none
-  })
+  out.send(response)
+}
 
-  out.send(http.json_of(if was_replaced { 200 } else { 201 }, view(path, content)))
+fn finish_upload(
+  edit state: State,
+  edit tx: Tx,
+  id: Str,
+  path: TreePath,
+  content: Content,
+) -> http.Response {
+  backup = access.backup(state, tx.user_id, id)
+  if state.clashes(backup.customer, id, path) {
+    fail error.conflict("A file and a folder can't have the same path.", code: "path_clash")
+  }
+
+  state.uploads.remove(content.id)
+  replaced = state.put_file(backup.customer, id, path, content)
+  if replaced is some(earlier) { erasure.erase_content(edit tx, earlier.id) }
+  http.json_of(if replaced is none { 201 } else { 200 }, view(path, content))
 }
 
 fn download(

@@ -1,5 +1,5 @@
 import tasks
-import server/scenarios { power_loss, start }
+import server/scenarios { count_files_containing, power_loss, start, wait }
 import ./clients { new_backup, put_file, sign_up }
 import ./main { with_server }
 
@@ -49,11 +49,17 @@ test "whatever fails while two uploads race, the file is one whole version" {
   with_server(() => {
     ann = sign_up("ann")
     id = new_backup(ann)
-    _ = put_file(ann, id, "a", "old")
-    replies = simulate(() => tasks.map_index(2, i => put_file(ann, id, "a", "new {i}")))
+    _ = put_file(ann, id, "a", "old diary")
+    replies = simulate(() => tasks.map_index(2, i => put_file(ann, id, "a", "diary {i}")))
     body = ann.get("/backups/{id}/files/a").body
     was_acknowledged = replies.any(reply => reply.end is :status(200))
-    expect body == "new 0" or body == "new 1" or (body == "old" and not was_acknowledged)
+    expect body == "diary 0" or body == "diary 1" or (body == "old diary" and not was_acknowledged)
     expect ann.get("/backups/{id}").int_at("bytes") == body.size
+
+    // Only that version stays on the disk.
+    power_loss()
+    start([])
+    wait(1h)
+    expect count_files_containing("diary") == 1
   })
 }

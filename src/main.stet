@@ -12,6 +12,7 @@ import server/saved_state
 import ./accounts
 import ./backups
 import ./contents
+import ./erasure
 import ./files
 import ./state { database }
 
@@ -19,6 +20,7 @@ fn add_routes(edit router: http.Router<Text>) {
   accounts.add_routes(edit router)
   backups.add_routes(edit router)
   files.add_routes(edit router)
+  erasure.add_task(edit router)
   router.health("/healthz", () => true)
 }
 
@@ -39,6 +41,7 @@ fn main() {
   // Check the settings first, since opening the data may upgrade it, and that can't be undone.
   http_config.validate(host)
   with saved_state.Store = database.open(), settings.Given = settings.give(contents.open_folder()) {
+    erasure.abandon_all_uploads()
     cores.each(config.core_count(port), _ => {
       http.serve(
         host,

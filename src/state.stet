@@ -12,6 +12,10 @@ pub data Backup { name: BackupName, bytes: Size = 0 }
 pub type State {
   pub backups: store.Table<(Text, Text), Backup> = store.Table(),       // by customer and id
   pub files: store.Table<(Text, Text, Text), Content> = store.Table(),  // by those and path
+
+  // When each unfinished upload began, by content id. It's listed before any of it is written, so
+  // that a crash can't leave bytes that nothing knows of.
+  pub uploads: store.Table<Text, Moment> = store.Table(),
 }
 
 pub State is store.Tables
@@ -52,10 +56,11 @@ const max_files_per_backup = 100_000
 
 pub State is saved_state.Stored {
   keeps_members = true
+  keeps_jobs = true
 
   // A rule with a message is one that a request may break, and gets 409. The others catch bugs.
   fn rules(before: State, after: State, edit tx: Tx) {
-    State { backups, files } = after
+    State { backups, files, uploads: _ } = after
 
     own_backups = backups.all_changes(before.backups, ((owner, _), _, _) => owner == tx.user_id)
       and files.all_changes(before.files, ((owner, _, _), _, _) => owner == tx.user_id)
