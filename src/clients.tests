@@ -1,4 +1,5 @@
 // The people and the requests that the scenes share.
+import json
 import server/scenarios { Reply, TestClient, anonymous, as_user }
 
 fn enter(route: Str, name: Str) -> TestClient {
@@ -15,4 +16,19 @@ pub fn new_backup(customer: TestClient) -> Text {
 
 pub fn put_file(customer: TestClient, backup: Str, path: Str, bytes: [u8]) -> Reply {
   customer.call_with_bytes("PUT", "/backups/{backup}/files/{path}", bytes)
+}
+
+pub fn add_drive(
+  technician: TestClient,
+  serial: Str,
+  capacity: Int,
+  block_size: Int = 1000,
+  max_file_size: Int = 1 << 40,
+) -> Reply {
+  body = json.object()
+    .put("serial", serial)
+    .put("capacity", capacity)
+    .put("block_size", block_size)
+    .put("max_file_size", max_file_size)
+  technician.post("/drives", body.finish())
 }

@@ -9,17 +9,20 @@ import server/config
 import server/http
 import server/members
 import server/saved_state
+import ./access
 import ./accounts
 import ./backups
 import ./contents
 import ./erasure
 import ./files
+import ./inventory
 import ./state { database }
 
 fn add_routes(edit router: http.Router<Text>) {
   accounts.add_routes(edit router)
   backups.add_routes(edit router)
   files.add_routes(edit router)
+  inventory.add_routes(edit router)
   erasure.add_task(edit router)
   router.health("/healthz", () => true)
 }
@@ -35,12 +38,14 @@ fn main() {
 
   http_config = http.Config {
     max_body: 65_536,
-    logged_params: ["id"],  // The log shows each write's :id, so it mustn't be a secret.
+    staff_role: access.technician_role,
+    logged_params: ["id", "serial"],
   }
 
   // Check the settings first, since opening the data may upgrade it, and that can't be undone.
   http_config.validate(host)
   with saved_state.Store = database.open(), settings.Given = settings.give(contents.open_folder()) {
+    members.add_admin_from_env("ADMIN_NAME", "ADMIN_PASSWORD", database, access.admin_role)
     erasure.abandon_all_uploads()
     cores.each(config.core_count(port), _ => {
       http.serve(

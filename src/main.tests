@@ -6,13 +6,20 @@ import server/scenarios { anonymous }
 import server/two_worlds
 import ./clients { log_in, new_backup, put_file, sign_up }
 
-pub fn with_server(scene: fn()) { scenarios.run(main, scene) }
+pub fn with_server(scene: fn()) {
+  scenarios.run(main, settings: ["ADMIN_NAME=admin", "ADMIN_PASSWORD=admin password"], scene)
+}
 
 fn set_up_customer(name: Str) -> Customer {
   (owner, spare) = (sign_up(name), log_in(name))
   backup = new_backup(owner)
   _ = put_file(owner, backup, "{name}.txt", "the diary of {name}")
-  Customer { people: [owner], leavers: [(spare, spare.new_request("POST", "/logout", ""))] }
+  Customer {
+    people: [owner],
+    staff: [log_in("admin")],
+    staff_only: ["/drives/*", "/technicians/*"],
+    leavers: [(spare, spare.new_request("POST", "/logout", ""))],
+  }
 }
 
 test "each route keeps customers apart" with scenarios {

@@ -2,12 +2,23 @@
 import server/saved_state { Tx }
 import server/store
 import ./contents { Content }
+import ./drive { Drive }
 import ./paths { TreePath }
 
 pub type BackupName = Text where 1 <= it.size <= 200
 
 // One folder tree that a customer has uploaded.
 pub data Backup { name: BackupName, bytes: Size = 0 }
+
+// A drive is in stock until it's given to a restore.
+pub data ListedDrive { drive: Drive, restore: Text? = none }
+pub data DriveIndexes { stock_by_format: store.Index<(Int, Int)> }
+
+pub DriveIndexes is store.Indexes<Text, ListedDrive> {
+  fn add_keys(edit self, _serial: Text, listed: ListedDrive) {
+    if listed.restore is none { @stock_by_format.add(listed.drive.format()) }
+  }
+}
 
 pub type State {
   pub backups: store.Table<(Text, Text), Backup> = store.Table(),       // by customer and id
@@ -16,6 +27,8 @@ pub type State {
   // When each unfinished upload began, by content id. It's listed before any of it is written, so
   // that a crash can't leave bytes that nothing knows of.
   pub uploads: store.Table<Text, Moment> = store.Table(),
+
+  pub drives: store.Table<Text, ListedDrive, store.InMemory, DriveIndexes> = store.Table(),
 }
 
 pub State is store.Tables
@@ -48,11 +61,18 @@ pub fn State.put_file(
   replaced
 }
 
+// The drives that are available to a restore.
+pub fn State.stock(self) -> List<Drive> {
+  @drives.all_by(it => it.stock_by_format).map(row => row.value().drive)
+}
+
 const max_backups_per_customer = 100
 const max_bytes_per_backup = 1 << 44
 
-// A restore is planned in one change, which other writers wait for.
+// A restore is planned in one change, which other writers wait for. These keep it short.
 const max_files_per_backup = 100_000
+const max_drives_in_stock = 1000
+const max_formats_in_stock = 32
 
 pub State is saved_state.Stored {
   keeps_members = true
@@ -60,7 +80,7 @@ pub State is saved_state.Stored {
 
   // A rule with a message is one that a request may break, and gets 409. The others catch bugs.
   fn rules(before: State, after: State, edit tx: Tx) {
-    State { backups, files, uploads: _ } = after
+    State { backups, files, uploads: _, drives } = after
 
     own_backups = backups.all_changes(before.backups, ((owner, _), _, _) => owner == tx.user_id)
       and files.all_changes(before.files, ((owner, _, _), _, _) => owner == tx.user_id)
@@ -86,5 +106,15 @@ pub State is saved_state.Stored {
       within_quota,
       message: "A backup holds at most 100,000 files and 16 TiB.",
     )
+
+    if drives.size() > before.drives.size() {
+      stock = after.stock()
+      formats = Set.of(stock.map(drive => drive.format()))
+      tx.guard_rule(
+        "the stock is limited",
+        stock.size <= max_drives_in_stock and formats.size <= max_formats_in_stock,
+        message: "The stock holds at most 1,000 drives, in 32 formats.",
+      )
+    }
   }
 }

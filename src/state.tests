@@ -51,3 +51,22 @@ test "a backup holds at most 100,000 files and 16 TiB" {
   expect (extra == 0)
     == is_allowed("ann", state => for i in 0..100_000 + extra { add_file(edit state, "{i}", 0) })
 }
+
+fn add_drives(edit state: State, count: Int, formats: Int) {
+  for i in 0..count {
+    drive = Drive {
+      serial: "new-{i}",
+      capacity: 9000,
+      block_size: 1 + i % formats,
+      max_file_size: 9000,
+    }
+
+    state.drives.put(drive.serial, ListedDrive { drive })
+  }
+}
+
+test "the stock holds at most 1,000 drives, in 32 formats" {
+  expect is_allowed("tess", state => add_drives(edit state, 1000, 32))
+  expect not is_allowed("tess", state => add_drives(edit state, 1001, 1))
+  expect not is_allowed("tess", state => add_drives(edit state, 33, 33))
+}
