@@ -81,3 +81,8 @@ pub fn Load.add(edit self, piece: Piece, may_split: Bool) -> Piece? {
 pub spec fn copies_on(loads: [Load], file: Int, byte: Int) -> Int {
   loads.sum(load => copies(load.pieces, file, byte))
 }
+
+// Whether one of these drives holds the piece, uncut.
+pub spec fn is_on(loads: [Load], piece: Piece) -> Bool {
+  any load in loads { load.pieces.has(piece) }
+}
