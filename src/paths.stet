@@ -14,6 +14,12 @@ fn is_path(text: Str) -> Bool {
       .all(name => 1 <= name.size <= max_name_bytes and name != "." and name != "..")
 }
 
+// The folder that a file is in, with its final slash. It's "" for the top of the tree.
+pub fn folder_of(path: Str) -> Str {
+  if path.find_last('/') is some(at) { path[..at + 1] } else { "" }
+}
+
+expect folder_of("a/b/c") == "a/b/" and folder_of("c") == ""
 expect TreePath.of("photos/2026/Zoë's cat...jpg") is not none
 expect TreePath.of("a".repeat(255)) is not none
 

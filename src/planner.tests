@@ -1,7 +1,11 @@
 import ./samples { SampleDrive, SampleSize, drive, stock_of }
 
-fn whole_files(sizes: [Int]) -> List<Piece> {
-  List.filled_by(sizes.size, file => Piece.whole(file, sizes[file]))
+fn whole_files(sizes: [Int]) -> List<Item> {
+  List.filled_by(sizes.size, file => Item {
+    piece: Piece.whole(file, sizes[file]),
+    path: "a",
+    is_first: false,
+  })
 }
 
 // Describes a plan as in "A: 600 400, B: 500".
@@ -41,4 +45,79 @@ test "a plan is found whenever there's a drive for each file" (
   for at, _ in sizes { stock.push(drive("spare{at}", 21_000)) }
   loads = plan(whole_files(sizes.map(size => size.bytes())), stock)
   expect loads.all(load => not load.pieces.is_empty())
+}
+
+// Describes a plan as in "A: a/1 a/2, B: b/1". A path that ends in "!" is needed first.
+fn places(files: [(Str, Int)], stock: [Drive]) -> Text {
+  items = List.filled_by(files.size, file => {
+    (path, size) = files[file]
+    Item { piece: Piece.whole(file, size), path, is_first: path.ends_with("!") }
+  })
+
+  plan(items, stock)
+    .map(load => "{load.drive.serial}: {load.pieces.map(piece => files[piece.file].0).join(" ")}")
+    .join(", ")
+}
+
+fn equal_drives(count: Int) -> List<Drive> {
+  ["A", "B", "C"][..count].map(serial => drive(serial, 10_000))
+}
+
+test "a folder starts a new drive sooner than be divided" {
+  expect places([("a/1", 6000), ("b/1", 3000), ("b/2", 3000)], equal_drives(3))
+    == "A: a/1, B: b/1 b/2"
+}
+
+test "a folder that's too large keeps its own files together, and each subfolder" {
+  files = [("p/1", 3000), ("p/x/1", 3000), ("p/x/y/1", 3000), ("p/z", 3000)]
+  expect places(files, equal_drives(3)) == "A: p/1 p/z, B: p/x/1 p/x/y/1"
+}
+
+test "what's needed first goes on the first drive" {
+  files = [("a/1", 8000), ("b/1!", 4000), ("c/1", 1000), ("c/2!", 4000)]
+  expect places(files, equal_drives(3)) == "A: b/1! c/2!, B: a/1 c/1"
+}
+
+test "the last drive is the smallest that will do" {
+  stock = [drive("S", 3000), drive("M", 5000), drive("L", 10_000), drive("K", 10_000)]
+  expect places([("a/1", 9000), ("b/1", 4000)], stock) == "L: a/1, M: b/1"
+}
+
+test "a folder is divided when there's no drive left for it" {
+  files = [("a/1", 7000), ("b/1", 7000), ("c/1", 3000), ("c/2", 3000)]
+  expect places(files, equal_drives(2)) == "A: a/1 c/2, B: b/1 c/1"
+}
+
+test "small files don't take the only drive that a large one can go on" {
+  stock = [drive("A", 10_000), drive("B", 9000, max_file_size: 4000)]
+  files = [("a/1", 1000), ("a/2", 1000), ("b/1", 9000)]
+  expect places(files, stock) == "A: b/1, B: a/1 a/2"
+}
+
+test "fitting at all matters more than what's needed first" {
+  files = [("a!", 4000), ("b!", 4000), ("c", 6000), ("d", 6000)]
+  expect places(files, equal_drives(2)) == "A: c a!, B: d b!"
+}
+
+type Folder = Int where 0 <= it < 6
+const folders: List<Text> = ["", "a/", "a/b/", "a/b/c/", "a.b/", "ab/"]
+
+test "with drives to spare, any folder that fits on one is on one" (
+  files: List<(Folder, SampleSize)>,
+) {
+  items = List.filled_by(files.size, file => {
+    Item {
+      piece: Piece.whole(file, files[file].1.bytes()),
+      path: folders[files[file].0],
+      is_first: false,
+    }
+  })
+
+  loads = plan(items, List.filled_by(items.size, at => drive("D{at}", 30_000, block_size: 1)))
+  for folder in folders {
+    inside = items.filter(item => item.path.starts_with(folder))
+    if inside.sum(item => Int(item.piece.length())) <= 30_000 {
+      expect loads.count(load => inside.any(item => load.pieces.has(item.piece))) <= 1
+    }
+  }
 }

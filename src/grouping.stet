@@ -1,0 +1,114 @@
+// Chooses which drive each piece should go on, so as to keep folders together. These are only
+// preferences: a slip here can make a plan untidy, but can't lose a byte or overfill a drive.
+import ./drive { Drive, instructions_bytes, max_capacity }
+import ./load { footprint }
+import ./packing { Packing }
+import ./piece { Piece }
+
+// A piece that's waiting for a drive. Entries are placed in order of wave, folder and rank. A
+// folder is "" or ends in a slash, so all that's below it comes together within a wave.
+pub data Entry { piece: Piece, is_oversized: Bool, wave: Int, folder: Str, rank: Int }
+
+pub type Target = started(Size) | spare(Size) | anywhere
+
+// Where to put the entries up to `end`.
+pub data Group { end: Size, target: Target }
+
+// `totals` has, for each format of drive, the room that the entries before each position take.
+pub type Guide { entries: [Entry], totals: Map<(Int, Int), List<i128>> }
+
+pub fn Guide.new(entries: [Entry], stock: [Drive]) -> Guide {
+  var totals = Map<(Int, Int), List<i128>>()
+  for drive in stock {
+    if totals.has(drive.format()) { continue }
+    var running: List<i128> = [0]
+    for at, entry in entries { running.push(running[at] + cost(drive, entry)) }
+    totals[drive.format()] = running
+  }
+
+  Guide { entries, totals }
+}
+
+// The room that all of an entry takes on one drive, or more than any has if it can't go there.
+fn cost(drive: Drive, entry: Entry) -> i128 {
+  (length, limit) = (entry.piece.length(), drive.max_file_size)
+  if length <= limit { return footprint(drive, entry.piece) }
+  if not entry.is_oversized { return max_capacity + 1 }
+  i128(length / limit) * drive.rounded(limit)
+    + drive.rounded(length % limit)
+    + i128(length.ceil_div(limit)) * drive.rounded(instructions_bytes)
+}
+
+fn Guide.fits(self, start: Size, end: Size, drive: Drive, used: Size = 0) -> Bool {
+  running = @totals.get(drive.format()) else panic("every format in stock has its totals")
+  running[end] - running[start] <= drive.capacity - used
+}
+
+// Returns the largest group that begins at `start` and that one drive has room for. `previous` is
+// the load that the last group went on.
+pub fn Guide.next_group(self, start: Size, packing: Packing, previous: Size?) -> Group {
+  wave = @entries[start].wave
+  var tried = start
+  for scope in scopes_from(@entries, start) {
+    end = start
+      + @entries[start..].partition_point(entry => entry.wave == wave and scope.has(entry))
+    if end == start + 1 { break }
+    if end != tried and @target_for(start, end, packing, previous) is some(target) {
+      return Group { end, target }
+    }
+
+    tried = end
+  }
+
+  Group { end: start + 1, target: @target_for(start, start + 1, packing, previous) else :anywhere }
+}
+
+// Prefers the previous load, and then any that's been started. A new drive is the smallest that
+// would finish the restore, or else the largest that holds the group.
+fn Guide.target_for(self, start: Size, end: Size, packing: Packing, previous: Size?) -> Target? {
+  Packing { loads, spares, .. } = packing
+  if previous is some(at) and @fits(start, end, loads[at].drive, loads[at].used) {
+    return :started(at)
+  }
+
+  if loads.find_where(load => @fits(start, end, load.drive, load.used)) is some(at) {
+    return :started(at)
+  }
+
+  best = try spares.find_min_by(drive => {
+    if not @fits(start, end, drive) { return (2, 0) }
+    if @fits(start, @entries.size, drive) { (0, Int(drive.capacity)) } else { (1, -drive.capacity) }
+  })
+
+  if @fits(start, end, spares[best]) { :spare(best) } else { none }
+}
+
+// A folder with all that's below it, or just the files that are directly in it.
+type Scope = tree(Str) | own_files(Str)
+
+fn Scope.has(self, entry: Entry) -> Bool {
+  match self {
+    :tree(folder) => entry.folder.starts_with(folder)
+    :own_files(folder) => entry.folder == folder
+  }
+}
+
+// The scopes whose first entry is at `start`, widest first.
+fn scopes_from(entries: [Entry], start: Size) -> List<Scope> {
+  Entry { folder, wave, .. } = entries[start]
+  var scopes = List<Scope>(), shared_bytes = 0
+  if start == 0 or entries[start - 1].wave != wave {
+    scopes.push(:tree(""))
+  } else {
+    earlier = entries[start - 1].folder
+    if earlier == folder { return scopes }
+    while earlier.get(shared_bytes) == folder.get(shared_bytes) { shared_bytes += 1 }
+  }
+
+  for at in shared_bytes..folder.size {
+    if folder[at] == '/' { scopes.push(:tree(folder[..at + 1])) }
+  }
+
+  scopes.push(:own_files(folder))
+  scopes
+}
