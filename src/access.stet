@@ -1,7 +1,9 @@
 // Who may see what. Handlers find a caller's rows through these functions.
 import error
+import server/http { SignedIn, Staff }
 import server/verbs
-import ./state { Backup, State }
+import ./pages
+import ./state { Backup, Restore, State }
 
 // A higher role may do all that a lower one may. `http.Staff` is a technician or the admin.
 pub const customer_role = 0
@@ -18,4 +20,41 @@ pub fn OwnBackup.key(self) -> (Text, Text) { (@customer, @id) }
 // Someone else's backup gets 404, as if it didn't exist.
 pub fn backup(state: State, caller_id: Str, id: Str) -> OwnBackup {
   OwnBackup { customer: caller_id, id, row: error.found(state.backups.get((caller_id, id))) }
+}
+
+pub fn backup_to_change(state: State, caller_id: Str, id: Str) -> OwnBackup {
+  if state.is_being_restored(caller_id, id) {
+    fail error.conflict("A backup can't change while it's being restored.", code: "backup_in_use")
+  }
+
+  backup(state, caller_id, id)
+}
+
+fn is_technician(caller: SignedIn<Text>) -> Bool { caller.role >= technician_role }
+
+pub fn restore(state: State, caller: SignedIn<Text>, id: Str) -> Restore {
+  found = error.found(state.restores.get(id))
+  if found.customer != caller.id and not is_technician(caller) { fail error.not_found() }
+  found
+}
+
+pub fn any_restore(state: State, _technician: Staff<Text>, id: Str) -> Restore {
+  error.found(state.restores.get(id))
+}
+
+// A page of the restores that the caller may see.
+pub fn restores<T: Owned>(
+  state: State,
+  caller: SignedIn<Text>,
+  wanted: pages.Wanted,
+  view: fn(Str, Restore) -> T,
+) -> pages.Page<T> {
+  pages.of(
+    if is_technician(caller) {
+      state.restores.all().page(wanted.from, wanted.limit, (id, row) => view(id, row))
+    } else {
+      own = state.restores.all_by(it => it.backup).under(caller.id)
+      own.page(wanted.from, wanted.limit, (id, row) => view(id, row))
+    }
+  )
 }

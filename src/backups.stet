@@ -48,7 +48,7 @@ fn list(caller: SignedIn<Text>, request: Request, wanted: pages.Wanted) -> pages
 
 fn delete(caller: SignedIn<Text>, request: Request, id: Str) -> Response {
   database.write(request, caller, (state, tx) => {
-    backup = access.backup(state, tx.user_id, id)
+    backup = access.backup_to_change(state, tx.user_id, id)
     tx.allow_when_full()
     erasure.erase_backup(edit state, edit tx, backup)
     http.empty(204)

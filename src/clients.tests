@@ -32,3 +32,25 @@ pub fn add_drive(
     .put("max_file_size", max_file_size)
   technician.post("/drives", body.finish())
 }
+
+// Bytes that differ from file to file, and don't repeat within one.
+pub fn sample_bytes(path: Str, size: Int) -> List<u8> {
+  var bytes = List<u8>()
+  while bytes.size < size { bytes.extend("{path}@{bytes.size} ") }
+  bytes.truncate(size)
+  bytes
+}
+
+// Uploads files with these paths and sizes, and returns the backup's id.
+pub fn backup_of(customer: TestClient, files: [(Str, Int)]) -> Text {
+  id = new_backup(customer)
+  for (path, size) in files {
+    expect put_file(customer, id, path, sample_bytes(path, size)).status() == 201
+  }
+
+  id
+}
+
+pub fn request_restore(customer: TestClient, backup: Str, first: List<Text> = []) -> Reply {
+  customer.post("/restores", json.object().put("backup", backup).put("first", first).finish())
+}

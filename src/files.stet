@@ -35,7 +35,7 @@ fn upload(
   path = TreePath.of(rest.text)
     else fail error.bad_request("That path can't be stored.", code: "bad_path")
   content_id = database.change(caller, (state, tx) => {
-    _ = access.backup(state, tx.user_id, id)
+    _ = access.backup_to_change(state, tx.user_id, id)
     new_id = tx.new_id()
     state.uploads.insert(new_id, tx.now)
     new_id
@@ -59,7 +59,7 @@ fn finish_upload(
   path: TreePath,
   content: Content,
 ) -> http.Response {
-  backup = access.backup(state, tx.user_id, id)
+  backup = access.backup_to_change(state, tx.user_id, id)
   if state.clashes(backup.customer, id, path) {
     fail error.conflict("A file and a folder can't have the same path.", code: "path_clash")
   }

@@ -16,6 +16,7 @@ import ./contents
 import ./erasure
 import ./files
 import ./inventory
+import ./restores
 import ./state { database }
 
 fn add_routes(edit router: http.Router<Text>) {
@@ -23,6 +24,7 @@ fn add_routes(edit router: http.Router<Text>) {
   backups.add_routes(edit router)
   files.add_routes(edit router)
   inventory.add_routes(edit router)
+  restores.add_routes(edit router)
   erasure.add_task(edit router)
   router.health("/healthz", () => true)
 }

@@ -1,10 +1,11 @@
 // Tests that find every route by themselves. Like the other scenes, they run the real server on a
 // simulated network, disk and clock.
+import json
 import server/access_test { Customer }
 import server/request_search
 import server/scenarios { anonymous }
 import server/two_worlds
-import ./clients { log_in, new_backup, put_file, sign_up }
+import ./clients { add_drive, backup_of, log_in, new_backup, put_file, request_restore, sign_up }
 
 pub fn with_server(scene: fn()) {
   scenarios.run(main, settings: ["ADMIN_NAME=admin", "ADMIN_PASSWORD=admin password"], scene)
@@ -14,10 +15,22 @@ fn set_up_customer(name: Str) -> Customer {
   (owner, spare) = (sign_up(name), log_in(name))
   backup = new_backup(owner)
   _ = put_file(owner, backup, "{name}.txt", "the diary of {name}")
+
+  admin = log_in("admin")
+  serials = admin.get("/drives").int_at("items.size") * 10
+  for i in 0..4 { _ = add_drive(admin, "D{serials + i}", 10_000) }
+  lost = backup_of(owner, [("{name}/letter", 100)])
+  _ = admin.delete("/restores/{request_restore(owner, lost).text_at("id")}")
+  paths: List<Text> = [name, "{name}/letter"]
+  _ = owner.post(
+    "/restores",
+    json.object().put("backup", lost).put("paths", paths).put("first", paths).finish(),
+  )
+
   Customer {
     people: [owner],
-    staff: [log_in("admin")],
-    staff_only: ["/drives/*", "/technicians/*"],
+    staff: [admin],
+    staff_only: ["/drives/*", "/technicians/*", "DELETE /restores/:id"],
     leavers: [(spare, spare.new_request("POST", "/logout", ""))],
   }
 }

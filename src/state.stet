@@ -3,7 +3,9 @@ import server/saved_state { Tx }
 import server/store
 import ./contents { Content }
 import ./drive { Drive }
+import ./layout { Layout }
 import ./paths { TreePath }
+import ./selection { BackupFile }
 
 pub type BackupName = Text where 1 <= it.size <= 200
 
@@ -12,11 +14,31 @@ pub data Backup { name: BackupName, bytes: Size = 0 }
 
 // A drive is in stock until it's given to a restore.
 pub data ListedDrive { drive: Drive, restore: Text? = none }
-pub data DriveIndexes { stock_by_format: store.Index<(Int, Int)> }
+pub data DriveIndexes { stock_by_format: store.Index<(Int, Int)>, restore: store.Index<Text> }
 
 pub DriveIndexes is store.Indexes<Text, ListedDrive> {
   fn add_keys(edit self, _serial: Text, listed: ListedDrive) {
-    if listed.restore is none { @stock_by_format.add(listed.drive.format()) }
+    if listed.restore is some(id) {
+      @restore.add(id)
+    } else {
+      @stock_by_format.add(listed.drive.format())
+    }
+  }
+}
+
+pub data Restore {
+  customer: Text,
+  customer_name: Text,
+  backup: Text,
+  requested_at: Moment,
+  layout: Layout,
+}
+
+pub data RestoreIndexes { backup: store.Index<(Text, Text)> }  // by customer and backup
+
+pub RestoreIndexes is store.Indexes<Text, Restore> {
+  fn add_keys(edit self, _id: Text, restore: Restore) {
+    @backup.add((restore.customer, restore.backup))
   }
 }
 
@@ -29,6 +51,7 @@ pub type State {
   pub uploads: store.Table<Text, Moment> = store.Table(),
 
   pub drives: store.Table<Text, ListedDrive, store.InMemory, DriveIndexes> = store.Table(),
+  pub restores: store.Table<Text, Restore, store.InMemory, RestoreIndexes> = store.Table(),
 }
 
 pub State is store.Tables
@@ -66,6 +89,33 @@ pub fn State.stock(self) -> List<Drive> {
   @drives.all_by(it => it.stock_by_format).map(row => row.value().drive)
 }
 
+pub fn State.files_in(self, customer: Str, backup: Str) -> List<BackupFile> {
+  @files.all()
+    .under((customer, backup))
+    .map(row => BackupFile { path: row.key().2, content: row.value() })
+}
+
+pub fn State.is_being_restored(self, customer: Str, backup: Str) -> Bool {
+  @restores.count_by(it => it.backup, (customer, backup)) > 0
+}
+
+// Saves the restore, and takes its drives out of the stock.
+pub fn State.put_restore(edit self, id: Str, take restore: Restore) {
+  for assigned in restore.layout.drives {
+    drive = assigned.load.drive
+    @drives.put(drive.serial, ListedDrive { drive, restore: id })
+  }
+
+  @restores.put(id, restore)
+}
+
+// Its drives may hold the customer's files, so they don't go back into the stock.
+pub fn State.remove_restore(edit self, id: Str) {
+  _ = @drives.remove_range_by(it => it.restore, :exactly(id))
+  @restores.remove(id)
+}
+
+const max_restores_per_customer = 10
 const max_backups_per_customer = 100
 const max_bytes_per_backup = 1 << 44
 
@@ -80,7 +130,7 @@ pub State is saved_state.Stored {
 
   // A rule with a message is one that a request may break, and gets 409. The others catch bugs.
   fn rules(before: State, after: State, edit tx: Tx) {
-    State { backups, files, uploads: _, drives } = after
+    State { backups, files, uploads: _, drives, restores } = after
 
     own_backups = backups.all_changes(before.backups, ((owner, _), _, _) => owner == tx.user_id)
       and files.all_changes(before.files, ((owner, _, _), _, _) => owner == tx.user_id)
@@ -116,5 +166,26 @@ pub State is saved_state.Stored {
         message: "The stock holds at most 1,000 drives, in 32 formats.",
       )
     }
+
+    // Pieces name files by position, so even a new file would spoil them.
+    holds_still = files.all_changes(
+      before.files,
+      ((owner, backup, _), _, _) => not after.is_being_restored(owner, backup),
+    )
+      and backups.all_changes(
+        before.backups,
+        ((owner, id), _, _) => not after.is_being_restored(owner, id),
+      )
+    tx.guard_rule("a backup doesn't change while it's being restored", holds_still)
+
+    one_restore =
+      drives.all_changes(before.drives, (_, was, now) => was?.restore is none or now is none)
+    tx.guard_rule("a drive stays with its restore for as long as it's listed", one_restore)
+
+    tx.guard_rule(
+      "a customer's open restores are limited",
+      restores.all_by(it => it.backup).under(tx.user_id).count() <= max_restores_per_customer,
+      message: "You have too many open restores.",
+    )
   }
 }

@@ -1,11 +1,28 @@
 // These tests break each rule in `State.rules` on purpose. The routes seldom do, so nothing else
 // would notice if a rule were weakened or removed.
+import ./piece
+import ./planner
+import ./samples
 
-// Ann has the backup "home".
+// Ann has the backups "home" and "lost", and "lost" is being restored on drive A.
 fn sample_state() -> State {
   var state = State {}
   add_backup(edit state, "ann", "home")
+  add_backup(edit state, "ann", "lost")
+  add_restore(edit state, "first", "A")
   state
+}
+
+fn add_restore(edit state: State, id: Str, serial: Str) {
+  item = planner.Item { piece: piece.Piece.whole(0, 1), path: "a", is_first: false }
+  layout = Layout([item], [samples.drive(serial, 9000)]) catch _ { panic("one byte fits") }
+  state.put_restore(id, Restore {
+    customer: "ann",
+    customer_name: "Ann",
+    backup: "lost",
+    requested_at: Moment.epoch(),
+    layout,
+  })
 }
 
 fn add_backup(edit state: State, customer: Str, id: Str) {
@@ -69,4 +86,24 @@ test "the stock holds at most 1,000 drives, in 32 formats" {
   expect is_allowed("tess", state => add_drives(edit state, 1000, 32))
   expect not is_allowed("tess", state => add_drives(edit state, 1001, 1))
   expect not is_allowed("tess", state => add_drives(edit state, 33, 33))
+}
+
+test "a backup doesn't change while it's being restored" {
+  empty = Content { id: "c", size: 0, sha256: "" }
+  expect not is_allowed("ann", state => state.files.put(("ann", "lost", "a"), empty))
+  expect not is_allowed("ann", state => state.backups.remove(("ann", "lost")))
+}
+
+test "a drive can't pass to another restore, or straight back into the stock" {
+  expect not is_allowed("ann", state => add_restore(edit state, "second", "A"))
+  expect not is_allowed("tess", state => {
+    _ = state.drives.update("A", row => { row.restore = none })
+  })
+
+  expect is_allowed("tess", state => state.remove_restore("first"))
+}
+
+test "a customer has at most 10 open restores" {
+  expect is_allowed("ann", state => for i in 0..9 { add_restore(edit state, "{i}", "D{i}") })
+  expect not is_allowed("ann", state => for i in 0..10 { add_restore(edit state, "{i}", "D{i}") })
 }

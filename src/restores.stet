@@ -1,0 +1,119 @@
+// The routes by which customers request restores, and technicians carry them out.
+import error
+import json { Json }
+import server/http { Created, Reply, Request, Response, SignedIn, Staff }
+import server/verbs { Verbs }
+import ./access
+import ./layout { DriveStatus, Layout }
+import ./packing { NoPlan }
+import ./pages
+import ./paths { TreePath }
+import ./selection { BadSelection, Selection }
+import ./state { database, Restore }
+
+// The limits for a route that may go through every file of the largest backup.
+pub const whole_backup = http.Options { cpu: 10s, memory: 1 << 30 }
+
+pub fn add_routes(edit router: http.Router<Text>) {
+  router.read("GET /restores", list)
+  router.read("GET /restores/:id", show)
+  router.write("DELETE /restores/:id", close)
+  router.with(whole_backup, group => { group.write("POST /restores", create) })
+}
+
+data DriveView {
+  number: Int,
+  serial: Text,
+  status: DriveStatus,
+  needed_first: Bool,
+  pieces: Int,
+  used: Int,
+  capacity: Int,
+}
+
+data RestoreView is Json {
+  id: Text,
+  customer: Text,
+  backup: Text,
+  requested_at: Moment,
+  drives: List<DriveView>,
+}
+
+fn view(id: Str, restore: Restore) -> RestoreView {
+  Restore { customer_name, backup, requested_at, layout, .. } = restore
+  drives = List.filled_by(layout.drives.size, at => {
+    assigned = layout.drives[at]
+    DriveView {
+      number: at + 1,
+      serial: assigned.load.drive.serial,
+      status: assigned.status,
+      needed_first: assigned.is_needed_first,
+      pieces: assigned.load.pieces.size,
+      used: assigned.load.used,
+      capacity: assigned.load.drive.capacity,
+    }
+  })
+
+  RestoreView { id, customer: customer_name, backup, requested_at, drives }
+}
+
+data NewRestore is Json { backup: Text, paths: List<TreePath>?, first: List<TreePath> = [] }
+
+// The plan is made in the change that takes its drives, so no other restore can take them too.
+fn create(caller: SignedIn<Text>, request: Request, new: NewRestore) -> Response {
+  selection = Selection { paths: new.paths, first: new.first }
+  database.write(request, caller, (state, tx) => {
+    backup = access.backup(state, tx.user_id, new.backup)
+    files = state.files_in(backup.customer, backup.id)
+    items = selection.items(files) catch e { fail selection_error(e) }
+    restore = Restore {
+      customer: backup.customer,
+      customer_name: error.found(tx.members.get(backup.customer)).name,
+      backup: backup.id,
+      requested_at: tx.now,
+      layout: Layout(items, state.stock()) catch e { fail plan_error(e) },
+    }
+
+    id = tx.new_id()
+    state.put_restore(id, restore)
+    Created(view(id, restore)).respond()
+  })
+}
+
+fn selection_error(failure: BadSelection) -> error.Error {
+  match failure {
+    :nothing_selected =>
+      error.bad_request("There are no files to restore.", code: "nothing_to_restore")
+    :unknown_path(field, at) => {
+      refusal = error.bad_request("The backup has no such file or folder.", code: "unknown_path")
+      error.with_field(refusal, "{field}[{at}]")
+    }
+  }
+}
+
+fn plan_error(failure: NoPlan) -> error.Error {
+  match failure {
+    :not_enough_drives =>
+      error.conflict("There aren't enough suitable drives in stock.", code: "not_enough_drives")
+    :too_many_parts => error.conflict(
+      "The drives in stock would cut the files into too many parts.",
+      code: "too_many_parts",
+    )
+  }
+}
+
+fn show(caller: SignedIn<Text>, request: Request, id: Str) -> RestoreView {
+  database.read(request, state => view(id, access.restore(state, caller, id)))
+}
+
+fn list(caller: SignedIn<Text>, request: Request, wanted: pages.Wanted) -> pages.Page<RestoreView> {
+  database.read(request, state => access.restores(state, caller, wanted, view))
+}
+
+fn close(technician: Staff<Text>, request: Request, id: Str) -> Response {
+  database.write(request, technician, (state, _) => {
+    _ = access.any_restore(state, technician, id)
+    state.remove_restore(id)
+    http.empty(204)
+  })
+}

@@ -1,0 +1,83 @@
+import tasks
+import server/scenarios { TestClient }
+import ./clients { add_drive, backup_of, log_in, put_file, request_restore, sign_up }
+import ./main { with_server }
+
+with scenarios
+
+// Each folder fills most of a drive from `stock_up`.
+fn two_folders(customer: TestClient) -> Text {
+  backup_of(customer, [("photos/1", 4000), ("photos/2", 3001), ("work/tax", 6000)])
+}
+
+fn stock_up(serials: [Str]) -> TestClient {
+  admin = log_in("admin")
+  for serial in serials { expect add_drive(admin, serial, 10_000).status() == 201 }
+  admin
+}
+
+test "a restore takes drives from the stock, and holds its backup still until it's closed" {
+  with_server(() => {
+    (admin, ann) = (stock_up(["A", "B", "C"]), sign_up("ann"))
+    backup = two_folders(ann)
+    reply = request_restore(ann, backup, first: ["work"])
+    expect reply.json_at("drives.0")
+      == `{"number":1,"serial":"A","status":"copying","needed_first":true,"pieces":1,"used":6000,"capacity":10000}`
+    expect reply.int_at("drives.1.used") == 8000
+      and reply.json_at("drives.1.needed_first") == "false"
+
+    id = reply.text_at("id")
+    expect admin.get("/restores").text_at("items.0.customer") == "ann"
+    expect admin.delete("/drives/A").text_at("error") == "drive_in_use"
+    expect put_file(ann, backup, "new", "").text_at("error") == "backup_in_use"
+    expect ann.delete("/backups/{backup}").text_at("error") == "backup_in_use"
+
+    expect ann.delete("/restores/{id}").status() == 403
+    expect admin.delete("/restores/{id}").status() == 204
+    expect admin.get("/drives").int_at("items.size") == 1
+    expect put_file(ann, backup, "new", "").status() == 201
+  })
+}
+
+test "a restore that can't be made takes nothing" {
+  with_server(() => {
+    (admin, ann) = (stock_up(["A"]), sign_up("ann"))
+    backup = two_folders(ann)
+    expect request_restore(ann, backup).text_at("error") == "not_enough_drives"
+    expect request_restore(ann, backup, first: ["work", "play"]).text_at("field") == "first[1]"
+    expect request_restore(ann, backup_of(ann, [])).text_at("error") == "nothing_to_restore"
+    expect request_restore(sign_up("bo"), backup).status() == 404
+    expect ann.get("/restores").int_at("items.size") == 0
+    expect not admin.get("/drives").contains("restore")
+  })
+}
+
+test "customers who ask at once never share a drive" {
+  with_server(() => {
+    _ = stock_up(["A", "B", "C"])
+    customers = [sign_up("ann"), sign_up("bo")]
+    backups = customers.map(two_folders)
+    statuses = simulate(
+      only: [],
+      () => tasks.map_index(2, i => request_restore(customers[i], backups[i]).status()),
+    )
+    expect statuses.sorted() == [201, 409]
+  })
+}
+
+test "an upload that's under way when a restore is requested is refused" {
+  with_server(() => {
+    (_, ann) = (stock_up(["A", "B"]), sign_up("ann"))
+    backup = two_folders(ann)
+    statuses = tasks.map_index(2, i => {
+      if i == 0 {
+        return put_file(ann.with_slow_body(10s), backup, "a", "late bytes").status()
+      }
+
+      scenarios.wait(5s)
+      request_restore(ann, backup).status()
+    })
+
+    expect statuses == [409, 201]
+  })
+}
