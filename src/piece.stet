@@ -21,3 +21,48 @@ pub spec fn Piece.has_byte(self, file: Int, byte: Int) -> Bool {
 pub spec fn copies(pieces: [Piece], file: Int, byte: Int) -> Int {
   pieces.count(piece => piece.has_byte(file, byte))
 }
+
+// Puts parts that follow one another back together, so that a drive can take their file whole.
+pub fn joined(pieces: [Piece]) -> List<Piece> {
+  claim every file: Int {
+    every byte: Int { copies(result, file, byte) == copies(pieces, file, byte) }
+  }
+
+  claim every piece in pieces {
+    if piece.is_whole() { result.has(piece) }
+  }
+
+  in_order = pieces.sorted_by(piece => (piece.file, piece.start))
+  var runs = List<Piece>()
+  for at, piece in in_order {
+    invariant every file: Int {
+      every byte: Int {
+        copies(runs, file, byte) == copies(in_order[..at], file, byte)
+      }
+    }
+
+    invariant every done in in_order[..at] {
+      if done.is_whole() { runs.has(done) }
+    }
+
+    if runs.last() is some(last) and piece.follows(last) {
+      runs[runs.size - 1] = Piece { ..last, end: piece.end }
+    } else {
+      runs.push(piece)
+    }
+  }
+
+  runs
+}
+
+fn Piece.follows(self, earlier: Piece) -> Bool {
+  @file == earlier.file and @file_size == earlier.file_size and 0 < @start == earlier.end
+}
+
+test "only parts that touch are joined" {
+  (file, empty) = (Piece.whole(0, 9), Piece.whole(1, 0))
+  (head, middle, tail) =
+    (Piece { ..file, end: 3 }, Piece { ..file, start: 3, end: 6 }, Piece { ..file, start: 6 })
+  expect joined([tail, empty, head, middle]) == [file, empty]
+  expect joined([tail, head]) == [head, tail]
+}
