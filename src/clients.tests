@@ -54,3 +54,10 @@ pub fn backup_of(customer: TestClient, files: [(Str, Int)]) -> Text {
 pub fn request_restore(customer: TestClient, backup: Str, first: List<Text> = []) -> Reply {
   customer.post("/restores", json.object().put("backup", backup).put("first", first).finish())
 }
+
+pub fn verify(technician: TestClient, restore: Str, number: Int, verdict: Str) -> Reply {
+  technician.post(
+    "/restores/{restore}/drives/{number}/verification",
+    json.object().put("result", verdict).finish(),
+  )
+}

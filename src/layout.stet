@@ -68,6 +68,10 @@ fn assign(items: [Item], stock: [Drive]) -> List<AssignedDrive> {
 
 pub fn AssignedDrive.has_failed(self) -> Bool { @status is :failed | :replaced }
 
+pub fn Layout.position_of(self, number: Int) -> Size? {
+  if 1 <= number <= @drives.size { number - 1 } else { none }
+}
+
 pub fn Layout.progress(self) -> Progress {
   claim (result is :ready) == every drive in @drives { drive.status is :verified | :replaced }
 

@@ -41,7 +41,7 @@ fn main() {
   http_config = http.Config {
     max_body: 65_536,
     staff_role: access.technician_role,
-    logged_params: ["id", "serial"],
+    logged_params: ["id", "serial", "number"],
   }
 
   // Check the settings first, since opening the data may upgrade it, and that can't be undone.

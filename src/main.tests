@@ -30,7 +30,13 @@ fn set_up_customer(name: Str) -> Customer {
   Customer {
     people: [owner],
     staff: [admin],
-    staff_only: ["/drives/*", "/technicians/*", "DELETE /restores/:id"],
+    staff_only: [
+      "/drives/*",
+      "/technicians/*",
+      "DELETE /restores/:id",
+      "/restores/:id/drives/*",
+      "/restores/:id/replan",
+    ],
     leavers: [(spare, spare.new_request("POST", "/logout", ""))],
   }
 }

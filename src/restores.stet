@@ -4,12 +4,12 @@ import json { Json }
 import server/http { Created, Reply, Request, Response, SignedIn, Staff }
 import server/verbs { Verbs }
 import ./access
-import ./layout { DriveStatus, Layout }
+import ./layout { DriveStatus, Layout, Progress, Verdict }
 import ./packing { NoPlan }
 import ./pages
 import ./paths { TreePath }
-import ./selection { BadSelection, Selection }
-import ./state { database, Restore }
+import ./selection { BadSelection, Selection, needed_first }
+import ./state { database, Restore, State }
 
 // The limits for a route that may go through every file of the largest backup.
 pub const whole_backup = http.Options { cpu: 10s, memory: 1 << 30 }
@@ -18,7 +18,11 @@ pub fn add_routes(edit router: http.Router<Text>) {
   router.read("GET /restores", list)
   router.read("GET /restores/:id", show)
   router.write("DELETE /restores/:id", close)
-  router.with(whole_backup, group => { group.write("POST /restores", create) })
+  router.with(whole_backup, group => {
+    group.write("POST /restores", create)
+    group.write("POST /restores/:id/drives/:number/verification", report)
+    group.write("POST /restores/:id/replan", replan)
+  })
 }
 
 data DriveView {
@@ -36,6 +40,7 @@ data RestoreView is Json {
   customer: Text,
   backup: Text,
   requested_at: Moment,
+  status: Progress,
   drives: List<DriveView>,
 }
 
@@ -54,7 +59,14 @@ fn view(id: Str, restore: Restore) -> RestoreView {
     }
   })
 
-  RestoreView { id, customer: customer_name, backup, requested_at, drives }
+  RestoreView {
+    id,
+    customer: customer_name,
+    backup,
+    requested_at,
+    status: layout.progress(),
+    drives,
+  }
 }
 
 data NewRestore is Json { backup: Text, paths: List<TreePath>?, first: List<TreePath> = [] }
@@ -70,6 +82,7 @@ fn create(caller: SignedIn<Text>, request: Request, new: NewRestore) -> Response
       customer: backup.customer,
       customer_name: error.found(tx.members.get(backup.customer)).name,
       backup: backup.id,
+      first: new.first,
       requested_at: tx.now,
       layout: Layout(items, state.stock()) catch e { fail plan_error(e) },
     }
@@ -108,6 +121,50 @@ fn show(caller: SignedIn<Text>, request: Request, id: Str) -> RestoreView {
 
 fn list(caller: SignedIn<Text>, request: Request, wanted: pages.Wanted) -> pages.Page<RestoreView> {
   database.read(request, state => access.restores(state, caller, wanted, view))
+}
+
+data Report is Json { result: Verdict }
+
+fn report(
+  technician: Staff<Text>,
+  request: Request,
+  id: Str,
+  number: Int,
+  sent: Report,
+) -> Response {
+  database.write(request, technician, (state, _) => {
+    var restore = access.any_restore(state, technician, id)
+    at = error.found(restore.layout.position_of(number))
+    restore.layout.report(at, sent.result) catch _ {
+      fail error.conflict("That drive has already failed.", code: "already_failed")
+    }
+
+    // The failure is saved even if the stock can't make it good. The restore's status then says so.
+    if restore.layout.drives[at].status is :failed {
+      replace_failed(state, edit restore) catch NoPlan(_) {}
+    }
+
+    state.put_restore(id, restore)
+    http.json_of(200, view(id, restore))
+  })
+}
+
+fn replan(technician: Staff<Text>, request: Request, id: Str) -> Response {
+  database.write(request, technician, (state, _) => {
+    var restore = access.any_restore(state, technician, id)
+    replace_failed(state, edit restore) catch e { fail plan_error(e) }
+    state.put_restore(id, restore)
+    http.json_of(200, view(id, restore))
+  })
+}
+
+fn replace_failed(state: State, edit restore: Restore) {
+  files = state.files_in(restore.customer, restore.backup)
+  is_first = needed_first(files, restore.first) catch _ {
+    panic("a restore's backup doesn't change")
+  }
+
+  restore.layout.replace_failed(files, is_first, state.stock())
 }
 
 fn close(technician: Staff<Text>, request: Request, id: Str) -> Response {

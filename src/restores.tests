@@ -1,6 +1,6 @@
 import tasks
 import server/scenarios { TestClient }
-import ./clients { add_drive, backup_of, log_in, put_file, request_restore, sign_up }
+import ./clients { add_drive, backup_of, log_in, put_file, request_restore, sign_up, verify }
 import ./main { with_server }
 
 with scenarios
@@ -79,5 +79,62 @@ test "an upload that's under way when a restore is requested is refused" {
     })
 
     expect statuses == [409, 201]
+  })
+}
+
+// Returns the id of Ann's restore, which takes two drives.
+fn begin_restore() -> Text {
+  ann = sign_up("ann")
+  request_restore(ann, two_folders(ann)).text_at("id")
+}
+
+// Describes a restore as in "in_progress: A verified, B copying".
+fn statuses(technician: TestClient, id: Str) -> Text {
+  restore = technician.get("/restores/{id}")
+  drives = List.filled_by(restore.int_at("drives.size"), at => {
+    restore.text_at("drives.{at}.serial") + " " + restore.text_at("drives.{at}.status")
+  })
+
+  "{restore.text_at("status")}: {drives.join(", ")}"
+}
+
+test "a failed drive is replaced, and the restore is ready once every drive passes" {
+  with_server(() => {
+    admin = stock_up(["A", "B", "C"])
+    id = begin_restore()
+    _ = verify(admin, id, 1, "passed")
+    _ = verify(admin, id, 2, "failed")
+    expect statuses(admin, id) == "in_progress: A verified, B replaced, C copying"
+    expect verify(admin, id, 2, "passed").text_at("error") == "already_failed"
+    for number in [0, 4] { expect verify(admin, id, number, "passed").status() == 404 }
+    expect verify(log_in("ann"), id, 3, "passed").status() == 403
+    expect verify(admin, id, 3, "passed").text_at("status") == "ready"
+  })
+}
+
+test "a failure is kept when the stock is empty, and a repaired drive can replace itself" {
+  with_server(() => {
+    admin = stock_up(["A", "B"])
+    id = begin_restore()
+    expect verify(admin, id, 1, "failed").status() == 200
+    expect admin.post("/restores/{id}/replan", "").text_at("error") == "not_enough_drives"
+    expect statuses(admin, id) == "needs_drives: A failed, B copying"
+
+    _ = stock_up(["A"])
+    expect admin.post("/restores/{id}/replan", "").status() == 200
+    _ = verify(admin, id, 1, "failed")  // A late repeat isn't taken to be about drive 3.
+    expect statuses(admin, id) == "in_progress: A replaced, B copying, A copying"
+  })
+}
+
+test "whatever fails, two reports of one failure use one replacement" {
+  with_server(() => {
+    admin = stock_up(["A", "B", "C", "D"])
+    id = begin_restore()
+    _ = verify(admin, id, 1, "passed")
+    replies = simulate(() => tasks.map_index(2, _ => verify(admin, id, 2, "failed")))
+    if not replies.any(reply => reply.end is :status(200)) { _ = verify(admin, id, 2, "failed") }
+    expect statuses(admin, id) == "in_progress: A verified, B replaced, C copying"
+    expect admin.delete("/drives/C").status() == 409 and admin.delete("/drives/D").status() == 204
   })
 }

@@ -20,7 +20,7 @@ pub fn Selection.items(self, files: [BackupFile]) -> List<Item> {
     List.filled(files.size, true)
   }
 
-  is_first = mark(files, @first, "first")
+  is_first = needed_first(files, @first)
 
   var items = List<Item>()
   for at, file in files {
@@ -35,6 +35,10 @@ pub fn Selection.items(self, files: [BackupFile]) -> List<Item> {
 
   if items.is_empty() { fail BadSelection.nothing_selected }
   items
+}
+
+pub fn needed_first(files: [BackupFile], first: [TreePath]) -> List<Bool> {
+  mark(files, first, "first")
 }
 
 // Returns, for each file, whether one of the paths names it or a folder above it.

@@ -30,6 +30,7 @@ pub data Restore {
   customer: Text,
   customer_name: Text,
   backup: Text,
+  first: List<TreePath>,
   requested_at: Moment,
   layout: Layout,
 }
@@ -99,11 +100,15 @@ pub fn State.is_being_restored(self, customer: Str, backup: Str) -> Bool {
   @restores.count_by(it => it.backup, (customer, backup)) > 0
 }
 
-// Saves the restore, and takes its drives out of the stock.
+// Saves the restore, and takes its drives out of the stock. A drive that has failed is no longer
+// listed, so that it can be registered again once it's repaired.
 pub fn State.put_restore(edit self, id: Str, take restore: Restore) {
+  _ = @drives.remove_range_by(it => it.restore, :exactly(id))
   for assigned in restore.layout.drives {
     drive = assigned.load.drive
-    @drives.put(drive.serial, ListedDrive { drive, restore: id })
+    if not assigned.has_failed() {
+      @drives.put(drive.serial, ListedDrive { drive, restore: id })
+    }
   }
 
   @restores.put(id, restore)

@@ -20,6 +20,7 @@ fn add_restore(edit state: State, id: Str, serial: Str) {
     customer: "ann",
     customer_name: "Ann",
     backup: "lost",
+    first: [],
     requested_at: Moment.epoch(),
     layout,
   })
