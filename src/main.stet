@@ -16,6 +16,7 @@ import ./contents
 import ./erasure
 import ./files
 import ./inventory
+import ./manifest
 import ./restores
 import ./state { database }
 
@@ -25,6 +26,7 @@ fn add_routes(edit router: http.Router<Text>) {
   files.add_routes(edit router)
   inventory.add_routes(edit router)
   restores.add_routes(edit router)
+  manifest.add_routes(edit router)
   erasure.add_task(edit router)
   router.health("/healthz", () => true)
 }
