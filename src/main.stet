@@ -11,6 +11,7 @@ import server/members
 import server/saved_state
 import ./access
 import ./accounts
+import ./archive
 import ./backups
 import ./contents
 import ./erasure
@@ -27,6 +28,7 @@ fn add_routes(edit router: http.Router<Text>) {
   inventory.add_routes(edit router)
   restores.add_routes(edit router)
   manifest.add_routes(edit router)
+  archive.add_routes(edit router)
   erasure.add_task(edit router)
   router.health("/healthz", () => true)
 }

@@ -1,6 +1,10 @@
 // Where things are on a drive. Nothing here depends on which drives hold a file's other parts, or
 // on how many there are, so a verified drive stays right when those are cut up differently.
+import ./contents
+import ./drive { instructions_bytes }
+import ./paths
 import ./piece { Piece }
+import ./selection { BackupFile }
 
 // Parts are kept apart from whole files, so that their names can't clash with the customer's. A
 // part is named by its offset, with enough digits that the names sort in order.
@@ -13,3 +17,20 @@ pub fn piece_name(piece: Piece, path: Str) -> Text {
 }
 
 pub fn instructions_name(file: Size) -> Text { "parts/{file}/REJOIN.txt" }
+
+const template: Str = embed "rejoin.txt"
+
+// They have to fit in the room that the plan set aside.
+type Instructions = Text where it.size <= instructions_bytes
+
+// The instructions are also a shell script. The path stands on its own line in a quoted
+// here-document, where only a line break would be special, and a path can't have one.
+pub fn instructions(file: BackupFile) -> Instructions {
+  template.replace("<sha256>", file.content.sha256).replace("<path>", file.path)
+}
+
+test "the instructions for the longest path fit" {
+  content = contents.Content { id: "", size: 0, sha256: "0".repeat(64) }
+  path = "a".repeat(paths.max_path_bytes)
+  expect instructions(BackupFile { path, content }).contains("\nfiles/{path}\nEND\n")
+}

@@ -135,9 +135,7 @@ fn report(
   database.write(request, technician, (state, _) => {
     var restore = access.any_restore(state, technician, id)
     at = error.found(restore.layout.position_of(number))
-    restore.layout.report(at, sent.result) catch _ {
-      fail error.conflict("That drive has already failed.", code: "already_failed")
-    }
+    restore.layout.report(at, sent.result) catch _ { fail already_failed() }
 
     // The failure is saved even if the stock can't make it good. The restore's status then says so.
     if restore.layout.drives[at].status is :failed {
@@ -147,6 +145,10 @@ fn report(
     state.put_restore(id, restore)
     http.json_of(200, view(id, restore))
   })
+}
+
+pub fn already_failed() -> error.Error {
+  error.conflict("That drive has already failed.", code: "already_failed")
 }
 
 fn replan(technician: Staff<Text>, request: Request, id: Str) -> Response {

@@ -1,0 +1,140 @@
+// These check the rules on the bytes that leave the server, with none of its own arithmetic.
+import server/scenarios { TestClient, stored_rows, write_file }
+import ./clients { add_drive, backup_of, log_in, request_restore, sample_bytes, sign_up, verify }
+import ./drive { Drive }
+import ./main { with_server }
+import ./samples { SampleDrive, SampleSize, stock_of }
+
+with scenarios
+
+// Returns the files that go on the drive, by their names there. It doesn't read pax headers.
+fn copy_drive(technician: TestClient, id: Str, number: Int) -> Map<Text, List<u8>> {
+  tar = technician.get("/restores/{id}/drives/{number}/archive").bytes()
+  var files = Map<Text, List<u8>>(), at = 0
+  while tar[at] != 0 {
+    name = tar[at..].cut(0).0.utf8_lossy()
+    size = Int(tar[at + 124..at + 135].parse_digits(8) else panic("the size isn't octal"))
+    if name.cut('/').1 is some(inside) { files[inside] = copy tar[at + 512..at + 512 + size] }
+    at += 512 + size.round_up(512)
+  }
+
+  files
+}
+
+fn fits(sizes: [Int], drive: Drive) -> Bool {
+  sizes.all(size => size <= drive.max_file_size)
+    and sizes.sum(size => size.round_up(drive.block_size)) <= drive.capacity
+}
+
+// Copies the active drives into one folder, as the customer would.
+fn merge_drives(technician: TestClient, id: Str, stock: [Drive]) -> Map<Text, List<u8>> {
+  restore = technician.get("/restores/{id}")
+  var merged = Map<Text, List<u8>>()
+  for at in 0..restore.int_at("drives.size") {
+    if restore.text_at("drives.{at}.status") == "replaced" { continue }
+    files = copy_drive(technician, id, at + 1)
+    serial = restore.text_at("drives.{at}.serial")
+    expect stock.any(
+      drive => drive.serial == serial and fits(files.map((_, bytes) => Int(bytes.size)), drive)
+    )
+    for name, bytes in files {
+      expect not merged.has(name) or (name.ends_with("REJOIN.txt") and merged.get(name) == bytes)
+      if name.ends_with(".part") { expect files.has("{name.cut_last('/').0}/REJOIN.txt") }
+      merged[name] = bytes
+    }
+  }
+
+  merged
+}
+
+type Few<T> = List<T> where 1 <= it.size <= 8
+
+test "after any failures, the drives hold the files exactly, and none is overfilled" (
+  sizes: Few<SampleSize>,
+  drives: Few<SampleDrive>,
+  failures: [u8; 2],
+) {
+  set_time_limit(5m)
+  with_server(() => {
+    (admin, ann) = (log_in("admin"), sign_up("ann"))
+    var stock = stock_of(drives)
+    for drive in stock { register(admin, drive) }
+    paths = List.filled_by(sizes.size, at => "{at / 3}/{at}")
+    backup = backup_of(ann, List.filled_by(sizes.size, at => (paths[at][..], sizes[at].bytes())))
+    var reply = request_restore(ann, backup, first: [paths[sizes.size - 1]])
+    if reply.status() == 409 {
+      add_large_drive(admin, edit stock)
+      reply = request_restore(ann, backup)
+    }
+
+    id = reply.text_at("id")
+    planned = merge_drives(admin, id, stock)
+    for at, size in sizes {
+      expect planned.has("files/{paths[at]}") == stock.any(drive => fits([size.bytes()], drive))
+    }
+
+    for failure in failures {
+      reply = verify(admin, id, 1 + Int(failure) % reply.int_at("drives.size"), "failed")
+      if reply.text_at("status") == "needs_drives" {
+        add_large_drive(admin, edit stock)
+        reply = admin.post("/restores/{id}/replan", "")
+      }
+    }
+
+    merged = merge_drives(admin, id, stock)
+    for at, path in paths {
+      names = merged.keys().sorted().filter(name => {
+        name == "files/{path}" or (name.starts_with("parts/{at}/") and name.ends_with(".part"))
+      })
+
+      expect not names.is_empty()
+      expect names.flat_map(name => copy (merged.get(name) else panic("it's listed")))
+        == sample_bytes(path, sizes[at].bytes())
+    }
+  })
+}
+
+fn register(technician: TestClient, drive: Drive) {
+  Drive { serial, capacity, block_size, max_file_size } = drive
+  expect add_drive(technician, serial, capacity, block_size, max_file_size).status() == 201
+}
+
+fn add_large_drive(technician: TestClient, edit stock: List<Drive>) {
+  drive = samples.drive("large{stock.size}", 1_000_000)
+  register(technician, drive)
+  stock.push(drive)
+}
+
+test "a verified drive's archive stays the same when the rest of its file is cut up again" {
+  with_server(() => {
+    (admin, ann) = (log_in("admin"), sign_up("ann"))
+    for (serial, capacity) in [("A", 10_000), ("B", 10_000), ("C", 7000), ("D", 7000)] {
+      _ = add_drive(admin, serial, capacity)
+    }
+
+    id = request_restore(ann, backup_of(ann, [("film", 14_000)])).text_at("id")
+    before = admin.get("/restores/{id}/drives/2/archive")
+    _ = verify(admin, id, 2, "passed")
+    expect verify(admin, id, 1, "failed").int_at("drives.size") == 4
+    expect before.status() == 200
+      and admin.get("/restores/{id}/drives/2/archive").bytes() == before.bytes()
+    expect admin.get("/restores/{id}/drives/1/archive").text_at("error") == "already_failed"
+    expect ann.get("/restores/{id}/drives/2/archive").status() == 403
+  })
+}
+
+test "a file that's been damaged on the server isn't sent as if it were good" {
+  with_server(() => {
+    (admin, ann) = (log_in("admin"), sign_up("ann"))
+    _ = add_drive(admin, "A", 10_000)
+    id = request_restore(ann, backup_of(ann, [("letter", 6)])).text_at("id")
+    damaged = each("latter", "let")
+    scenarios.main_host().edit_disk(disk => {
+      for name in disk.files.keys() {
+        if name.contains("contents/") { disk.files[name] = copy damaged.bytes }
+      }
+    })
+
+    expect admin.get("/restores/{id}/drives/1/archive").status() == 500
+  })
+}

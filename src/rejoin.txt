@@ -1,0 +1,21 @@
+# This folder has parts of a file that was too large for any of the drives.
+# To rejoin them, copy all of your drives into one folder, on a disk that
+# allows large files. Then run this file there, with:  sh REJOIN.txt
+#
+# Or join the .part files yourself, in the order of their names. On Windows:
+#   copy /b FIRST.part + SECOND.part NAME
+set -e
+sha256=<sha256>
+IFS= read -r file <<'END'
+files/<path>
+END
+cd "$(dirname "$0")"
+for part in *.part; do cat "$part"; done > joined
+sum=$(sha256sum joined 2> /dev/null || shasum -a 256 joined)
+if [ "${sum%% *}" != "$sha256" ]; then
+  rm joined
+  echo "A part is missing or damaged. Have you copied every drive?" >&2
+  exit 1
+fi
+mkdir -p "../../${file%/*}"
+mv joined "../../$file"
