@@ -1,0 +1,137 @@
+#!/usr/bin/env python3
+"""Times the built server on the largest backup and stock, and on a file of over 8 GiB.
+
+Usage: slow/largest.py PROGRAM. It takes a few minutes and 10 GB of temporary disk space.
+"""
+import hashlib
+import http.client
+import json
+import os
+import subprocess
+import sys
+import tarfile
+import tempfile
+import threading
+import time
+from concurrent.futures import ThreadPoolExecutor
+from contextlib import contextmanager
+
+PORT = int(os.environ.get("PORT", 8123))
+FILES = 100_000
+DRIVES = 1000
+MEBIBYTE = bytes(range(256)) * 4096
+HUGE_MEBIBYTES = 8193
+local = threading.local()
+
+
+def send(token, method, route, body=None, status=None):
+    if not hasattr(local, "connection") or time.time() - local.last_used > 5:
+        local.connection = http.client.HTTPConnection("127.0.0.1", PORT, timeout=120)
+    local.last_used = time.time()
+    headers = {"Authorization": f"Bearer {token}"} if token else {}
+    if isinstance(body, dict):
+        body, headers["Content-Type"] = json.dumps(body), "application/json"
+    local.connection.request(method, route, body, headers)
+    reply = local.connection.getresponse()
+    assert reply.status == status if status else reply.status < 300, (reply.status, reply.read())
+    return reply
+
+
+def call(*args, **options):
+    return json.loads(send(*args, **options).read() or "null")
+
+
+@contextmanager
+def timed(label):
+    start = time.time()
+    yield
+    print(f"{time.time() - start:7.2f} s  {label}", flush=True)
+
+
+def path_of(number):
+    """The longest path, as deep as it can be."""
+    return "d/" * 508 + f"{number // 100:03}/{number % 100:04}"
+
+
+def many_files(admin, ann):
+    backup = call(ann, "POST", "/backups", {"name": "many"})["id"]
+
+    def upload(number):
+        call(ann, "PUT", f"/backups/{backup}/files/{path_of(number)}", b"x" * 100)
+
+    def add_drive(number, blocks):
+        call(admin, "POST", "/drives", {
+            "serial": f"D{number}", "capacity": blocks * 4096 + 999, "block_size": 4096,
+            "max_file_size": 4096 + number % 32,
+        })
+
+    with timed(f"upload {FILES} files"), ThreadPoolExecutor(16) as pool:
+        list(pool.map(upload, range(FILES)))
+    call(ann, "PUT", f"/backups/{backup}/files/one-too-many", b"", 409)
+
+    for number in range(DRIVES - 1):
+        add_drive(number, FILES // DRIVES)
+    request = {"backup": backup, "first": [path_of(FILES - 1)]}
+    with timed("refuse a restore that's one drive short"):
+        call(ann, "POST", "/restores", request, 409)
+    add_drive(DRIVES - 1, FILES // DRIVES)
+    with timed(f"plan it on {DRIVES} drives"):
+        restore = "/restores/" + call(ann, "POST", "/restores", request)["id"]
+    with timed("list the last drive's files"):
+        assert len(call(ann, "GET", f"{restore}/files?drive={DRIVES}")["items"]) == 100
+    add_drive(DRIVES, FILES // DRIVES)
+    with timed("replace a drive"):
+        reply = call(admin, "POST", f"{restore}/drives/1/verification", {"result": "failed"})
+        assert len(reply["drives"]) == DRIVES + 1
+    call(admin, "DELETE", restore)
+
+    add_drive(0, FILES)
+    with timed("plan it on one drive"):
+        restore = "/restores/" + call(ann, "POST", "/restores", request)["id"]
+    with timed("download that drive"):
+        assert len(send(admin, "GET", f"{restore}/drives/1/archive").read()) > FILES * 3000
+    call(admin, "DELETE", restore)
+    call(ann, "DELETE", f"/backups/{backup}")
+
+
+def huge_file(admin, ann):
+    backup = call(ann, "POST", "/backups", {"name": "huge"})["id"]
+    with timed("upload a file of over 8 GiB"):
+        chunks = (MEBIBYTE for _ in range(HUGE_MEBIBYTES))
+        uploaded = call(ann, "PUT", f"/backups/{backup}/files/huge", chunks)
+    call(admin, "POST", "/drives", {"serial": "big", "capacity": 10**12, "block_size": 4096})
+    restore = "/restores/" + call(ann, "POST", "/restores", {"backup": backup})["id"]
+    with timed("download its drive"):
+        reply = send(admin, "GET", f"{restore}/drives/1/archive")
+        archive = tarfile.open(fileobj=reply, mode="r|", bufsize=len(MEBIBYTE))
+        member, digest = archive.extractfile(archive.next()), hashlib.sha256()
+        while chunk := member.read(len(MEBIBYTE)):
+            digest.update(chunk)
+        assert digest.hexdigest() == uploaded["sha256"]
+
+
+def main():
+    with tempfile.TemporaryDirectory() as data:
+        settings = {"ADMIN_NAME": "admin", "ADMIN_PASSWORD": "admin password"}
+        server = subprocess.Popen(
+            sys.argv[1], env={"PORT": str(PORT), "DATA": data, **settings}, stdout=subprocess.PIPE)
+        try:
+            server.stdout.readline()
+            admin, ann = (
+                call(None, "POST", route, {"name": name, "password": f"{name} password"})["token"]
+                for route, name in [("/login", "admin"), ("/join", "ann")])
+            many_files(admin, ann)
+            with timed("erase the backup"):
+                deadline = time.time() + 300
+                while os.listdir(f"{data}/contents"):
+                    assert time.time() < deadline, "the backup wasn't erased"
+                    time.sleep(1)
+            huge_file(admin, ann)
+            with open(f"/proc/{server.pid}/status") as status:
+                print(*(line for line in status if line.startswith("VmHWM")), end="")
+        finally:
+            server.terminate()
+            server.wait()
+
+
+main()
