@@ -30,7 +30,7 @@ pub fn save(id: Str, source: fn() -> List<u8>? fails error.Error) -> Content {
   file = io.open_to_write(path_of(id))
   var hash = Sha256.new()
   while source() is some(chunk) {
-    file.write_at(hash.size(), chunk)
+    file.write_at_yielding(hash.size(), chunk)
     hash.add(chunk)
   }
 
