@@ -2,7 +2,7 @@
 // that's named after the drive, and beside that the checksums, which don't go on the drive.
 import codec
 import error
-import sha256 { Sha256 }
+import sha256
 import server/http { BodyWriter, Request, Staff }
 import server/verbs { Verbs }
 import ./access
@@ -72,8 +72,7 @@ fn Archive.write_text(self, edit to: BodyWriter, name: Str, text: Str) {
   to.add(tar_format.padding(text.size))
 }
 
-// Returns the piece's checksum. If a whole file has been damaged here, this fails, so that the
-// technician doesn't blame the drive.
+// Returns the piece's checksum.
 fn Archive.write_piece(
   self,
   edit to: BodyWriter,
@@ -82,17 +81,7 @@ fn Archive.write_piece(
   file: BackupFile,
 ) -> Text {
   to.add(tar_format.header(name, piece.length(), @modified))
-  var hash = Sha256.new()
-  file.content.read(piece.start, piece.length(), chunk => {
-    hash.add(chunk)
-    to.add(chunk)
-  })
-
-  checksum = codec.hex(hash.digest())
-  if piece.is_whole() and checksum != file.content.sha256 {
-    fail error.other("the stored content {file.content.id} is damaged")
-  }
-
+  checksum = file.content.read(piece.start, piece.length(), chunk => to.add(chunk))
   to.add(tar_format.padding(piece.length()))
   checksum
 }

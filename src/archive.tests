@@ -1,5 +1,5 @@
 // These check the rules on the bytes that leave the server, with none of its own arithmetic.
-import server/scenarios { TestClient, stored_rows, write_file }
+import server/scenarios { TestClient }
 import ./clients { add_drive, backup_of, log_in, request_restore, sample_bytes, sign_up, verify }
 import ./drive { Drive }
 import ./main { with_server }
@@ -127,7 +127,8 @@ test "a file that's been damaged on the server isn't sent as if it were good" {
   with_server(() => {
     (admin, ann) = (log_in("admin"), sign_up("ann"))
     _ = add_drive(admin, "A", 10_000)
-    id = request_restore(ann, backup_of(ann, [("letter", 6)])).text_at("id")
+    backup = backup_of(ann, [("letter", 6)])
+    id = request_restore(ann, backup).text_at("id")
     damaged = each("latter", "let")
     scenarios.main_host().edit_disk(disk => {
       for name in disk.files.keys() {
@@ -136,5 +137,6 @@ test "a file that's been damaged on the server isn't sent as if it were good" {
     })
 
     expect admin.get("/restores/{id}/drives/1/archive").status() == 500
+    expect ann.get("/backups/{backup}/files/letter").status() == 500
   })
 }

@@ -38,8 +38,14 @@ pub fn save(id: Str, source: fn() -> List<u8>? fails error.Error) -> Content {
   Content { id, size: hash.size(), sha256: codec.hex(hash.digest()) }
 }
 
-// Passes exactly these bytes to `add`, or fails.
-pub fn Content.read(self, start: FileSize, length: FileSize, add: fn([u8]) fails error.Error) {
+// Passes exactly these bytes to `add`, and returns their checksum. If they're the whole file and
+// it's been damaged here, this fails at the end, so that nobody blames their own drive.
+pub fn Content.read(
+  self,
+  start: FileSize,
+  length: FileSize,
+  add: fn([u8]) fails error.Error,
+) -> Text {
   require start + length <= @size
 
   file = io.open(path_of(@id))
@@ -47,7 +53,18 @@ pub fn Content.read(self, start: FileSize, length: FileSize, add: fn([u8]) fails
     fail error.other("the stored content {@id} has the wrong size")
   }
 
-  file.read_with(start, length, add)
+  var hash = Sha256.new()
+  file.read_with(start, length, chunk => {
+    hash.add(chunk)
+    add(chunk)
+  })
+
+  checksum = codec.hex(hash.digest())
+  if length == @size and checksum != @sha256 {
+    fail error.other("the stored content {@id} is damaged")
+  }
+
+  checksum
 }
 
 pub fn remove(ids: [Text]) {

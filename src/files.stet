@@ -85,7 +85,7 @@ fn download(
   name = rest.text.cut_last('/').1 else rest.text
   out.send_with(http.download(name, []), to => {
     to.set_length(content.size)
-    content.read(0, content.size, chunk => to.add(chunk))
+    _ = content.read(0, content.size, chunk => to.add(chunk))
   })
 }
 
