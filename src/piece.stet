@@ -10,7 +10,12 @@ pub fn Piece.whole(file: Size, size: FileSize) -> Piece {
 }
 
 pub fn Piece.length(self) -> FileSize { @end - @start }
-pub fn Piece.is_whole(self) -> Bool { @start == 0 and @end == @file_size }
+
+pub fn Piece.is_whole(self) -> Bool {
+  claim result == (@end - @start == @file_size)
+
+  @start == 0 and @end == @file_size
+}
 
 // An empty file counts as having byte 0, so that a claim about every byte can't overlook it.
 pub spec fn Piece.has_byte(self, file: Int, byte: Int) -> Bool {

@@ -1,7 +1,7 @@
 // Which of a backup's files a customer has asked for.
 import ./contents { Content }
 import ./paths { TreePath }
-import ./piece { Piece }
+import ./piece { Piece, copies }
 import ./planner { Item }
 
 // A list of these is always a whole backup, in path order.
@@ -14,6 +14,19 @@ pub data Selection { paths: List<TreePath>?, first: List<TreePath> }
 pub type BadSelection = unknown_path(field: Text, at: Size) | nothing_selected
 
 pub fn Selection.items(self, files: [BackupFile]) -> List<Item> {
+  // Each item is all of one of the files, and no byte is asked for twice.
+  claim if succeeds {
+    every item in result {
+      item.piece.is_whole() and files.get(item.piece.file)?.content.size == item.piece.file_size
+    }
+  }
+
+  claim if succeeds {
+    every file: Int {
+      every byte: Int { copies(result.map(item => item.piece), file, byte) <= 1 }
+    }
+  }
+
   is_wanted = if @paths is some(paths) {
     mark(files, paths, "paths")
   } else {
@@ -24,6 +37,12 @@ pub fn Selection.items(self, files: [BackupFile]) -> List<Item> {
 
   var items = List<Item>()
   for at, file in files {
+    invariant every other: Int {
+      every byte: Int {
+        copies(items.map(item => item.piece), other, byte) <= if other < at { 1 } else { 0 }
+      }
+    }
+
     if is_wanted[at] or is_first[at] {
       items.push(Item {
         piece: Piece.whole(at, file.content.size),
