@@ -4,6 +4,8 @@
 - **What does "no available drive can hold it whole" mean once drives are partly full?** We take the strict reading: a file is split only if it would fit on none of the drives in stock, even empty. So three 600 GB files and two 1 TB drives get "not enough drives", though splitting one file would make them fit.
 - **What if a drive fails and the stock can't replace it?** Its bytes then can't be on any good drive. The failure is recorded, the bytes stay assigned to the failed drive, and the restore shows `needs_drives` until a technician adds drives and replans.
 - **Does a file system's own overhead count?** Only file data, rounded up to blocks, is counted. Technicians should register a capacity that leaves room for folders and file tables.
+- **Should names be fitted to a drive's file system?** They're kept as uploaded. FAT and exFAT can't store some, such as `a:b`, or both `a` and `A`, and such a drive fails its verification.
+- **Who may sign up, and does a restore need approval?** Anyone may, and it needs none. So outside a trusted network, strangers could tie up the stock or fill the server's disk.
 
 ## Rules that always hold
 1. Every byte that I asked for is on exactly one active drive, and so is every empty file. A drive is active until it has been replaced.
@@ -12,3 +14,25 @@
 4. Replacing a failed drive never changes what's on any other drive, verified or not.
 5. What comes off the drives, once rejoined, is exactly what I uploaded.
 6. No other customer can see or change my backups and restores.
+
+## Other rules
+Backups
+- A backup keeps files' paths and bytes. It doesn't keep empty folders, links, modes or times.
+- A path is UTF-8, of up to 1,024 bytes and 255 in each name, with no backslash, control character, `.` or `..`. A file and a folder can't share one.
+- Uploading to the same path again replaces the file.
+- A backup can't be changed or deleted while a restore of it is open. The customer can start another.
+- A customer may have 100 backups, each of 100,000 files and 16 TiB, and 10 open restores.
+
+Planning
+- A restore that the stock can't hold is refused with 409, and reserves nothing. The search is greedy, so it may refuse a very tight fit that does exist.
+- Whatever is listed in `first` is restored, even if `paths` leaves it out. A path that names nothing is refused.
+- What's needed first goes on the lowest-numbered drives, even if that parts it from its folder. Otherwise, a folder that fits on one drive gets a new drive sooner than be divided.
+- If the stock is too tight for those two, folders give way, and then the order. `needed_first` always marks the drives that hold something urgent.
+- Each part of a split file sets aside 2,048 bytes, rounded up to blocks, for its instructions. So a drive's `used` can be a little more than is written, and its `max_file_size` has to be at least 2,048. A plan makes at most 100,000 cuts.
+
+Drives
+- A failed drive's contents go only onto drives from the stock, under new numbers. Parts that touch are joined first, so a file can become whole again. If several failed drives are waiting, all are replaced or none.
+- A verified drive can still be reported as failed. A failure is final, and repeating the report does no harm.
+- A drive leaves the list when it fails or its restore is closed, since it may hold a customer's files. A technician registers it again once it's wiped.
+- Only a technician closes a restore, and the customer then no longer sees it.
+- The stock holds at most 1,000 drives, with 32 different pairs of block size and file limit.
