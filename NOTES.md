@@ -1,24 +1,24 @@
 # Notes
 
 ## Open questions
-- **What does "no available drive can hold it whole" mean once drives are partly full?** We take the strict reading: a file is split only if it would fit on none of the drives in stock, even empty. So three 600 GB files and two 1 TB drives get "not enough drives", though splitting one file would make them fit.
-- **What if a drive fails and the stock can't replace it?** Its bytes then can't be on any good drive. The failure is recorded, the bytes stay assigned to the failed drive, and the restore shows `needs_drives` until a technician adds drives and replans.
-- **Does a file system's own overhead count?** Only file data, rounded up to blocks, is counted. Technicians should register a capacity that leaves room for folders and file tables.
-- **Should names be fitted to a drive's file system?** They're kept as uploaded. FAT and exFAT can't store some, such as `a:b`, or both `a` and `A`, and such a drive fails its verification.
-- **Who may sign up, and does a restore need approval?** Anyone may, and it needs none. So outside a trusted network, strangers could tie up the stock or fill the server's disk.
+None.
 
 ## Rules that always hold
 1. Every byte that I asked for is on exactly one active drive, and so is every empty file. A drive is active until it has been replaced.
 2. No drive is given more than it holds after rounding to its blocks, or a file over its size limit.
-3. My file is split only when no available drive can hold it whole.
+3. My file is never split if any drive in stock could hold it when empty, even if the restore is then refused.
 4. Replacing a failed drive never changes what's on any other drive, verified or not.
 5. What comes off the drives, once rejoined, is exactly what I uploaded.
 6. No other customer can see or change my backups and restores.
 
 ## Other rules
+Accounts
+- Anyone may sign up, and neither an account nor a restore needs approval.
+
 Backups
 - A backup keeps files' paths and bytes. It doesn't keep empty folders, links, modes or times.
 - A path is UTF-8, of up to 1,024 bytes and 255 in each name, with no backslash, control character, `.` or `..`. A file and a folder can't share one.
+- Names are kept as uploaded. FAT and exFAT can't store some, such as `a:b`, or both `a` and `A`, and such a drive fails its verification.
 - Uploading to the same path again replaces the file.
 - A backup can't be changed or deleted while a restore of it is open. The customer can start another.
 - A customer may have 100 backups, each of 100,000 files and 16 TiB, and 10 open restores.
@@ -31,6 +31,8 @@ Planning
 - Each part of a split file sets aside 2,048 bytes, rounded up to blocks, for its instructions. So a drive's `used` can be a little more than is written, and its `max_file_size` has to be at least 2,048. A plan makes at most 100,000 cuts.
 
 Drives
+- Only file data, rounded up to blocks, is counted. Technicians allow for a file system's overhead in the capacity that they register.
+- A failed drive keeps its bytes until the stock can replace it. The restore shows `needs_drives` until a technician adds drives and replans.
 - A failed drive's contents go only onto drives from the stock, under new numbers. Parts that touch are joined first, so a file can become whole again. If several failed drives are waiting, all are replaced or none.
 - A verified drive can still be reported as failed. A failure is final, and repeating the report does no harm.
 - A drive leaves the list when it fails or its restore is closed, since it may hold a customer's files. A technician registers it again once it's wiped.
