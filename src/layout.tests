@@ -1,6 +1,7 @@
 import ./contents { Content }
+import ./paths { TreePath }
 import ./samples { drive }
-import ./selection { Selection }
+import ./selection { Selection, needed_first }
 
 fn files_of(sizes: [Int]) -> List<BackupFile> {
   List.filled_by(sizes.size, at => BackupFile {
@@ -9,8 +10,8 @@ fn files_of(sizes: [Int]) -> List<BackupFile> {
   })
 }
 
-fn layout_of(files: [BackupFile], stock: [Drive]) -> Layout {
-  Layout(Selection { paths: none, first: [] }.items(files), stock)
+fn layout_of(files: [BackupFile], stock: [Drive], first: List<TreePath> = []) -> Layout {
+  Layout(Selection { paths: none, first }.items(files), stock)
 }
 
 fn Layout.statuses(self) -> Text {
@@ -54,4 +55,70 @@ test "a split file is made whole again if the replacement can hold it" {
   layout.report(0, :failed)
   layout.replace_failed(files, [false], [drive("B", 50_000, max_file_size: 4000), drive("C", 9000)])
   expect layout.drives[1].load.pieces == [Piece.whole(0, 9000)]
+}
+
+fn backup_of(files: [(Str, Int)], top: Str = "") -> List<BackupFile> {
+  files.sorted().map(((path, size)) => {
+    BackupFile { path: top + path, content: Content { id: "", size, sha256: "" } }
+  })
+}
+
+const laptop: List<(Str, Int)> = [
+  ("work/tax", 20_000),
+  ("work/letter", 5000),
+  ("photos/a", 30_000),
+  ("photos/b", 10_000),
+  ("music/a", 25_000),
+  ("music/b", 8000),
+]
+
+fn small_drives_and_big() -> List<Drive> {
+  List.filled_by(6, at => drive("S{at + 1}", 60_000)) + [drive("BIG", 100_000)]
+}
+
+// Lists the folders on each active drive, as in "1 A!: a/ b/, 2 B: c/". A "!" is `needed_first`.
+fn Layout.folders(self, files: [BackupFile]) -> Text {
+  var lines = List<Text>()
+  for at, assigned in @drives {
+    if assigned.status is :replaced { continue }
+    held = Set.of(assigned.load.pieces.map(piece => paths.folder_of(files[piece.file].path)))
+    mark = if assigned.is_needed_first { "!" } else { "" }
+    lines.push("{at + 1} {assigned.load.drive.serial}{mark}: {held.keys().sorted().join(" ")}")
+  }
+
+  lines.join(", ")
+}
+
+test "a file that needs the one large drive scatters no folder, and delays nothing urgent" {
+  top = each("", "home/")
+  files = backup_of(laptop + [("vm/disk", 90_000)], top)
+  expect layout_of(files, small_drives_and_big(), first: ["{top}work"]).folders(files)
+    == "1 S1!: {top}music/ {top}work/, 2 S2: {top}photos/, 3 BIG: {top}vm/"
+}
+
+test "a file that needs the one large drive scatters no folder when nothing is urgent" {
+  files = backup_of(laptop + [("vm/disk", 90_000)])
+  expect layout_of(files, small_drives_and_big()).folders(files)
+    == "1 S1: music/ work/, 2 S2: photos/, 3 BIG: vm/"
+}
+
+test "a file that needs the one drive with no file limit scatters no folder" {
+  files = backup_of(laptop + [("vm/disk", 50_000)])
+  limited = List.filled_by(6, at => drive("F{at + 1}", 60_000, max_file_size: 40_000))
+  expect layout_of(files, limited + [drive("EX", 61_000)], first: ["work"]).folders(files)
+    == "1 F1!: music/ work/, 2 F2: photos/, 3 EX: vm/"
+}
+
+test "a failed drive's replacements keep folders together, with what's urgent first" {
+  files = backup_of(laptop + [("vm/disk", 90_000)])
+  var layout = layout_of(files, [drive("ALL", 200_000)], first: ["work"])
+  layout.report(0, :failed)
+  layout.replace_failed(files, needed_first(files, ["work"]), small_drives_and_big())
+  expect layout.folders(files) == "2 S1!: music/ work/, 3 S2: photos/, 4 BIG: vm/"
+}
+
+test "the urgent drive is first when there's none to spare" {
+  files = backup_of([("vm/disk", 90_000), ("work/tax", 20_000)])
+  stock = [drive("BIG", 100_000), drive("S1", 60_000)]
+  expect layout_of(files, stock, first: ["work"]).folders(files) == "1 S1!: work/, 2 BIG: vm/"
 }
