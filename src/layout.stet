@@ -45,8 +45,18 @@ spec fn active_copies(drives: [AssignedDrive], file: Int, byte: Int) -> Int {
   })
 }
 
+// Whether the drives that are needed first come before all the others.
+spec fn is_urgent_first(drives: [AssignedDrive]) -> Bool {
+  every later in 0..drives.size {
+    every earlier in 0..later {
+      if drives[later].is_needed_first { drives[earlier].is_needed_first }
+    }
+  }
+}
+
 pub fn Layout.new(items: [Item], stock: [Drive]) -> Layout {
   spec pieces = items.map(item => item.piece)
+  claim if succeeds { is_urgent_first(result.drives) }
   claim if succeeds { planner.is_plan_for(loads_of(result.drives), pieces, stock) }
   claim if succeeds {
     every file: Int {
@@ -60,6 +70,15 @@ pub fn Layout.new(items: [Item], stock: [Drive]) -> Layout {
 }
 
 fn assign(items: [Item], stock: [Drive]) -> List<AssignedDrive> {
+  // A drive is marked just when it holds some of an urgent file.
+  claim if succeeds {
+    every drive in result {
+      drive.is_needed_first == any piece in drive.load.pieces {
+        any item in items { item.is_first and item.piece.file == piece.file }
+      }
+    }
+  }
+
   first_files = Set.of(items.filter(item => item.is_first).map(item => item.piece.file))
   planner.plan(items, stock).map(load => {
     AssignedDrive { load, is_needed_first: load.pieces.any(piece => first_files.has(piece.file)) }
@@ -103,6 +122,8 @@ pub fn Layout.replace_failed(edit self, files: [BackupFile], is_first: [Bool], s
   claim if succeeds {
     every drive in @drives { drive.status is not :failed }
   }
+
+  claim if succeeds { is_urgent_first(@drives[(old @drives).size..]) }
 
   // A whole file stays whole if any drive in stock can hold it.
   claim if succeeds {

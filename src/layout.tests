@@ -1,3 +1,4 @@
+import random { Rng }
 import ./contents { Content }
 import ./paths { TreePath }
 import ./samples { drive }
@@ -121,4 +122,94 @@ test "the urgent drive is first when there's none to spare" {
   files = backup_of([("vm/disk", 90_000), ("work/tax", 20_000)])
   stock = [drive("BIG", 100_000), drive("S1", 60_000)]
   expect layout_of(files, stock, first: ["work"]).folders(files) == "1 S1!: work/, 2 BIG: vm/"
+}
+
+// A backup with folders up to three deep, and a mark for each file that's needed first.
+data Sample { files: List<BackupFile>, is_first: List<Bool> }
+
+// Most files are small, and a few have up to `largest` bytes.
+fn Sample.draw(edit rng: Rng, most_files: Int, top_folders: Int, largest: Int) -> Sample {
+  var sizes = List<(Text, Int)>()
+  for file in 0..=rng.below(most_files) {
+    var folder = ""
+    for level in 0..rng.below(4) {
+      folder.add("{rng.below(if level == 0 { top_folders } else { 2 })}/")
+    }
+
+    sizes.push(("{folder}f{file}", rng.below(if rng.below(8) == 0 { largest } else { 15_000 })))
+  }
+
+  files = backup_of(sizes.map(((path, size)) => (path[..], size)))
+  urgent_tenths = rng.below(4)
+  Sample { files, is_first: files.map(_ => rng.below(10) < urgent_tenths) }
+}
+
+fn Sample.layout(self, stock: [Drive]) -> Layout {
+  urgent = @files_where(file => @is_first[file])
+  layout_of(@files, stock, first: urgent.filter_map(file => TreePath.of(@files[file].path)))
+}
+
+fn Sample.files_where(self, is_wanted: fn(Int) -> Bool) -> List<Int> {
+  List.filled_by(@files.size, file => Int(file)).filter(is_wanted)
+}
+
+// The urgent files, and the remaining files of each folder that's `depth` levels down. The files
+// that are directly in a folder above those are a group too.
+fn Sample.groups(self, depth: Int) -> List<List<Int>> {
+  @files_where(_ => true)
+    .group_by(file => {
+      if @is_first[file] { return "urgent" }
+      names = @files[file].path.split('/').list()
+      names.first_items(min(depth, names.size - 1)).join("/")
+    })
+    .values()
+}
+
+fn Sample.space_for(self, group: [Int], block_size: Int) -> Int {
+  group.sum(file => @files[file].content.size.round_up(block_size))
+}
+
+fn Sample.largest_in(self, group: [Int]) -> Int {
+  group.map(file => @files[file].content.size).max() else panic("a group has a file")
+}
+
+fn Layout.drives_with(self, group: [Int]) -> Int {
+  @drives.count(assigned => assigned.load.pieces.any(piece => group.has(piece.file)))
+}
+
+test "groups that could each have a drive to themselves are never divided" (seed: u64) {
+  var rng = random.new(seed)
+  for depth in 1..=3 {
+    sample = Sample.draw(edit rng, most_files: 20, top_folders: 4, largest: 100_000)
+    var stock = List.filled_by(rng.below(3), at => drive("other{at}", 1 + rng.below(200_000)))
+    for at, group in sample.groups(depth) {
+      block_size = [1, 1000, 4096][rng.below(3)]
+      capacity = sample.space_for(group, block_size) + [0, 1, 30_000][rng.below(3)]
+      limit = [max(sample.largest_in(group), 2048), 1 << 40][rng.below(2)]
+      stock.push(drive("D{at}", max(capacity, 1), block_size, limit))
+    }
+
+    rng.shuffle(edit stock)
+    layout = sample.layout(stock)
+    for group in sample.groups(depth) { expect layout.drives_with(group) == 1 }
+  }
+}
+
+test "with drives to spare, nothing is divided that one of them could hold" (seed: u64) {
+  var rng = random.new(seed)
+  sample = Sample.draw(edit rng, most_files: 60, top_folders: 30, largest: 130_000)
+
+  // A file of over 40,000 bytes needs a large drive, and one of over 100,000 is split.
+  sizes = sample.files.map(file => file.content.size)
+  large =
+    List.filled_by(sizes.count(size => 40_000 < size <= 100_000), at => drive("L{at}", 100_000))
+  small =
+    List.filled_by(sizes.sum() / 30_000 + 3, at => drive("S{at}", 60_000, max_file_size: 40_000))
+  layout = sample.layout(large + small)
+  expect small.any(spare => layout.drives.all(assigned => assigned.load.drive != spare))
+  for group in [1, 2, 3].flat_map(depth => sample.groups(depth)) {
+    if sample.largest_in(group) <= 40_000 and sample.space_for(group, 1000) <= 60_000 {
+      expect layout.drives_with(group) == 1
+    }
+  }
 }
