@@ -10,6 +10,7 @@ None.
 4. Replacing a failed drive never changes what's on any other drive, verified or not.
 5. What comes off the drives, once rejoined, is exactly what I uploaded.
 6. No other customer can see or change my backups and restores.
+7. Among drives that are planned together, those that hold something urgent are numbered before those that don't, however tight the stock.
 
 ## Other rules
 Accounts

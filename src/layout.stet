@@ -70,6 +70,21 @@ pub fn Layout.new(items: [Item], stock: [Drive]) -> Layout {
 }
 
 fn assign(items: [Item], stock: [Drive]) -> List<AssignedDrive> {
+  spec pieces = items.map(item => item.piece)
+  claim if succeeds { planner.is_plan_for(loads_of(result), pieces, stock) }
+  claim if succeeds { is_urgent_first(result) }
+  claim if succeeds {
+    every drive in result { drive.status is :copying }
+  }
+
+  claim if succeeds {
+    every file: Int {
+      every byte: Int {
+        active_copies(result, file, byte) == copies(pieces, file, byte)
+      }
+    }
+  }
+
   // A drive is marked just when it holds some of an urgent file.
   claim if succeeds {
     every drive in result {
@@ -80,9 +95,11 @@ fn assign(items: [Item], stock: [Drive]) -> List<AssignedDrive> {
   }
 
   first_files = Set.of(items.filter(item => item.is_first).map(item => item.piece.file))
-  planner.plan(items, stock).map(load => {
+  drives = planner.plan(items, stock).map(load => {
     AssignedDrive { load, is_needed_first: load.pieces.any(piece => first_files.has(piece.file)) }
   })
+
+  drives.sorted_by(drive => not drive.is_needed_first)
 }
 
 pub fn AssignedDrive.has_failed(self) -> Bool { @status is :failed | :replaced }
