@@ -46,41 +46,52 @@ fn Guide.fits(self, start: Size, end: Size, drive: Drive, used: Size = 0) -> Boo
 
 // Returns the largest group that begins at `start` and that one drive has room for. `previous` is
 // the load that the last group went on.
-pub fn Guide.next_group(self, start: Size, packing: Packing, previous: Size?) -> Group {
+pub fn Guide.next_group(self, start: Size, edit packing: Packing, previous: Size?) -> Group {
   wave = @entries[start].wave
   var tried = start
   for scope in scopes_from(@entries, start) {
     end = start
       + @entries[start..].partition_point(entry => entry.wave == wave and scope.has(entry))
     if end == start + 1 { break }
-    if end != tried and @target_for(start, end, packing, previous) is some(target) {
+    if end != tried and @target_for(start, end, edit packing, previous) is some(target) {
       return Group { end, target }
     }
 
     tried = end
   }
 
-  Group { end: start + 1, target: @target_for(start, start + 1, packing, previous) else :anywhere }
+  Group {
+    end: start + 1,
+    target: @target_for(start, start + 1, edit packing, previous) else :anywhere,
+  }
 }
 
 // Prefers the previous load, and then any that's been started. A new drive is the smallest that
-// would finish the restore, or else the largest that holds the group.
-fn Guide.target_for(self, start: Size, end: Size, packing: Packing, previous: Size?) -> Target? {
-  Packing { loads, spares, .. } = packing
-  if previous is some(at) and @fits(start, end, loads[at].drive, loads[at].used) {
-    return :started(at)
+// would finish the restore, or else the roomiest that holds the group. The group may take the room
+// that's reserved for itself, but not for later entries.
+fn Guide.target_for(
+  self,
+  start: Size,
+  end: Size,
+  edit packing: Packing,
+  previous: Size?,
+) -> Target? {
+  packing.reservations.keep_from(end)
+  if previous is some(at) and @fits_on_load(start, end, packing, at) { return :started(at) }
+  for at in 0..packing.loads.size {
+    if @fits_on_load(start, end, packing, at) { return :started(at) }
   }
 
-  if loads.find_where(load => @fits(start, end, load.drive, load.used)) is some(at) {
-    return :started(at)
-  }
+  roomiest = try packing.roomiest_spare((drive, reserved) => @fits(start, end, drive, reserved))
+  last = try packing.spares.find_min_by(
+    drive => (not @fits(start, @entries.size, drive), drive.capacity)
+  )
+  :spare(if @fits(start, @entries.size, packing.spares[last]) { last } else { roomiest })
+}
 
-  best = try spares.find_min_by(drive => {
-    if not @fits(start, end, drive) { return (2, 0) }
-    if @fits(start, @entries.size, drive) { (0, Int(drive.capacity)) } else { (1, -drive.capacity) }
-  })
-
-  if @fits(start, end, spares[best]) { :spare(best) } else { none }
+fn Guide.fits_on_load(self, start: Size, end: Size, packing: Packing, at: Size) -> Bool {
+  load = packing.loads[at]
+  @fits(start, end, load.drive, load.used + packing.reserved_on_load(at))
 }
 
 // A folder with all that's below it, or just the files that are directly in it.

@@ -33,13 +33,13 @@ pub fn Load.new(take drive: Drive) -> Load { Load { drive } }
 
 pub fn Load.free(self) -> Int { @drive.capacity - @used }
 
-fn Load.has_room_for(self, piece: Piece) -> Bool {
-  piece.length() <= @drive.max_file_size and footprint(@drive, piece) <= @free()
+fn Load.has_room_for(self, piece: Piece, reserved: Size) -> Bool {
+  piece.length() <= @drive.max_file_size and footprint(@drive, piece) <= @free() - reserved
 }
 
 // The longest part of a file that there's room for, or 0 if there's room for none.
-fn Load.longest_part(self) -> Int {
-  room = @free() - @drive.rounded(instructions_bytes)
+fn Load.longest_part(self, reserved: Size) -> Int {
+  room = @free() - reserved - @drive.rounded(instructions_bytes)
   if room <= 0 {
     0
   } else {
@@ -47,13 +47,14 @@ fn Load.longest_part(self) -> Int {
   }
 }
 
-pub fn Load.accepts(self, piece: Piece, may_split: Bool) -> Bool {
-  @has_room_for(piece) or (may_split and 0 < @longest_part() < piece.length())
+// `reserved` is the room that has to stay free.
+pub fn Load.accepts(self, piece: Piece, may_split: Bool, reserved: Size = 0) -> Bool {
+  @has_room_for(piece, reserved) or (may_split and 0 < @longest_part(reserved) < piece.length())
 }
 
 // Adds as much of the piece as fits, and returns the rest.
-pub fn Load.add(edit self, piece: Piece, may_split: Bool) -> Piece? {
-  proved require @accepts(piece, may_split)
+pub fn Load.add(edit self, piece: Piece, may_split: Bool, reserved: Size = 0) -> Piece? {
+  proved require @accepts(piece, may_split, reserved)
   claim @drive == old @drive
   claim every file: Int {
     every byte: Int {
@@ -65,8 +66,8 @@ pub fn Load.add(edit self, piece: Piece, may_split: Bool) -> Piece? {
 
   claim if not may_split { result is none and @pieces == old @pieces + [piece] }
 
-  end = if may_split and not @has_room_for(piece) {
-    piece.start + @longest_part()
+  end = if may_split and not @has_room_for(piece, reserved) {
+    piece.start + @longest_part(reserved)
   } else {
     piece.end
   }

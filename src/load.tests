@@ -22,3 +22,11 @@ test "a part stops at the file limit or the last block, and leaves room for its 
   expect load.add(Piece { ..file, start: 4500 }, may_split: true) == Piece { ..file, start: 5500 }
   expect load.used == 12_000
 }
+
+test "neither a file nor a part takes room that's reserved" {
+  var load = empty_load()
+  file = Piece.whole(0, 4001)
+  expect load.accepts(file, may_split: false, reserved: 7500)
+  expect not load.accepts(file, may_split: false, reserved: 7501)
+  expect load.add(file, may_split: true, reserved: 7501) == Piece { ..file, start: 1000 }
+}

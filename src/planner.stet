@@ -5,6 +5,7 @@ import ./load { Load, copies_on, is_on }
 import ./packing { Packing }
 import ./paths
 import ./piece { Piece, copies }
+import ./reservations { Reservation }
 
 // A piece to place, with its file's path and whether the customer needs that first.
 pub data Item { piece: Piece, path: Str, is_first: Bool }
@@ -84,7 +85,12 @@ fn entry_for(item: Item, is_oversized: Bool, is_awkward: Bool, strategy: Strateg
   }
 }
 
-fn pack(entries: [Entry], stock: [Drive], keeps_groups: Bool) -> List<Load> {
+fn pack(
+  entries: [Entry],
+  stock: [Drive],
+  keeps_groups: Bool,
+  reservations: [Reservation] = [],
+) -> List<Load> {
   proved require marks_only_oversized(entries, stock)
   claim if succeeds {
     is_plan_for(result, entries.map(entry => entry.piece), stock)
@@ -92,7 +98,7 @@ fn pack(entries: [Entry], stock: [Drive], keeps_groups: Bool) -> List<Load> {
 
   spec pieces = entries.map(entry => entry.piece)
   guide = Guide(entries, stock)
-  var packing = Packing { spares: stock }, group_end = 0, preferred: Size? = none
+  var packing = Packing(stock, reservations), group_end = 0, preferred: Size? = none
   for at, entry in entries {
     invariant every file: Int {
       every byte: Int {
@@ -107,7 +113,7 @@ fn pack(entries: [Entry], stock: [Drive], keeps_groups: Bool) -> List<Load> {
     invariant every drive: Drive { packing.count_of(drive) == stock.count_of(drive) }
 
     if keeps_groups and at == group_end {
-      group = guide.next_group(at, packing, preferred)
+      group = guide.next_group(at, edit packing, preferred)
       group_end = group.end
       preferred = match group.target {
         :started(load) => load

@@ -47,6 +47,16 @@ test "a plan is found whenever there's a drive for each file" (
   expect loads.all(load => not load.pieces.is_empty())
 }
 
+test "earlier files, whole or split, leave the room that's reserved for a later one" {
+  stock = [drive("A", 20_000), drive("B", 15_000), drive("C", 15_000)]
+  entries = arrange(whole_files([each(5000, 21_000), 16_000]), stock, :by_folder)
+  expect pack(entries, stock, keeps_groups: true) fails :not_enough_drives
+
+  reservations = [Reservation { drive: 0, start: 1, bytes: 16_000 }]
+  last = pack(entries, stock, keeps_groups: true, reservations).last() else panic("it has a drive")
+  expect last.drive.serial == "A" and last.pieces == [Piece.whole(1, 16_000)]
+}
+
 // Describes a plan as in "A: a/1 a/2, B: b/1". A path that ends in "!" is needed first.
 fn places(files: [(Str, Int)], stock: [Drive]) -> Text {
   items = List.filled_by(files.size, file => {
