@@ -7,7 +7,14 @@ import ./piece { Piece }
 
 // A piece that's waiting for a drive. Entries are placed in order of wave, folder and rank. A
 // folder is "" or ends in a slash, so all that's below it comes together within a wave.
-pub data Entry { piece: Piece, is_oversized: Bool, wave: Int, folder: Str, rank: Int }
+pub data Entry {
+  piece: Piece,
+  is_oversized: Bool,
+  is_first: Bool,
+  wave: Int,
+  folder: Str,
+  rank: Int,
+}
 
 pub type Target = started(Size) | spare(Size) | anywhere
 
@@ -15,33 +22,55 @@ pub type Target = started(Size) | spare(Size) | anywhere
 pub data Group { end: Size, target: Target }
 
 // `totals` has, for each format of drive, the room that the entries before each position take.
-pub type Guide { entries: [Entry], totals: Map<(Int, Int), List<i128>> }
+// `least` counts each entry at its cheapest format, to rule out a full drive quickly.
+pub type Guide {
+  pub readonly entries: [Entry],
+  pub readonly stock: [Drive],
+  totals: Map<(Int, Int), List<i128>>,
+  least: List<i128>,
+}
 
 pub fn Guide.new(entries: [Entry], stock: [Drive]) -> Guide {
   var totals = Map<(Int, Int), List<i128>>()
+  var cheapest = List.filled(entries.size, too_large)
   for drive in stock {
     if totals.has(drive.format()) { continue }
-    var running: List<i128> = [0]
-    for at, entry in entries { running.push(running[at] + cost(drive, entry)) }
-    totals[drive.format()] = running
+    costs = entries.map(entry => cost(drive, entry))
+    for at, room in costs { cheapest[at] = min(cheapest[at], room) }
+    totals[drive.format()] = running_totals(costs)
   }
 
-  Guide { entries, totals }
+  Guide { entries, stock, totals, least: running_totals(cheapest) }
 }
+
+fn running_totals(costs: [i128]) -> List<i128> {
+  var running: List<i128> = List.filled(costs.size + 1, 0)
+  for at, room in costs { running[at + 1] = running[at] + room }
+  running
+}
+
+const too_large: i128 = max_capacity + 1
 
 // The room that all of an entry takes on one drive, or more than any has if it can't go there.
 fn cost(drive: Drive, entry: Entry) -> i128 {
   (length, limit) = (entry.piece.length(), drive.max_file_size)
   if length <= limit { return footprint(drive, entry.piece) }
-  if not entry.is_oversized { return max_capacity + 1 }
+  if not entry.is_oversized { return too_large }
   i128(length / limit) * drive.rounded(limit)
     + drive.rounded(length % limit)
     + i128(length.ceil_div(limit)) * drive.rounded(instructions_bytes)
 }
 
-fn Guide.fits(self, start: Size, end: Size, drive: Drive, used: Size = 0) -> Bool {
+pub fn Guide.least_room(self, start: Size, end: Size) -> i128 { @least[end] - @least[start] }
+
+pub fn Guide.room_for(self, start: Size, end: Size, drive: Drive) -> i128 {
   running = @totals.get(drive.format()) else panic("every format in stock has its totals")
-  running[end] - running[start] <= drive.capacity - used
+  running[end] - running[start]
+}
+
+pub inline fn Guide.fits(self, start: Size, end: Size, drive: Drive, used: Size = 0) -> Bool {
+  free = drive.capacity - used
+  @least_room(start, end) <= free and @room_for(start, end, drive) <= free
 }
 
 // Returns the largest group that begins at `start` and that one drive has room for. `previous` is
@@ -113,7 +142,7 @@ fn scopes_from(entries: [Entry], start: Size) -> List<Scope> {
   } else {
     earlier = entries[start - 1].folder
     if earlier == folder { return scopes }
-    while earlier.get(shared_bytes) == folder.get(shared_bytes) { shared_bytes += 1 }
+    shared_bytes = earlier.common_prefix(folder).size
   }
 
   for at in shared_bytes..folder.size {

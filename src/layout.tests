@@ -124,6 +124,34 @@ test "the urgent drive is first when there's none to spare" {
   expect layout_of(files, stock, first: ["work"]).folders(files) == "1 S1!: work/, 2 BIG: vm/"
 }
 
+test "a folder that needs the large drive gets it, though there are more folders than drives" {
+  small = ["a/1", "b/1", "c/1", "d/1", "e/1", "f/1", "g/1"].map(path => (path, 5000))
+  files = backup_of(small + [("photos/1", 49_000), ("photos/2", 49_000)])
+  expect layout_of(files, small_drives_and_big()).folders(files)
+    == "1 S1: a/ b/ c/ d/ e/ f/ g/, 2 BIG: photos/"
+}
+
+test "a folder gives up the large drive to a file, and is divided between its subfolders" {
+  films = ["films/x/1", "films/x/2", "films/y/1", "films/y/2"].map(path => (path, 24_000))
+  files = backup_of(laptop + films + [("vm/disk", 90_000)])
+  expect layout_of(files, small_drives_and_big(), first: ["work"]).folders(files)
+    == "1 S1!: music/ work/, 2 S2: films/x/, 3 S3: films/y/, 4 S4: photos/, 5 BIG: vm/"
+}
+
+test "files that have to share the one drive that takes them divide only their own folders" {
+  videos = [("u/raw", 45_000), ("u/notes", 30_000), ("v/raw", 45_000), ("v/notes", 30_000)]
+  files = backup_of(laptop + videos)
+  limited = List.filled_by(4, at => drive("F{at + 1}", 60_000, max_file_size: 40_000))
+  expect layout_of(files, limited + [drive("EX", 100_000)], first: ["work"]).folders(files)
+    == "1 F1!: music/ work/, 2 F2: photos/, 3 F3: u/ v/, 4 EX: u/ v/"
+}
+
+test "an urgent file that's split goes on as few drives as it can" {
+  files = backup_of([("iso/all", 110_000), ("vm/disk", 90_000)])
+  expect layout_of(files, small_drives_and_big(), first: ["iso"]).folders(files)
+    == "1 S1!: iso/, 2 S2!: iso/, 3 BIG: vm/"
+}
+
 // A backup with folders up to three deep, and a mark for each file that's needed first.
 data Sample { files: List<BackupFile>, is_first: List<Bool> }
 

@@ -6,14 +6,15 @@ import ./reservations { Reservation, Reservations }
 
 // The drives that have been started, in order, and the rest of the stock. A drive's origin is its
 // position in the stock, by which reservations know it.
-pub data Packing {
-  loads: List<Load> = [],
-  spares: List<Drive>,
+pub type Packing {
+  pub readonly loads: List<Load> = [],
+  pub readonly spares: List<Drive>,
   load_origins: List<Size> = [],
   spare_origins: List<Size>,
-  reservations: Reservations,
+  pub reservations: Reservations,
   cuts: Size = 0,
 }
+  claim @load_origins.size == @loads.size
 
 pub fn Packing.new(stock: [Drive], reservations: [Reservation]) -> Packing {
   Packing {

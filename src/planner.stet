@@ -1,11 +1,13 @@
 // Divides pieces among the drives in stock.
 import ./drive { Drive }
+import ./folder_tree { FolderTree, Scatter }
 import ./grouping { Entry, Guide }
 import ./load { Load, copies_on, is_on }
 import ./packing { Packing }
 import ./paths
 import ./piece { Piece, copies }
 import ./reservations { Reservation }
+import ./reserving { Policy }
 
 // A piece to place, with its file's path and whether the customer needs that first.
 pub data Item { piece: Piece, path: Str, is_first: Bool }
@@ -45,12 +47,64 @@ type Strategy = by_folder | awkward_then_by_folder | by_size
 pub fn plan(items: [Item], stock: [Drive]) -> List<Load> {
   claim if succeeds { is_plan_for(result, items.map(item => item.piece), stock) }
 
+  // Looking for a tidier plan never costs the customer the one that was found.
+  claim if pack_unreserved returned _ { succeeds }
+
   drives = stock.sorted_by(drive => -drive.capacity)
-  pack(arrange(items, drives, :by_folder), drives, keeps_groups: true) catch _ {
-    pack(arrange(items, drives, :awkward_then_by_folder), drives, keeps_groups: true) catch _ {
-      pack(arrange(items, drives, :by_size), drives, keeps_groups: false)
+  entries = arrange(items, drives, :by_folder)
+  guide = Guide(entries, drives)
+  tree = FolderTree(guide)
+  (strategy, loads) = pack_unreserved(items, guide) catch refusal {
+    rescued = improve(tree, [])
+    if rescued.is_empty() { fail refusal }
+    return rescued
+  }
+
+  if strategy is :by_folder and tree.scatter(loads).divided.is_empty() { return loads }
+  improve(tree, loads)
+}
+
+// Returns the first strategy that works, and its plan. The guide is for `by_folder`.
+fn pack_unreserved(items: [Item], guide: Guide) -> (Strategy, List<Load>) {
+  spec pieces = items.map(item => item.piece)
+  proved require marks_only_oversized(guide.entries, guide.stock)
+  proved require is_permutation(guide.entries.map(entry => entry.piece), pieces)
+  claim if succeeds { is_plan_for(result.1, pieces, guide.stock) }
+
+  (:by_folder, pack(guide, keeps_groups: true)) catch _ {
+    pack_by(:awkward_then_by_folder, items, guide.stock) catch _ {
+      pack_by(:by_size, items, guide.stock)
     }
   }
+}
+
+fn pack_by(strategy: Strategy, items: [Item], stock: [Drive]) -> (Strategy, List<Load>) {
+  claim if succeeds { is_plan_for(result.1, items.map(item => item.piece), stock) }
+
+  entries = arrange(items, stock, strategy)
+  (strategy, pack(Guide(entries, stock), keeps_groups: strategy is not :by_size))
+}
+
+// Packs by folder under each policy's reservations, until nothing is divided that a drive could
+// hold. A plan only gives way to one that's less scattered. An empty list stands for no plan.
+fn improve(tree: FolderTree, start: [Load]) -> List<Load> {
+  proved require marks_only_oversized(tree.guide.entries, tree.guide.stock)
+  spec pieces = tree.guide.entries.map(entry => entry.piece)
+  claim result == start or is_plan_for(result, pieces, tree.guide.stock)
+
+  var best = copy start
+  for policy in Policy.all {
+    invariant best == start or is_plan_for(best, pieces, tree.guide.stock)
+
+    reservations = policy.reserve(tree, best)
+    if reservations.is_empty() { continue }
+    loads = pack(tree.guide, keeps_groups: true, reservations) catch _ { continue }
+    scatter = tree.scatter(loads)
+    if best.is_empty() or scatter < tree.scatter(best) { best = loads }
+    if scatter.divided.is_empty() { break }
+  }
+
+  best
 }
 
 spec fn marks_only_oversized(entries: [Entry], stock: [Drive]) -> Bool {
@@ -75,7 +129,7 @@ fn arrange(items: [Item], stock: [Drive], strategy: Strategy) -> List<Entry> {
 fn entry_for(item: Item, is_oversized: Bool, is_awkward: Bool, strategy: Strategy) -> Entry {
   Item { piece, path, is_first } = item
   wave = if is_first { 0 } else { 2 }
-  loose = Entry { piece, is_oversized, wave, folder: "", rank: -piece.length() }
+  loose = Entry { piece, is_oversized, is_first, wave, folder: "", rank: -piece.length() }
   match strategy {
     :by_size => Entry { ..loose, wave: if is_oversized { 1 } else { 0 } }  // Parts fill the gaps.
     :awkward_then_by_folder if is_awkward and not is_oversized => loose
@@ -85,19 +139,12 @@ fn entry_for(item: Item, is_oversized: Bool, is_awkward: Bool, strategy: Strateg
   }
 }
 
-fn pack(
-  entries: [Entry],
-  stock: [Drive],
-  keeps_groups: Bool,
-  reservations: [Reservation] = [],
-) -> List<Load> {
-  proved require marks_only_oversized(entries, stock)
-  claim if succeeds {
-    is_plan_for(result, entries.map(entry => entry.piece), stock)
-  }
+fn pack(guide: Guide, keeps_groups: Bool, reservations: [Reservation] = []) -> List<Load> {
+  proved require marks_only_oversized(guide.entries, guide.stock)
+  spec pieces = guide.entries.map(entry => entry.piece)
+  claim if succeeds { is_plan_for(result, pieces, guide.stock) }
 
-  spec pieces = entries.map(entry => entry.piece)
-  guide = Guide(entries, stock)
+  (entries, stock) = (guide.entries, guide.stock)
   var packing = Packing(stock, reservations), group_end = 0, preferred: Size? = none
   for at, entry in entries {
     invariant every file: Int {

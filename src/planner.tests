@@ -50,10 +50,11 @@ test "a plan is found whenever there's a drive for each file" (
 test "earlier files, whole or split, leave the room that's reserved for a later one" {
   stock = [drive("A", 20_000), drive("B", 15_000), drive("C", 15_000)]
   entries = arrange(whole_files([each(5000, 21_000), 16_000]), stock, :by_folder)
-  expect pack(entries, stock, keeps_groups: true) fails :not_enough_drives
+  guide = Guide(entries, stock)
+  expect pack(guide, keeps_groups: true) fails :not_enough_drives
 
   reservations = [Reservation { drive: 0, start: 1, bytes: 16_000 }]
-  last = pack(entries, stock, keeps_groups: true, reservations).last() else panic("it has a drive")
+  last = pack(guide, keeps_groups: true, reservations).last() else panic("it has a drive")
   expect last.drive.serial == "A" and last.pieces == [Piece.whole(1, 16_000)]
 }
 

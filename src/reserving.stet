@@ -1,0 +1,77 @@
+// Decides what room to reserve, so that no folder takes a drive that a later one can't do without.
+// Like the guide's choices, these can make a plan untidy, but never wrong.
+import ./folder_tree { Branch, FolderTree }
+import ./load { Load }
+import ./reservations { Reservation }
+
+pub type Policy = choosy_groups | choosy_files_in_place | all_files_in_place
+
+// Returns no reservations if the policy can't be followed. `best` is the best plan so far, and is
+// empty if there's none.
+pub fn Policy.reserve(self, tree: FolderTree, best: [Load]) -> List<Reservation> {
+  match self {
+    :choosy_groups => share_drives(tree)
+    :choosy_files_in_place => keep_in_place(tree, best, file => tree.is_choosy(file))
+    :all_files_in_place => keep_in_place(tree, best, _ => true)
+  }
+}
+
+fn reservation(tree: FolderTree, branch: Branch, drive: Size) -> Reservation {
+  bytes = tree.guide.room_for(branch.start, branch.end, tree.guide.stock[drive])
+  Reservation { drive, start: branch.start, bytes: Size(bytes) }
+}
+
+// Gives each choosy group room on the smallest drive that has it, or else divides the group.
+fn share_drives(tree: FolderTree) -> List<Reservation> {
+  var reservations = List<Reservation>(), waiting = choosiest_last(tree, tree.groups)
+  var reserved: List<Size> = List.filled(tree.guide.stock.size, 0)
+  while waiting.pop() is some(branch) {
+    if smallest_with_room(tree, branch, reserved) is some(drive) {
+      made = reservation(tree, branch, drive)
+      reserved[drive] += made.bytes
+      reservations.push(made)
+    } else if branch.is_divisible() {
+      waiting.append(choosiest_last(tree, tree.divide(branch)))
+    } else {
+      return []
+    }
+  }
+
+  reservations
+}
+
+// A choosy file counts for more than a folder's size, since it can't be divided.
+fn choosiest_last(tree: FolderTree, branches: [Branch]) -> List<Branch> {
+  branches
+    .filter(branch => tree.is_choosy(branch))
+    .map(branch => {
+      file = tree.largest_file(branch)
+      (branch, if tree.is_choosy(file) { tree.least_room(file) } else { 0 })
+    })
+    .sorted_by(((branch, file_room)) => (file_room, tree.least_room(branch)))
+    .map(((branch, _)) => branch)
+}
+
+fn smallest_with_room(tree: FolderTree, branch: Branch, reserved: [Size]) -> Size? {
+  for drive in reverse 0..reserved.size {
+    if tree.fits(branch, drive, reserved[drive]) { return drive }
+  }
+
+  none
+}
+
+// Keeps the room that files have in a plan. Each can then fall back on it, while a divided folder
+// moves to any drive that has room for all of it.
+fn keep_in_place(
+  tree: FolderTree,
+  loads: [Load],
+  is_kept: fn(Branch) -> Bool,
+) -> List<Reservation> {
+  var reservations = List<Reservation>()
+  for at, drives in tree.homes(loads) {
+    file = Branch { start: at, end: at + 1 }
+    if drives is [drive] and is_kept(file) { reservations.push(reservation(tree, file, drive)) }
+  }
+
+  reservations
+}
