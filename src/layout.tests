@@ -152,6 +152,13 @@ test "an urgent file that's split goes on as few drives as it can" {
     == "1 S1!: iso/, 2 S2!: iso/, 3 BIG: vm/"
 }
 
+test "a folder takes a larger drive, to leave another the only one whose blocks suit it" {
+  odd_sizes = ["c/1", "c/2", "c/3"].map(path => (path, 4100))
+  files = backup_of(odd_sizes + [("a/1", 5000), ("b/1", 8000), ("b/2", 8000)])
+  stock = [drive("COARSE", 16_384, block_size: 4096), drive("FINE", 16_000), drive("S", 5000)]
+  expect layout_of(files, stock).folders(files) == "1 S: a/, 2 COARSE: b/, 3 FINE: c/"
+}
+
 // A backup with folders up to three deep, and a mark for each file that's needed first.
 data Sample { files: List<BackupFile>, is_first: List<Bool> }
 
@@ -207,7 +214,8 @@ fn Layout.drives_with(self, group: [Int]) -> Int {
 
 test "groups that could each have a drive to themselves are never divided" (seed: u64) {
   var rng = random.new(seed)
-  for depth in 1..=3 {
+  for round in 0..30 {
+    depth = 1 + round % 3
     sample = Sample.draw(edit rng, most_files: 20, top_folders: 4, largest: 100_000)
     var stock = List.filled_by(rng.below(3), at => drive("other{at}", 1 + rng.below(200_000)))
     for at, group in sample.groups(depth) {

@@ -2,15 +2,18 @@
 // Like the guide's choices, these can make a plan untidy, but never wrong.
 import ./folder_tree { Branch, FolderTree }
 import ./load { Load }
+import ./matching
 import ./reservations { Reservation }
 
-pub type Policy = choosy_groups | choosy_files_in_place | all_files_in_place
+// They're tried in this order. Something is choosy if not every drive in stock could hold it.
+pub type Policy = choosy_groups | own_drives | choosy_files_in_place | all_files_in_place
 
 // Returns no reservations if the policy can't be followed. `best` is the best plan so far, and is
 // empty if there's none.
 pub fn Policy.reserve(self, tree: FolderTree, best: [Load]) -> List<Reservation> {
   match self {
     :choosy_groups => share_drives(tree)
+    :own_drives => give_own_drives(tree)
     :choosy_files_in_place => keep_in_place(tree, best, file => tree.is_choosy(file))
     :all_files_in_place => keep_in_place(tree, best, _ => true)
   }
@@ -58,6 +61,17 @@ fn smallest_with_room(tree: FolderTree, branch: Branch, reserved: [Size]) -> Siz
   }
 
   none
+}
+
+// Groups still end up sharing drives where there's room, since none has to use its reservation.
+fn give_own_drives(tree: FolderTree) -> List<Reservation> {
+  owners = matching.own_drives(tree) else return []
+  var reservations = List<Reservation>()
+  for drive, owner in owners {
+    if owner is some(branch) { reservations.push(reservation(tree, branch, drive)) }
+  }
+
+  reservations
 }
 
 // Keeps the room that files have in a plan. Each can then fall back on it, while a divided folder
