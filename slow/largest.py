@@ -59,10 +59,10 @@ def many_files(admin, ann):
     def upload(number):
         call(ann, "PUT", f"/backups/{backup}/files/{path_of(number)}", b"x" * 100)
 
-    def add_drive(number, blocks):
+    def add_drive(number, blocks, formats=32):
         call(admin, "POST", "/drives", {
             "serial": f"D{number}", "capacity": blocks * 4096 + 999, "block_size": 4096,
-            "max_file_size": 4096 + number % 32,
+            "max_file_size": 4096 + number % formats,
         })
 
     with timed(f"upload {FILES} files"), ThreadPoolExecutor(16) as pool:
@@ -91,6 +91,15 @@ def many_files(admin, ann):
     with timed("download that drive"):
         assert len(send(admin, "GET", f"{restore}/drives/1/archive").read()) > FILES * 3000
     call(admin, "DELETE", restore)
+
+    call(ann, "PUT", f"/backups/{backup}/files/{path_of(FILES - 2)}", MEBIBYTE)
+    call(admin, "POST", "/drives", {"serial": "only", "capacity": len(MEBIBYTE), "block_size": 1})
+    for number in range(DRIVES - 1):
+        add_drive(number, 1 + number % 250, formats=31)
+    with timed(f"plan it on {DRIVES} mixed drives, where a file needs the largest"):
+        reply = call(ann, "POST", "/restores", request)
+        assert [drive["number"] for drive in reply["drives"] if drive["needed_first"]] == [1]
+    call(admin, "DELETE", "/restores/" + reply["id"])
     call(ann, "DELETE", f"/backups/{backup}")
 
 

@@ -112,6 +112,32 @@ test "a failed drive is replaced, and the restore is ready once every drive pass
   })
 }
 
+test "a stock with one large drive sends what's urgent first, in a plan or a replacement" {
+  is_replacement = each(false, true)
+  with_server(() => {
+    (admin, ann) = (log_in("admin"), sign_up("ann"))
+    backup = backup_of(ann, [("vm/disk", 14_000), ("work/letter", 1000), ("work/tax", 6000)])
+    var id = ""
+    if is_replacement {
+      _ = add_drive(admin, "ALL", 30_000)
+      id = request_restore(ann, backup, first: ["work"]).text_at("id")
+    }
+
+    _ = add_drive(stock_up(["A", "B"]), "BIG", 15_000)
+    if is_replacement {
+      _ = verify(admin, id, 1, "failed")
+    } else {
+      id = request_restore(ann, backup, first: ["work"]).text_at("id")
+    }
+
+    (restore, at) = (ann.get("/restores/{id}"), if is_replacement { 1 } else { 0 })
+    expect statuses(admin, id).ends_with(" A copying, BIG copying")
+    expect restore.int_at("drives.{at}.used") == 7000
+    expect restore.json_at("drives.{at}.needed_first") == "true"
+    expect restore.json_at("drives.{at + 1}.needed_first") == "false"
+  })
+}
+
 test "a failure is kept when the stock is empty, and a repaired drive can replace itself" {
   with_server(() => {
     admin = stock_up(["A", "B"])
