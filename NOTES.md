@@ -11,6 +11,8 @@ None.
 5. What comes off the drives, once rejoined, is exactly what I uploaded.
 6. No other customer can see or change my backups and restores.
 7. Among drives that are planned together, those that hold something urgent are numbered before those that don't, however tight the stock.
+8. With drives to spare, a file that needs a particular drive doesn't scatter my other folders or my urgent files.
+9. Keeping folders together, or urgent files first, never gets my restore or a replacement refused.
 
 ## Other rules
 Accounts
@@ -28,7 +30,9 @@ Planning
 - A restore that the stock can't hold is refused with 409, and reserves nothing. The search is greedy, so it may refuse a very tight fit that does exist.
 - Whatever is listed in `first` is restored, even if `paths` leaves it out. A path that names nothing is refused.
 - What's needed first goes on the lowest-numbered drives, even if that parts it from its folder. Otherwise, a folder that fits on one drive gets a new drive sooner than be divided.
-- If the stock is too tight for those two, folders give way, and then the order. `needed_first` always marks the drives that hold something urgent.
+- If the stock is too tight for those two, folders are divided, and then the urgent files spread over more drives. `needed_first` always marks the drives that hold something urgent.
+- The stock is never too tight if the urgent files together, and the remaining files of each top-level folder, could each have a drive to themselves. Files outside any folder count as one folder.
+- The same goes at any depth: if the urgent files and each folder at that depth could have a drive each, none of them is divided. The files that are directly in a folder higher up count as one folder.
 - Each part of a split file sets aside 2,048 bytes, rounded up to blocks, for its instructions. So a drive's `used` can be a little more than is written, and its `max_file_size` has to be at least 2,048. A plan makes at most 100,000 cuts.
 
 Drives

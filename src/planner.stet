@@ -60,6 +60,7 @@ pub fn plan(items: [Item], stock: [Drive]) -> List<Load> {
     return rescued
   }
 
+  // The other strategies also scatter what's too large for one drive, which `divided` leaves out.
   if strategy is :by_folder and tree.scatter(loads).divided.is_empty() { return loads }
   improve(tree, loads)
 }
