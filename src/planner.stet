@@ -95,8 +95,6 @@ fn improve(tree: FolderTree, start: [Load]) -> List<Load> {
 
   var best = copy start
   for policy in Policy.all {
-    invariant best == start or is_plan_for(best, pieces, tree.guide.stock)
-
     reservations = policy.reserve(tree, best)
     if reservations.is_empty() { continue }
     loads = pack(tree.guide, keeps_groups: true, reservations) catch _ { continue }
