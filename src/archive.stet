@@ -19,7 +19,10 @@ pub fn add_routes(edit router: http.Router<Text>) {
   })
 }
 
-data Archive { serial: Text, modified: Moment, pieces: List<(Piece, BackupFile)> }
+// Pieces of one file that come together on the drive: either the whole file, or some parts.
+data Run { file: BackupFile, pieces: List<Piece> }
+
+data Archive { serial: Text, modified: Moment, runs: List<Run> }
 
 fn download(
   technician: Staff<Text>,
@@ -42,46 +45,69 @@ fn archive_of(state: State, restore: Restore, number: Int) -> Archive {
   Archive {
     serial: assigned.load.drive.serial,
     modified: restore.requested_at,
-    pieces: assigned.load.pieces.map(piece => (piece, files[piece.file])),
+    runs: assigned.load.pieces
+      .chunks_by(piece => piece.file)
+      .map(pieces => { Run { file: files[pieces[0].file], pieces } }),
   }
 }
 
+// The checksums come last, so an archive that stops at a damaged file can't be verified.
 fn Archive.write(self, edit to: BodyWriter) {
   var checksums = "", explained = Set<Size>()
-  for (piece, file) in @pieces {
-    if not piece.is_whole() and not explained.has(piece.file) {
-      explained.add(piece.file)
-      name = "{@serial}/{on_drive.instructions_name(piece.file)}"
-      text = on_drive.instructions(file)
-      @write_text(edit to, name, text)
-      checksums.add("{codec.hex(sha256.sha256(text))}  {name}\n")
+  for run in @runs {
+    (content, first) = (run.file.content, run.pieces[0])
+    if first.is_whole() {
+      name = on_drive.piece_name(first, run.file.path)
+      checksums += @write_file(edit to, name, content.size, body => {
+        content.read(chunk => body.add(chunk))
+        content.sha256
+      })
+
+      continue
     }
 
-    name = "{@serial}/{on_drive.piece_name(piece, file.path)}"
-    checksum = @write_piece(edit to, name, piece, file)
-    checksums.add("{checksum}  {name}\n")
+    if not explained.has(first.file) {
+      explained.add(first.file)
+      checksums += @write_instructions(edit to, first.file, run.file)
+    }
+
+    content.read_parts(
+      content.read_spans(),
+      reader => for part in run.pieces {
+        name = on_drive.piece_name(part, run.file.path)
+        checksums += @write_file(edit to, name, part.length(), body => {
+          reader.read(part.start, part.end, chunk => body.add(chunk))
+        })
+      },
+    )
   }
 
-  @write_text(edit to, "{@serial}.sha256", checksums)
+  to.add(tar_format.header("{@serial}.sha256", checksums.size, @modified))
+  for chunk in checksums.bytes.chunks(1 << 16) { to.add(chunk) }
+  to.add(tar_format.padding(checksums.size))
   to.add(tar_format.end_marker)
 }
 
-fn Archive.write_text(self, edit to: BodyWriter, name: Str, text: Str) {
-  to.add(tar_format.header(name, text.size, @modified))
-  for chunk in text.bytes.chunks(1 << 16) { to.add(chunk) }
-  to.add(tar_format.padding(text.size))
+fn Archive.write_instructions(self, edit to: BodyWriter, position: Size, file: BackupFile) -> Text {
+  text = on_drive.instructions(file)
+  @write_file(edit to, on_drive.instructions_name(position), text.size, body => {
+    body.add(text)
+    codec.hex(sha256.sha256(text))
+  })
 }
 
-// Returns the piece's checksum.
-fn Archive.write_piece(
+// Writes one of the drive's files, and returns its line for the list of checksums. `fill` adds its
+// bytes, and returns their SHA-256.
+fn Archive.write_file<E>(
   self,
   edit to: BodyWriter,
   name: Str,
-  piece: Piece,
-  file: BackupFile,
+  size: Size,
+  fill: fn(edit BodyWriter) -> Text fails E,
 ) -> Text {
-  to.add(tar_format.header(name, piece.length(), @modified))
-  checksum = file.content.read(piece.start, piece.length(), chunk => to.add(chunk))
-  to.add(tar_format.padding(piece.length()))
-  checksum
+  path = "{@serial}/{name}"
+  to.add(tar_format.header(path, size, @modified))
+  checksum = fill(edit to)
+  to.add(tar_format.padding(size))
+  "{checksum}  {path}\n"
 }

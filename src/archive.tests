@@ -140,3 +140,22 @@ test "a file that's been damaged on the server isn't sent as if it were good" {
     expect ann.get("/backups/{backup}/files/letter").status() == 500
   })
 }
+
+fn damage_stored_byte(at: Size) {
+  scenarios.main_host().edit_disk(disk => {
+    for name in disk.files.keys() {
+      if name.contains("contents/") and edit disk.files.get(name) is some(bytes) { bytes[at] ^= 1 }
+    }
+  })
+}
+
+test "a part that has been damaged on the server isn't sent as if it were good" {
+  with_server(() => {
+    (admin, ann) = (log_in("admin"), sign_up("ann"))
+    for serial in ["A", "B"] { _ = add_drive(admin, serial, 12_000) }
+    id = request_restore(ann, backup_of(ann, [("film", 15_001)])).text_at("id")
+    (at, number) = each((0, 1), (8999, 1), (9000, 2), (15_000, 2))
+    damage_stored_byte(at)
+    expect admin.get("/restores/{id}/drives/{number}/archive").status() == 500
+  })
+}

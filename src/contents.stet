@@ -6,6 +6,7 @@ import error
 import io
 import settings
 import sha256 { Sha256 }
+import ./spans { Spans }
 
 pub const max_file_bytes = 1 << 44
 pub type FileSize = Int where 0 <= it <= max_file_bytes
@@ -38,33 +39,88 @@ pub fn save(id: Str, source: fn() -> List<u8>? fails error.Error) -> Content {
   Content { id, size: hash.size(), sha256: codec.hex(hash.digest()) }
 }
 
-// Passes exactly these bytes to `add`, and returns their checksum. If they're the whole file and
-// it's been damaged here, this fails at the end, so that nobody blames their own drive.
-pub fn Content.read(
-  self,
-  start: FileSize,
-  length: FileSize,
-  add: fn([u8]) fails error.Error,
-) -> Text {
-  require start + length <= @size
-
+fn Content.open(self) -> io.File {
   file = io.open(path_of(@id))
-  if file.size() != @size {
-    fail error.other("the stored content {@id} has the wrong size")
-  }
+  if file.size() != @size { fail damaged(@id) }
+  file
+}
 
+fn damaged(id: Str) -> error.Error { error.other("the stored content {id} is damaged") }
+
+// Passes the whole file to `add`. If it's been damaged here, this fails at the end, so that nobody
+// blames their own drive.
+pub fn Content.read(self, add: fn([u8]) fails error.Error) {
   var hash = Sha256.new()
-  file.read_with(start, length, chunk => {
+  @open().read_with(0, @size, chunk => {
     hash.add(chunk)
     add(chunk)
   })
 
-  checksum = codec.hex(hash.digest())
-  if length == @size and checksum != @sha256 {
-    fail error.other("the stored content {@id} is damaged")
+  if codec.hex(hash.digest()) != @sha256 { fail damaged(@id) }
+}
+
+// Works out the spans from the stored bytes, and fails if those aren't what was uploaded.
+pub fn Content.read_spans(self) -> Spans {
+  var spans = Spans()
+  @read(chunk => spans.add(chunk))
+  spans
+}
+
+// Lends `work` a reader for parts of the file. If a span that they touch has been damaged, this
+// fails, though perhaps only at the end.
+pub fn Content.read_parts<E>(self, spans: Spans, work: fn(edit PartReader) fails E) {
+  require spans.size == @size
+
+  var reader = PartReader { id: @id, file: @open(), spans, seen: Spans(spans.span_bytes) }
+  work(edit reader)
+  reader.check()
+}
+
+// `seen` has what's been read since the offset `start`, where a span begins. Parts that follow one
+// another share a check, so that a span is read once however many parts it has.
+pub type PartReader { id: Str, file: io.File, spans: read Spans, start: Size = 0, seen: Spans }
+
+// Passes the bytes from `start` up to `end` to `add`, and returns their SHA-256.
+pub fn PartReader.read(
+  edit self,
+  start: FileSize,
+  end: FileSize,
+  add: fn([u8]) fails error.Error,
+) -> Text {
+  require start <= end <= @spans.size
+
+  if start != @position() {
+    @check()
+    @start = start - start % @spans.span_bytes
+    @seen = Spans(@spans.span_bytes)
+    @read_up_to(start, _ => {})
   }
 
-  checksum
+  var hash = Sha256.new()
+  @read_up_to(end, chunk => {
+    hash.add(chunk)
+    add(chunk)
+  })
+
+  codec.hex(hash.digest())
+}
+
+fn PartReader.position(self) -> Size { @start + @seen.size }
+
+fn PartReader.read_up_to(edit self, end: Size, add: fn([u8]) fails error.Error) {
+  from = @position()
+  @file.read_with(from, end - from, chunk => {
+    @seen.add(chunk)
+    add(chunk)
+  })
+
+  if @position() != end { fail damaged(@id) }
+}
+
+// Reads to the end of the span, and fails unless all that's been read is what was uploaded.
+fn PartReader.check(edit self) {
+  @read_up_to(min(@position().round_up(@spans.span_bytes), @spans.size), _ => {})
+  if not @spans.has_at(@start, @seen) { fail damaged(@id) }
 }
 
 pub fn remove(ids: [Text]) {

@@ -85,7 +85,7 @@ fn download(
   name = rest.text.cut_last('/').1 else rest.text
   out.send_with(http.download(name, []), to => {
     to.set_length(content.size)
-    _ = content.read(0, content.size, chunk => to.add(chunk))
+    content.read(chunk => to.add(chunk))
   })
 }
 
