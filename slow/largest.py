@@ -108,15 +108,27 @@ def huge_file(admin, ann):
     with timed("upload a file of over 8 GiB"):
         chunks = (MEBIBYTE for _ in range(HUGE_MEBIBYTES))
         uploaded = call(ann, "PUT", f"/backups/{backup}/files/huge", chunks)
-    call(admin, "POST", "/drives", {"serial": "big", "capacity": 10**12, "block_size": 4096})
-    restore = "/restores/" + call(ann, "POST", "/restores", {"backup": backup})["id"]
-    with timed("download its drive"):
-        reply = send(admin, "GET", f"{restore}/drives/1/archive")
-        archive = tarfile.open(fileobj=reply, mode="r|", bufsize=len(MEBIBYTE))
-        member, digest = archive.extractfile(archive.next()), hashlib.sha256()
-        while chunk := member.read(len(MEBIBYTE)):
-            digest.update(chunk)
+    stocks = [("whole", 1, 10**12, 10**12), ("in parts", 3, 3 * 10**9, 10**9)]
+    for label, drives, capacity, limit in stocks:
+        for number in range(drives):
+            call(admin, "POST", "/drives", {
+                "serial": f"big{number}", "capacity": capacity, "block_size": 4096,
+                "max_file_size": limit,
+            })
+        restore = call(ann, "POST", "/restores", {"backup": backup})
+        route, digest = "/restores/" + restore["id"], hashlib.sha256()
+        with timed(f"download it {label}"):
+            for drive in restore["drives"]:
+                reply = send(admin, "GET", f"{route}/drives/{drive['number']}/archive")
+                archive = tarfile.open(fileobj=reply, mode="r|", bufsize=len(MEBIBYTE))
+                for member in archive:
+                    if member.name.endswith(("/huge", ".part")):
+                        contents = archive.extractfile(member)
+                        while chunk := contents.read(len(MEBIBYTE)):
+                            digest.update(chunk)
+                reply.read()
         assert digest.hexdigest() == uploaded["sha256"]
+        call(admin, "DELETE", route)
 
 
 def main():

@@ -10,6 +10,7 @@ import ./on_drive
 import ./piece { Piece }
 import ./restores
 import ./selection { BackupFile }
+import ./spans { Spans }
 import ./state { database, Restore, State }
 import ./tar_format
 
@@ -22,7 +23,8 @@ pub fn add_routes(edit router: http.Router<Text>) {
 // Pieces of one file that come together on the drive: either the whole file, or some parts.
 data Run { file: BackupFile, pieces: List<Piece> }
 
-data Archive { serial: Text, modified: Moment, runs: List<Run> }
+// `spans` has those that the store keeps for the split files, by content id.
+data Archive { serial: Text, modified: Moment, runs: List<Run>, spans: Map<Text, Spans> }
 
 fn download(
   technician: Staff<Text>,
@@ -42,13 +44,16 @@ fn archive_of(state: State, restore: Restore, number: Int) -> Archive {
   assigned = restore.layout.drives[error.found(restore.layout.position_of(number))]
   if assigned.has_failed() { fail restores.already_failed() }
   files = state.files_in(restore.customer, restore.backup)
-  Archive {
-    serial: assigned.load.drive.serial,
-    modified: restore.requested_at,
-    runs: assigned.load.pieces
-      .chunks_by(piece => piece.file)
-      .map(pieces => { Run { file: files[pieces[0].file], pieces } }),
+  var runs = List<Run>(), spans = Map<Text, Spans>()
+  for pieces in assigned.load.pieces.chunks_by(piece => piece.file) {
+    file = files[pieces[0].file]
+    runs.push(Run { file, pieces })
+    if not pieces[0].is_whole() and state.spans.get(file.content.id) is some(kept) {
+      spans[file.content.id] = kept
+    }
   }
+
+  Archive { serial: assigned.load.drive.serial, modified: restore.requested_at, runs, spans }
 }
 
 // The checksums come last, so an archive that stops at a damaged file can't be verified.
@@ -71,15 +76,15 @@ fn Archive.write(self, edit to: BodyWriter) {
       checksums += @write_instructions(edit to, first.file, run.file)
     }
 
-    content.read_parts(
-      content.read_spans(),
-      reader => for part in run.pieces {
+    spans = @spans.get(content.id) else content.read_spans()
+    content.read_parts(spans, reader => {
+      for part in run.pieces {
         name = on_drive.piece_name(part, run.file.path)
         checksums += @write_file(edit to, name, part.length(), body => {
           reader.read(part.start, part.end, chunk => body.add(chunk))
         })
-      },
-    )
+      }
+    })
   }
 
   to.add(tar_format.header("{@serial}.sha256", checksums.size, @modified))

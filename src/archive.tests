@@ -2,7 +2,7 @@
 import server/scenarios { TestClient }
 import ./clients { add_drive, backup_of, log_in, request_restore, sample_bytes, sign_up, verify }
 import ./drive { Drive }
-import ./main { with_server }
+import ./main { damage_stored_byte, with_server }
 import ./samples { SampleDrive, SampleSize, stock_of }
 
 with scenarios
@@ -138,14 +138,6 @@ test "a file that's been damaged on the server isn't sent as if it were good" {
 
     expect admin.get("/restores/{id}/drives/1/archive").status() == 500
     expect ann.get("/backups/{backup}/files/letter").status() == 500
-  })
-}
-
-fn damage_stored_byte(at: Size) {
-  scenarios.main_host().edit_disk(disk => {
-    for name in disk.files.keys() {
-      if name.contains("contents/") and edit disk.files.get(name) is some(bytes) { bytes[at] ^= 1 }
-    }
   })
 }
 

@@ -6,13 +6,16 @@ import error
 import io
 import settings
 import sha256 { Sha256 }
-import ./spans { Spans }
+import tasks
+import ./spans { Spans, usual_span_bytes }
 
 pub const max_file_bytes = 1 << 44
 pub type FileSize = Int where 0 <= it <= max_file_bytes
 
 // The stored bytes never change. A file that's uploaded again gets a new Content.
 pub data Content { id: Text, size: FileSize, sha256: Text }
+
+pub fn Content.has_several_spans(self) -> Bool { @size > usual_span_bytes }
 
 pub type Folder { path: Path }
 
@@ -27,16 +30,17 @@ fn path_of(id: Str) -> Path { "{settings.Given<Folder>.get().path}/{id}" }
 
 // The bytes are on the disk when this returns. If it fails, some of them may be. The caller limits
 // the source to `max_file_bytes`.
-pub fn save(id: Str, source: fn() -> List<u8>? fails error.Error) -> Content {
+pub fn save(id: Str, source: fn() -> List<u8>? fails error.Error) -> (Content, Spans) {
   file = io.open_to_write(path_of(id))
-  var hash = Sha256.new()
+  var hash = Sha256.new(), spans = Spans()
   while source() is some(chunk) {
     file.write_at_yielding(hash.size(), chunk)
     hash.add(chunk)
+    spans.add(chunk)
   }
 
   file.sync()
-  Content { id, size: hash.size(), sha256: codec.hex(hash.digest()) }
+  (Content { id, size: hash.size(), sha256: codec.hex(hash.digest()) }, spans)
 }
 
 fn Content.open(self) -> io.File {
@@ -62,7 +66,11 @@ pub fn Content.read(self, add: fn([u8]) fails error.Error) {
 // Works out the spans from the stored bytes, and fails if those aren't what was uploaded.
 pub fn Content.read_spans(self) -> Spans {
   var spans = Spans()
-  @read(chunk => spans.add(chunk))
+  @read(chunk => {
+    spans.add(chunk)
+    _ = tasks.yield_now()
+  })
+
   spans
 }
 

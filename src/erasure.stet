@@ -30,7 +30,10 @@ pub fn add_task(edit router: http.Router<Text>) {
   })
 }
 
-pub fn erase_content(edit tx: Tx, id: Str) { Erasures {}.add(edit tx, tx.user_id, :content(id)) }
+pub fn erase_content(edit state: State, edit tx: Tx, id: Str) {
+  state.spans.remove(id)
+  Erasures {}.add(edit tx, tx.user_id, :content(id))
+}
 
 // The backup is gone at once, and its files follow in batches.
 pub fn erase_backup(edit state: State, edit tx: Tx, backup: access.OwnBackup) {
@@ -45,7 +48,10 @@ fn erase_files(operator: Operator, customer: Str, backup: Str) {
     contents.remove(rows.map(((_, content)) => content.id))
     database.change(rules.no_caller(), (state, tx) => {
       tx.act_for(operator, customer)
-      for (key, _) in rows { state.files.remove(key) }
+      for (key, content) in rows {
+        state.files.remove(key)
+        state.spans.remove(content.id)
+      }
     })
   }
 }
@@ -57,7 +63,7 @@ pub fn abandon_upload(id: Str) {
     if state.uploads.has(id) {
       tx.allow_when_full()
       state.uploads.remove(id)
-      erase_content(edit tx, id)
+      erase_content(edit state, edit tx, id)
     }
   }) catch e {
     Log.line("couldn't abandon an upload: {e}")

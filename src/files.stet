@@ -9,6 +9,7 @@ import ./contents { Content }
 import ./erasure
 import ./pages
 import ./paths { TreePath }
+import ./spans { Spans }
 import ./state { database, State }
 
 pub fn add_routes(edit router: http.Router<Text>) {
@@ -42,8 +43,11 @@ fn upload(
   })
 
   response = {
-    content = contents.save(content_id, () => out.next_chunk(request))
-    database.change(caller, (state, tx) => finish_upload(edit state, edit tx, id, path, content))
+    (content, spans) = contents.save(content_id, () => out.next_chunk(request))
+    database.change(
+      caller,
+      (state, tx) => finish_upload(edit state, edit tx, id, path, content, spans),
+    )
   } catch e {
     as_cleanup(() => erasure.abandon_upload(content_id))
     fail e
@@ -58,6 +62,7 @@ fn finish_upload(
   id: Str,
   path: TreePath,
   content: Content,
+  spans: Spans,
 ) -> http.Response {
   backup = access.backup_to_change(state, tx.user_id, id)
   if state.clashes(backup.customer, id, path) {
@@ -65,8 +70,9 @@ fn finish_upload(
   }
 
   state.uploads.remove(content.id)
+  if content.has_several_spans() { state.spans.put(content.id, spans) }
   replaced = state.put_file(backup.customer, id, path, content)
-  if replaced is some(earlier) { erasure.erase_content(edit tx, earlier.id) }
+  if replaced is some(earlier) { erasure.erase_content(edit state, edit tx, earlier.id) }
   http.json_of(if replaced is none { 201 } else { 200 }, view(path, content))
 }
 

@@ -18,6 +18,7 @@ import ./erasure
 import ./files
 import ./inventory
 import ./manifest
+import ./older_files
 import ./restores
 import ./state { database }
 
@@ -30,6 +31,7 @@ fn add_routes(edit router: http.Router<Text>) {
   manifest.add_routes(edit router)
   archive.add_routes(edit router)
   erasure.add_task(edit router)
+  older_files.add_task(edit router)
   router.health("/healthz", () => true)
 }
 

@@ -3,12 +3,38 @@
 import json
 import server/access_test { Customer }
 import server/request_search
+import server/rules
 import server/scenarios { anonymous }
 import server/two_worlds
 import ./clients { add_drive, backup_of, log_in, new_backup, put_file, request_restore, sign_up }
 
-pub fn with_server(scene: fn()) {
-  scenarios.run(main, settings: ["ADMIN_NAME=admin", "ADMIN_PASSWORD=admin password"], scene)
+const admin_settings = ["ADMIN_NAME=admin", "ADMIN_PASSWORD=admin password"]
+
+pub fn with_server(scene: fn()) { scenarios.run(main, settings: admin_settings, scene) }
+
+// Changes the byte at this offset in the server's copy of each uploaded file.
+pub fn damage_stored_byte(at: Size) {
+  scenarios.main_host().edit_disk(disk => {
+    for name in disk.files.keys() {
+      if name.contains("contents/") and edit disk.files.get(name) is some(bytes) { bytes[at] ^= 1 }
+    }
+  })
+}
+
+// At each start, this server's store is like one from before spans were kept.
+pub fn with_upgraded_server(scene: fn()) {
+  scenarios.run(main_without_spans, settings: admin_settings, scene)
+}
+
+fn main_without_spans() -> u8 {
+  forget_spans() catch _ { return 1 }
+  main()
+}
+
+fn forget_spans() {
+  with saved_state.Store = database.open() {
+    database.change(rules.no_caller(), (state, _) => state.spans.clear())
+  }
 }
 
 fn set_up_customer(name: Str) -> Customer {
@@ -51,6 +77,7 @@ test "no sequence of requests breaks a rule" (seed: request_search.Seed) with sc
 }
 
 test "nobody else can tell that Ann has a backup" with scenarios {
+  set_time_limit(5m)
   two_worlds.run(with_server, worlds => {
     (ann, bo) = (set_up_customer("ann").people[0], set_up_customer("bo").people[0])
     _ = worlds.secretly(

@@ -1,6 +1,7 @@
 // A checksum for each span of a stored file, so that a part of the file can be checked for damage
 // without reading all of it. They're CRCs, which cost next to nothing beside the file's SHA-256.
 import crc
+import server/store
 
 pub type SpanBytes = Int where 1 <= it <= 1 << 30
 pub const usual_span_bytes = 1 << 24
@@ -11,6 +12,8 @@ pub type Spans {
   pub readonly size: Size = 0,
   checksums: List<u64> = [],
 }
+
+pub Spans is store.Row
 
 pub fn Spans.new(span_bytes: SpanBytes = usual_span_bytes) -> Spans { Spans { span_bytes } }
 

@@ -6,6 +6,7 @@ import ./drive { Drive }
 import ./layout { Layout }
 import ./paths { TreePath }
 import ./selection { BackupFile }
+import ./spans { Spans }
 
 pub type BackupName = Text where 1 <= it.size <= 200
 
@@ -46,6 +47,9 @@ pub RestoreIndexes is store.Indexes<Text, Restore> {
 pub type State {
   pub backups: store.Table<(Text, Text), Backup> = store.Table(),       // by customer and id
   pub files: store.Table<(Text, Text, Text), Content> = store.Table(),  // by those and path
+
+  // By content id, for the files that have several. A smaller file is just read in full.
+  pub spans: store.Table<Text, Spans> = store.Table(),
 
   // When each unfinished upload began, by content id. It's listed before any of it is written, so
   // that a crash can't leave bytes that nothing knows of.
@@ -135,7 +139,7 @@ pub State is saved_state.Stored {
 
   // A rule with a message is one that a request may break, and gets 409. The others catch bugs.
   fn rules(before: State, after: State, edit tx: Tx) {
-    State { backups, files, uploads: _, drives, restores } = after
+    State { backups, files, spans: _, uploads: _, drives, restores } = after
 
     own_backups = backups.all_changes(before.backups, ((owner, _), _, _) => owner == tx.user_id)
       and files.all_changes(before.files, ((owner, _, _), _, _) => owner == tx.user_id)

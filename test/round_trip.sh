@@ -27,20 +27,23 @@ echo 'tax return' > home/work/tax.txt
 : > 'home/work/.empty'
 echo 'odd name' > 'home/work/50% #1?+;.txt'
 head -c 70000 /dev/urandom > "home/$long/$long/$long/$long/deep"
-head -c 1500000 /dev/urandom > "home/films/Zoë's \"\$(exit 1)\" *.mov"
+head -c 30000000 /dev/urandom > "home/films/Zoë's \"\$(exit 1)\" *.mov"
 
 backup=$(call "$ann" /backups --json '{"name":"home"}' | jq -r .id)
+route_of() {
+  path=$(jq -rn --arg path "${1#home/}" '$path | split("/") | map(@uri) | join("/")')
+  echo "/backups/$backup/files/$path"
+}
 find home -type f | while IFS= read -r file; do
-  path=$(jq -rn --arg path "${file#home/}" '$path | split("/") | map(@uri) | join("/")')
-  call "$ann" "/backups/$backup/files/$path" -T - -o /dev/null < "$file"
+  call "$ann" "$(route_of "$file")" -T - -o /dev/null < "$file"
 done
 
 add_drive() {
   call "$admin" /drives -o /dev/null \
     --json "{\"serial\":\"$1\",\"capacity\":$2,\"block_size\":4096,\"max_file_size\":$3}"
 }
-add_drive A 1000000 400000
-add_drive B 1000000 400000
+add_drive A 20000000 8000000
+add_drive B 20000000 8000000
 id=$(call "$ann" /restores --json "{\"backup\":\"$backup\",\"first\":[\"work\"]}" | jq -r .id)
 
 copy_and_verify() {
@@ -55,8 +58,8 @@ kill -9 "$server"
 wait "$server" || true
 start
 
-add_drive C 400000 150000
-add_drive D 400000 150000
+add_drive C 8000000 3000000
+add_drive D 8000000 3000000
 call "$admin" "/restores/$id/drives/2/verification" --json '{"result":"failed"}' -o /dev/null
 copy_and_verify 3 C
 copy_and_verify 4 D
@@ -73,3 +76,13 @@ grep -q 'A part is missing' refusal
 cp -R D/. restored
 sh restored/parts/*/REJOIN.txt
 diff -r home restored/files
+
+# Damage to the server's copy is only found once these replies have begun, so they're cut short.
+film=$(find "${DATA:-data}/contents" -size 30000000c)
+printf 'a damaged sector' | dd of="$film" bs=1 seek=29999984 conv=notrunc status=none
+for request in "$admin /restores/$id/drives/4/archive" "$ann $(route_of home/films/*)"; do
+  status=0
+  call "${request% *}" "${request#* }" >> damaged 2> /dev/null || status=$?
+  test "$status" = 18  # curl's code for a partial transfer
+done
+test "$(grep -ac D.sha256 damaged)" = 0
