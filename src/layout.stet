@@ -2,7 +2,7 @@
 import server/store
 import ./drive { Drive }
 import ./load { Load, is_on }
-import ./piece { Piece, copies, joined }
+import ./piece { FileId, Piece, copies, joined }
 import ./planner { Item, fits_on_any }
 import ./selection { BackupFile }
 
@@ -18,7 +18,7 @@ pub data AssignedDrive { load: Load, is_needed_first: Bool, status: DriveStatus 
 pub type Layout { pub readonly drives: List<AssignedDrive> }
   // Each byte stays on as many active drives as it began on.
   claim every method {
-    every file: Int {
+    every file: FileId {
       every byte: Int {
         active_copies(@drives, file, byte) == active_copies(old @drives, file, byte)
       }
@@ -37,7 +37,7 @@ pub Layout is Equal
 spec fn loads_of(drives: [AssignedDrive]) -> [Load] { drives.map(drive => drive.load) }
 
 // How many times the drives that haven't been replaced hold one byte of a file.
-spec fn active_copies(drives: [AssignedDrive], file: Int, byte: Int) -> Int {
+spec fn active_copies(drives: [AssignedDrive], file: FileId, byte: Int) -> Int {
   drives.sum(drive => if drive.status is :replaced {
     0
   } else {
@@ -59,7 +59,7 @@ pub fn Layout.new(items: [Item], stock: [Drive]) -> Layout {
   claim if succeeds { is_urgent_first(result.drives) }
   claim if succeeds { planner.is_plan_for(loads_of(result.drives), pieces, stock) }
   claim if succeeds {
-    every file: Int {
+    every file: FileId {
       every byte: Int {
         active_copies(result.drives, file, byte) == copies(pieces, file, byte)
       }
@@ -78,7 +78,7 @@ fn assign(items: [Item], stock: [Drive]) -> List<AssignedDrive> {
   }
 
   claim if succeeds {
-    every file: Int {
+    every file: FileId {
       every byte: Int {
         active_copies(result, file, byte) == copies(pieces, file, byte)
       }
@@ -159,7 +159,7 @@ pub fn Layout.replace_failed(edit self, files: [BackupFile], is_first: [Bool], s
 }
 
 fn failed_pieces(drives: [AssignedDrive]) -> List<Piece> {
-  claim every file: Int {
+  claim every file: FileId {
     every byte: Int {
       copies(result, file, byte) == failed_copies(drives, file, byte)
     }
@@ -179,7 +179,7 @@ fn failed_pieces(drives: [AssignedDrive]) -> List<Piece> {
   pieces
 }
 
-spec fn failed_copies(drives: [AssignedDrive], file: Int, byte: Int) -> Int {
+spec fn failed_copies(drives: [AssignedDrive], file: FileId, byte: Int) -> Int {
   drives.sum(drive => if drive.status is :failed {
     copies(drive.load.pieces, file, byte)
   } else {
@@ -188,7 +188,7 @@ spec fn failed_copies(drives: [AssignedDrive], file: Int, byte: Int) -> Int {
 }
 
 fn retire_failed(drives: [AssignedDrive]) -> List<AssignedDrive> {
-  claim every file: Int {
+  claim every file: FileId {
     every byte: Int {
       active_copies(result, file, byte)
         == active_copies(drives, file, byte) - failed_copies(drives, file, byte)

@@ -1,7 +1,7 @@
 // What one drive has been given. Only this module adds to a load, and it can't overfill one.
 import server/store
 import ./drive { Drive, instructions_bytes }
-import ./piece { Piece, copies }
+import ./piece { FileId, Piece, copies }
 
 pub type Load {
   pub readonly drive: Drive,
@@ -56,7 +56,7 @@ pub fn Load.accepts(self, piece: Piece, may_split: Bool, reserved: Size = 0) -> 
 pub fn Load.add(edit self, piece: Piece, may_split: Bool, reserved: Size = 0) -> Piece? {
   proved require @accepts(piece, may_split, reserved)
   claim @drive == old @drive
-  claim every file: Int {
+  claim every file: FileId {
     every byte: Int {
       copies(@pieces, file, byte)
           + (if result is some(rest) { copies([rest], file, byte) } else { 0 })
@@ -79,7 +79,7 @@ pub fn Load.add(edit self, piece: Piece, may_split: Bool, reserved: Size = 0) ->
 }
 
 // How many times these drives hold one byte of a file.
-pub spec fn copies_on(loads: [Load], file: Int, byte: Int) -> Int {
+pub spec fn copies_on(loads: [Load], file: FileId, byte: Int) -> Int {
   loads.sum(load => copies(load.pieces, file, byte))
 }
 

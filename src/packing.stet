@@ -1,7 +1,7 @@
 // Puts pieces on drives. Whichever drives the caller prefers, no byte is lost or repeated.
 import ./drive { Drive }
 import ./load { Load, copies_on, is_on }
-import ./piece { Piece, copies }
+import ./piece { FileId, Piece, copies }
 import ./reservations { Reservation, Reservations }
 
 // The drives that have been started, in order, and the rest of the stock. A drive's origin is its
@@ -79,7 +79,7 @@ fn Packing.find_room(edit self, piece: Piece, may_split: Bool, preferred: Size?)
 
 pub fn Packing.place(edit self, piece: Piece, may_split: Bool, preferred: Size?) {
   claim if succeeds {
-    every file: Int {
+    every file: FileId {
       every byte: Int {
         copies_on(@loads, file, byte)
           == copies_on(old @loads, file, byte) + copies([piece], file, byte)
@@ -96,7 +96,7 @@ pub fn Packing.place(edit self, piece: Piece, may_split: Bool, preferred: Size?)
 
   var rest = piece
   loop {
-    invariant every file: Int {
+    invariant every file: FileId {
       every byte: Int {
         copies_on(@loads, file, byte) + copies([rest], file, byte)
           == copies_on(old @loads, file, byte) + copies([piece], file, byte)

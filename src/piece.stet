@@ -17,19 +17,27 @@ pub fn Piece.is_whole(self) -> Bool {
   @start == 0 and @end == @file_size
 }
 
+// How claims name a file. The size is part of its name, since a part that gave the wrong one could
+// pass for a whole file.
+pub data FileId { position: Size, size: FileSize }
+
+pub spec fn Piece.is_of(self, file: FileId) -> Bool {
+  @file == file.position and @file_size == file.size
+}
+
 // An empty file counts as having byte 0, so that a claim about every byte can't overlook it.
-pub spec fn Piece.has_byte(self, file: Int, byte: Int) -> Bool {
-  @file == file and @start <= byte < max(@end, 1)
+pub spec fn Piece.has_byte(self, file: FileId, byte: Int) -> Bool {
+  @is_of(file) and @start <= byte < max(@end, 1)
 }
 
 // How many times these pieces hold one byte of a file.
-pub spec fn copies(pieces: [Piece], file: Int, byte: Int) -> Int {
+pub spec fn copies(pieces: [Piece], file: FileId, byte: Int) -> Int {
   pieces.count(piece => piece.has_byte(file, byte))
 }
 
 // Puts parts that follow one another back together, so that a drive can take their file whole.
 pub fn joined(pieces: [Piece]) -> List<Piece> {
-  claim every file: Int {
+  claim every file: FileId {
     every byte: Int { copies(result, file, byte) == copies(pieces, file, byte) }
   }
 
@@ -40,7 +48,7 @@ pub fn joined(pieces: [Piece]) -> List<Piece> {
   in_order = pieces.sorted_by(piece => (piece.file, piece.start))
   var runs = List<Piece>()
   for at, piece in in_order {
-    invariant every file: Int {
+    invariant every file: FileId {
       every byte: Int {
         copies(runs, file, byte) == copies(in_order[..at], file, byte)
       }

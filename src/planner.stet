@@ -5,7 +5,7 @@ import ./grouping { Entry, Guide }
 import ./load { Load, copies_on, is_on }
 import ./packing { Packing }
 import ./paths
-import ./piece { Piece, copies }
+import ./piece { FileId, Piece, copies }
 import ./reservations { Reservation }
 import ./reserving { Policy }
 
@@ -23,7 +23,7 @@ pub spec fn fits_on_any(stock: [Drive], size: Int) -> Bool {
 // Whether the loads hold just these pieces, split only as the rule allows, on drives from the
 // stock.
 pub spec fn is_plan_for(loads: [Load], pieces: [Piece], stock: [Drive]) -> Bool {
-  (every file: Int {
+  (every file: FileId {
     every byte: Int { copies_on(loads, file, byte) == copies(pieces, file, byte) }
   })
     and (every piece in pieces {
@@ -146,7 +146,7 @@ fn pack(guide: Guide, keeps_groups: Bool, reservations: [Reservation] = []) -> L
   (entries, stock) = (guide.entries, guide.stock)
   var packing = Packing(stock, reservations), group_end = 0, preferred: Size? = none
   for at, entry in entries {
-    invariant every file: Int {
+    invariant every file: FileId {
       every byte: Int {
         copies_on(packing.loads, file, byte) == copies(pieces[..at], file, byte)
       }

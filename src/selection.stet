@@ -1,7 +1,7 @@
 // Which of a backup's files a customer has asked for.
 import ./contents { Content }
 import ./paths { TreePath }
-import ./piece { Piece, copies }
+import ./piece { FileId, Piece, copies }
 import ./planner { Item }
 
 // A list of these is always a whole backup, in path order.
@@ -22,7 +22,7 @@ pub fn Selection.items(self, files: [BackupFile]) -> List<Item> {
   }
 
   claim if succeeds {
-    every file: Int {
+    every file: FileId {
       every byte: Int { copies(result.map(item => item.piece), file, byte) <= 1 }
     }
   }
@@ -37,9 +37,10 @@ pub fn Selection.items(self, files: [BackupFile]) -> List<Item> {
 
   var items = List<Item>()
   for at, file in files {
-    invariant every other: Int {
+    invariant every other: FileId {
       every byte: Int {
-        copies(items.map(item => item.piece), other, byte) <= if other < at { 1 } else { 0 }
+        copies(items.map(item => item.piece), other, byte)
+          <= if other.position < at { 1 } else { 0 }
       }
     }
 
