@@ -5,7 +5,7 @@ import ./contents { Content }
 import ./drive { Drive }
 import ./layout { Layout }
 import ./paths { TreePath }
-import ./selection { BackupFile }
+import ./selection { BackupFile, is_in_path_order }
 import ./spans { Spans }
 
 pub type BackupName = Text where 1 <= it.size <= 200
@@ -95,9 +95,35 @@ pub fn State.stock(self) -> List<Drive> {
 }
 
 pub fn State.files_in(self, customer: Str, backup: Str) -> List<BackupFile> {
-  @files.all()
-    .under((customer, backup))
-    .map(row => BackupFile { path: row.key().2, content: row.value() })
+  claim is_in_path_order(result)
+  claim every file in result { @files.row((customer, backup, file.path)) == file.content }
+  claim every path: Text {
+    if @files.has((customer, backup, path)) {
+      any file in result { file.path == path }
+    }
+  }
+
+  rows = @files.all().under((customer, backup)).to_list()
+  spec all = rows
+  prove every row in all { row.0.0 == customer and row.0.1 == backup }
+  prove every row in all { @files.row(row.0) == row.1 }
+  prove every i in 1..all.size { all[i - 1].0 < all[i].0 }
+  prove every j in 0..all.size {
+    every i in 0..j { all[i].0 < all[j].0 }
+  }
+
+  prove every j in 0..all.size {
+    every i in 0..j { all[i].0.2 < all[j].0.2 }
+  }
+
+  var files = List<BackupFile>()
+  for at, ((_, _, path), content) in take rows {
+    invariant files == all[..at].map(row => BackupFile { path: row.0.2, content: row.1 })
+
+    files.push(BackupFile { path, content })
+  }
+
+  files
 }
 
 pub fn State.is_being_restored(self, customer: Str, backup: Str) -> Bool {
