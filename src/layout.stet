@@ -2,8 +2,8 @@
 import server/store
 import ./drive { Drive }
 import ./load { Load, is_on }
-import ./piece { FileId, Piece, copies, joined }
-import ./planner { Item, fits_on_any }
+import ./piece { FileId, Piece, add_up_to, copies, joined }
+import ./planner { Item, fits_on_any, is_from_stock }
 import ./selection { BackupFile }
 
 // A failed drive keeps its pieces until it has been replaced, so that they're never unassigned.
@@ -54,9 +54,28 @@ spec fn is_urgent_first(drives: [AssignedDrive]) -> Bool {
   }
 }
 
+// Whether a drive is marked just when it holds some of an urgent file.
+spec fn marks_urgent(drives: [AssignedDrive], is_urgent: fn(Size) -> Bool) -> Bool {
+  every drive in drives {
+    drive.is_needed_first == any piece in drive.load.pieces { is_urgent(piece.file) }
+  }
+}
+
+spec fn has_urgent_item(items: [Item], file: Size) -> Bool {
+  any item in items { item.is_first and item.piece.file == file }
+}
+
 pub fn Layout.new(items: [Item], stock: [Drive]) -> Layout {
   spec pieces = items.map(item => item.piece)
+  claim if succeeds {
+    marks_urgent(result.drives, file => has_urgent_item(items, file))
+  }
+
   claim if succeeds { is_urgent_first(result.drives) }
+  claim if succeeds {
+    every drive in result.drives { drive.status is :copying }
+  }
+
   claim if succeeds { planner.is_plan_for(loads_of(result.drives), pieces, stock) }
   claim if succeeds {
     every file: FileId {
@@ -72,6 +91,7 @@ pub fn Layout.new(items: [Item], stock: [Drive]) -> Layout {
 fn assign(items: [Item], stock: [Drive]) -> List<AssignedDrive> {
   spec pieces = items.map(item => item.piece)
   claim if succeeds { planner.is_plan_for(loads_of(result), pieces, stock) }
+  claim if succeeds { marks_urgent(result, file => has_urgent_item(items, file)) }
   claim if succeeds { is_urgent_first(result) }
   claim if succeeds {
     every drive in result { drive.status is :copying }
@@ -85,21 +105,26 @@ fn assign(items: [Item], stock: [Drive]) -> List<AssignedDrive> {
     }
   }
 
-  // A drive is marked just when it holds some of an urgent file.
-  claim if succeeds {
-    every drive in result {
-      drive.is_needed_first == any piece in drive.load.pieces {
-        any item in items { item.is_first and item.piece.file == piece.file }
-      }
-    }
-  }
-
   first_files = Set.of(items.filter(item => item.is_first).map(item => item.piece.file))
   drives = planner.plan(items, stock).map(load => {
     AssignedDrive { load, is_needed_first: load.pieces.any(piece => first_files.has(piece.file)) }
   })
 
   drives.sorted_by(drive => not drive.is_needed_first)
+}
+
+proof fn holds_only_items(drives: [AssignedDrive], items: [Item], stock: [Drive]) {
+  require planner.is_plan_for(loads_of(drives), items.map(item => item.piece), stock)
+  claim every drive in drives {
+    every piece in drive.load.pieces {
+      any item in items { item.piece.file == piece.file }
+    }
+  } by {
+    file = FileId { position: piece.file, size: piece.file_size }
+    prove copies(drive.load.pieces, file, piece.start) >= 1
+    prove load.copies_on(loads_of(drives), file, piece.start) >= 1
+    prove copies(items.map(item => item.piece), file, piece.start) >= 1
+  }
 }
 
 pub fn AssignedDrive.has_failed(self) -> Bool { @status is :failed | :replaced }
@@ -110,6 +135,7 @@ pub fn Layout.position_of(self, number: Int) -> Size? {
 
 pub fn Layout.progress(self) -> Progress {
   claim (result is :ready) == every drive in @drives { drive.status is :verified | :replaced }
+  claim (result is :needs_drives) == any drive in @drives { drive.status is :failed }
 
   if @drives.any(drive => drive.status is :failed) { return :needs_drives }
   if @drives.any(drive => drive.status is :copying) { :in_progress } else { :ready }
@@ -122,6 +148,11 @@ pub data AlreadyFailed {}
 pub fn Layout.report(edit self, at: Size, verdict: Verdict) {
   require at < @drives.size
   claim every other, was in old @drives { other == at or @drives[other] == was }
+  claim if (old @drives)[at].status is :failed | :replaced {
+    @drives == old @drives and fails == (verdict is :passed)
+  } else {
+    succeeds and @drives[at].status == if verdict is :passed { :verified } else { :failed }
+  }
 
   match (verdict, @drives[at].has_failed()) {
     (:passed, false) => @drives[at].status = :verified
@@ -131,22 +162,39 @@ pub fn Layout.report(edit self, at: Size, verdict: Verdict) {
   }
 }
 
+pub spec fn Layout.added_since(self, earlier: Layout) -> [AssignedDrive] {
+  @drives[min(earlier.drives.size, @drives.size)..]
+}
+
 // Moves what the failed drives held onto drives from the stock. The restore's other drives aren't
 // topped up, since a technician may be copying them. `is_first` has a mark for each of the files.
 pub fn Layout.replace_failed(edit self, files: [BackupFile], is_first: [Bool], stock: [Drive]) {
+  spec lost = failed_pieces(old @drives)
   claim if fails { @drives == old @drives }
   claim every at, was in old @drives { was.status is :failed or @drives[at] == was }
   claim if succeeds {
     every drive in @drives { drive.status is not :failed }
   }
 
-  claim if succeeds { is_urgent_first(@drives[(old @drives).size..]) }
+  claim every drive in @added_since(old self) { drive.status is :copying }
+  claim marks_urgent(@added_since(old self), file => is_first.get(file) == true)
+  claim is_urgent_first(@added_since(old self))
+  claim is_from_stock(loads_of(@added_since(old self)), stock)
 
   // A whole file stays whole if any drive in stock can hold it.
   claim if succeeds {
-    every piece in failed_pieces(old @drives) {
+    every piece in lost {
       if piece.is_whole() and fits_on_any(stock, piece.file_size) {
-        is_on(loads_of(@drives[(old @drives).size..]), piece)
+        is_on(loads_of(@added_since(old self)), piece)
+      }
+    }
+  }
+
+  // A split file is then made whole again, if all of its parts were on the failed drives.
+  claim if succeeds {
+    every file: FileId {
+      if has_all_failed(old @drives, file) and fits_on_any(stock, file.size) {
+        is_on(loads_of(@added_since(old self)), Piece.whole(file.position, file.size))
       }
     }
   }
@@ -155,6 +203,7 @@ pub fn Layout.replace_failed(edit self, files: [BackupFile], is_first: [Bool], s
     .map(piece => Item { piece, path: files[piece.file].path, is_first: is_first[piece.file] })
 
   replacements = assign(items, stock)
+  proof holds_only_items(replacements, items, stock)
   @drives = retire_failed(@drives) + replacements
 }
 
@@ -185,6 +234,10 @@ spec fn failed_copies(drives: [AssignedDrive], file: FileId, byte: Int) -> Int {
   } else {
     0
   })
+}
+
+spec fn has_all_failed(drives: [AssignedDrive], file: FileId) -> Bool {
+  every byte in 0..max(file.size, 1) { failed_copies(drives, file, byte) == 1 }
 }
 
 fn retire_failed(drives: [AssignedDrive]) -> List<AssignedDrive> {

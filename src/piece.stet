@@ -35,6 +35,11 @@ pub spec fn copies(pieces: [Piece], file: FileId, byte: Int) -> Int {
   pieces.count(piece => piece.has_byte(file, byte))
 }
 
+// Whether these pieces have each byte of the file once.
+pub spec fn add_up_to(pieces: [Piece], file: FileId) -> Bool {
+  every byte in 0..max(file.size, 1) { copies(pieces, file, byte) == 1 }
+}
+
 // Puts parts that follow one another back together, so that a drive can take their file whole.
 pub fn joined(pieces: [Piece]) -> List<Piece> {
   claim every file: FileId {
@@ -45,7 +50,11 @@ pub fn joined(pieces: [Piece]) -> List<Piece> {
     if piece.is_whole() { result.has(piece) }
   }
 
-  in_order = pieces.sorted_by(piece => (piece.file, piece.start))
+  claim every file: FileId {
+    if add_up_to(pieces, file) { result.has(Piece.whole(file.position, file.size)) }
+  }
+
+  in_order = pieces.sorted_by(piece => piece.rank())
   var runs = List<Piece>()
   for at, piece in in_order {
     invariant every file: FileId {
@@ -58,6 +67,9 @@ pub fn joined(pieces: [Piece]) -> List<Piece> {
       if done.is_whole() { runs.has(done) }
     }
 
+    invariant is_joined(runs)
+    invariant every run in runs { at > 0 and run.rank() <= in_order[at - 1].rank() }
+
     if runs.last() is some(last) and piece.follows(last) {
       runs[runs.size - 1] = Piece { ..last, end: piece.end }
     } else {
@@ -65,11 +77,46 @@ pub fn joined(pieces: [Piece]) -> List<Piece> {
     }
   }
 
+  prove every file: FileId {
+    if add_up_to(pieces, file) { runs.has(Piece.whole(file.position, file.size)) }
+  } by {
+    joined_file_is_whole(runs, file)
+  }
+
   runs
 }
 
+fn Piece.rank(self) -> (Size, FileSize, FileSize) { (@file, @file_size, @start) }
+
 fn Piece.follows(self, earlier: Piece) -> Bool {
   @file == earlier.file and @file_size == earlier.file_size and 0 < @start == earlier.end
+}
+
+spec fn is_joined(runs: [Piece]) -> Bool {
+  (every j in 0..runs.size {
+    every i in 0..j { runs[i].rank() <= runs[j].rank() }
+  }) and every i in 1..runs.size { not runs[i].follows(runs[i - 1]) }
+}
+
+// If the run with byte 0 stopped short, the next one would either overlap it or follow it.
+proof fn joined_file_is_whole(runs: [Piece], file: FileId) {
+  require is_joined(runs), add_up_to(runs, file)
+  claim runs.has(Piece.whole(file.position, file.size))
+
+  prove copies(runs, file, 0) == 1
+
+  if runs.find_where(run => run.has_byte(file, 0)) is some(at) and runs[at].end < file.size {
+    end = runs[at].end
+    prove copies(runs, file, end) == 1
+    if runs.find_where(run => run.has_byte(file, end)) is some(later) {
+      prove at < later
+      next = runs[at + 1]
+      prove next.is_of(file) and next.start < end
+      prove copies(runs[..at + 1], file, next.start) >= 1
+      prove copies(runs[at + 1..], file, next.start) >= 1
+      prove copies(runs, file, next.start) >= 2
+    }
+  }
 }
 
 test "only parts that touch are joined" {

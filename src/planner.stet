@@ -29,9 +29,14 @@ pub spec fn is_plan_for(loads: [Load], pieces: [Piece], stock: [Drive]) -> Bool 
     and (every piece in pieces {
       if fits_on_any(stock, piece.file_size) { is_on(loads, piece) }
     })
-    and (every drive: Drive {
-      loads.count(load => load.drive == drive) <= stock.count_of(drive)
-    })
+    and is_from_stock(loads, stock)
+}
+
+// Whether each load has a drive of its own from the stock.
+pub spec fn is_from_stock(loads: [Load], stock: [Drive]) -> Bool {
+  every drive: Drive {
+    loads.count(load => load.drive == drive) <= stock.count_of(drive)
+  }
 }
 
 fn is_oversized(piece: Piece, stock: [Drive]) -> Bool {
