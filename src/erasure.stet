@@ -48,8 +48,8 @@ fn erase_files(operator: Operator, customer: Str, backup: Str) {
     contents.remove(rows.map(((_, content)) => content.id))
     database.change(rules.no_caller(), (state, tx) => {
       tx.act_for(operator, customer)
-      for (key, content) in rows {
-        state.files.remove(key)
+      for ((_, _, path), content) in rows {
+        state.files.remove((customer, backup, path))
         state.spans.remove(content.id)
       }
     })

@@ -9,6 +9,15 @@ import ./selection { BackupFile }
 // A failed drive keeps its pieces until it has been replaced, so that they're never unassigned.
 pub type DriveStatus = copying | verified | failed | replaced
 
+// A failure is final, and a drive that has had a verdict is never copied again.
+table may_become(was: DriveStatus, now: DriveStatus) -> Bool {
+  :copying  | _                                 => true
+  :verified | :verified or :failed or :replaced => true
+  :failed   | :failed or :replaced              => true
+  :replaced | :replaced                         => true
+  _         | _                                 => false
+}
+
 pub type Progress = in_progress | needs_drives | ready
 
 // `is_needed_first` says that the drive holds something that the customer needs first.
@@ -30,6 +39,8 @@ pub type Layout { pub readonly drives: List<AssignedDrive> }
     @drives.size >= (old @drives).size
       and every at, was in old @drives { @drives[at].load == was.load }
   }
+
+  claim every method { @continues(old self) }
 
 pub Layout is store.Row
 pub Layout is Equal
@@ -131,6 +142,21 @@ pub fn AssignedDrive.has_failed(self) -> Bool { @status is :failed | :replaced }
 
 pub fn Layout.position_of(self, number: Int) -> Size? {
   if 1 <= number <= @drives.size { number - 1 } else { none }
+}
+
+// Whether each of the earlier layout's drives has kept its number, its load, its mark and any
+// verdict.
+pub fn Layout.continues(self, earlier: Layout) -> Bool {
+  @drives.size >= earlier.drives.size and every at, was in earlier.drives {
+    @drives[at].load == was.load
+      and @drives[at].is_needed_first == was.is_needed_first
+      and may_become(was.status, @drives[at].status)
+  }
+}
+
+pub proof fn continues_on(first: Layout, second: Layout, third: Layout) {
+  require second.continues(first), third.continues(second)
+  claim third.continues(first)
 }
 
 pub fn Layout.progress(self) -> Progress {

@@ -88,7 +88,7 @@ fn create(caller: SignedIn<Text>, request: Request, new: NewRestore) -> Response
     }
 
     id = tx.new_id()
-    state.put_restore(id, restore)
+    state.add_restore(id, restore)
     Created(view(id, restore)).respond()
   })
 }
@@ -135,16 +135,23 @@ fn report(
   database.write(request, technician, (state, _) => {
     var restore = access.any_restore(state, technician, id)
     at = error.found(restore.layout.position_of(number))
-    restore.layout.report(at, sent.result) catch _ { fail already_failed() }
-
-    // The failure is saved even if the stock can't make it good. The restore's status then says so.
-    if restore.layout.drives[at].status is :failed {
-      replace_failed(state, edit restore) catch NoPlan(_) {}
-    }
-
+    record_verdict(state, edit restore, at, sent.result)
     state.put_restore(id, restore)
     http.json_of(200, view(id, restore))
   })
+}
+
+fn record_verdict(state: State, edit restore: Restore, at: Size, verdict: Verdict) {
+  claim restore.continues(old restore)
+
+  restore.layout.report(at, verdict) catch _ { fail already_failed() }
+
+  // The failure is saved even if the stock can't make it good. The restore's status then says so.
+  if restore.layout.drives[at].status is :failed {
+    spec reported = restore.layout
+    replace_failed(state, edit restore) catch NoPlan(_) {}
+    proof layout.continues_on((old restore).layout, reported, restore.layout)
+  }
 }
 
 pub fn already_failed() -> error.Error {

@@ -1,6 +1,7 @@
 // The stored data, and the rules that every change to it has to follow.
 import server/saved_state { Tx }
 import server/store
+import ./access
 import ./contents { Content }
 import ./drive { Drive }
 import ./layout { Layout }
@@ -27,6 +28,8 @@ pub DriveIndexes is store.Indexes<Text, ListedDrive> {
   }
 }
 
+pub type Drives = store.Table<Text, ListedDrive, store.InMemory, DriveIndexes>
+
 pub data Restore {
   customer: Text,
   customer_name: Text,
@@ -34,6 +37,13 @@ pub data Restore {
   first: List<TreePath>,
   requested_at: Moment,
   layout: Layout,
+}
+
+pub fn Restore.continues(self, earlier: Restore) -> Bool {
+  @customer == earlier.customer
+    and @backup == earlier.backup
+    and @first == earlier.first
+    and @layout.continues(earlier.layout)
 }
 
 pub data RestoreIndexes { backup: store.Index<(Text, Text)> }  // by customer and backup
@@ -55,7 +65,7 @@ pub type State {
   // that a crash can't leave bytes that nothing knows of.
   pub uploads: store.Table<Text, Moment> = store.Table(),
 
-  pub drives: store.Table<Text, ListedDrive, store.InMemory, DriveIndexes> = store.Table(),
+  pub drives: Drives = store.Table(),
   pub restores: store.Table<Text, Restore, store.InMemory, RestoreIndexes> = store.Table(),
 }
 
@@ -130,18 +140,24 @@ pub fn State.is_being_restored(self, customer: Str, backup: Str) -> Bool {
   @restores.count_by(it => it.backup, (customer, backup)) > 0
 }
 
-// Saves the restore, and takes its drives out of the stock. A drive that has failed is no longer
-// listed, so that it can be registered again once it's repaired.
-pub fn State.put_restore(edit self, id: Str, take restore: Restore) {
-  _ = @drives.remove_range_by(it => it.restore, :exactly(id))
-  for assigned in restore.layout.drives {
-    drive = assigned.load.drive
-    if not assigned.has_failed() {
-      @drives.put(drive.serial, ListedDrive { drive, restore: id })
-    }
-  }
+pub fn State.add_restore(edit self, id: Str, take restore: Restore) {
+  list_drives(edit @drives, id, restore.layout)
+  @restores.insert(id, restore)
+}
 
+pub fn State.put_restore(edit self, id: Str, take restore: Restore) {
+  list_drives(edit @drives, id, restore.layout)
   @restores.put(id, restore)
+}
+
+// Takes a restore's drives out of the stock. A drive that has failed is no longer listed, so that
+// it can be registered again once it's repaired.
+fn list_drives(edit drives: Drives, id: Str, layout: Layout) {
+  _ = drives.remove_range_by(it => it.restore, :exactly(id))
+  for assigned in layout.drives {
+    drive = assigned.load.drive
+    if not assigned.has_failed() { drives.put(drive.serial, ListedDrive { drive, restore: id }) }
+  }
 }
 
 // Its drives may hold the customer's files, so they don't go back into the stock.
@@ -169,7 +185,8 @@ pub State is saved_state.Stored {
 
     own_backups = backups.all_changes(before.backups, ((owner, _), _, _) => owner == tx.user_id)
       and files.all_changes(before.files, ((owner, _, _), _, _) => owner == tx.user_id)
-    tx.guard_rule("customers change only their own backups", own_backups)
+    kept_own_backups = tx.keeps_rule("customers change only their own backups", own_backups)
+    proved require kept_own_backups
 
     tx.guard_rule(
       "a customer's backups are limited",
@@ -216,6 +233,32 @@ pub State is saved_state.Stored {
     one_restore =
       drives.all_changes(before.drives, (_, was, now) => was?.restore is none or now is none)
     tx.guard_rule("a drive stays with its restore for as long as it's listed", one_restore)
+
+    own_restores = restores.all_changes(before.restores, (_, was, now) => {
+      if was is none and now is some(new) {
+        new.customer == tx.user_id and backups.has((new.customer, new.backup))
+      } else {
+        true
+      }
+    })
+
+    kept_own_restores = tx.keeps_rule("customers restore only their own backups", own_restores)
+    proved require kept_own_restores
+
+    by_technician = restores.all_old_rows(before.restores, _ => tx.role >= access.technician_role)
+    kept_by_technician =
+      tx.keeps_rule("only a technician changes or closes a restore", by_technician)
+    proved require kept_by_technician
+
+    keeps_history = restores.all_changes(before.restores, (_, was, now) => {
+      if was is some(earlier) and now is some(later) { later.continues(earlier) } else { true }
+    })
+
+    kept_history = tx.keeps_rule(
+      "a restore keeps its request, and its drives' loads and verdicts",
+      keeps_history,
+    )
+    proved require kept_history
 
     tx.guard_rule(
       "a customer's open restores are limited",

@@ -13,17 +13,26 @@ fn sample_state() -> State {
   state
 }
 
-fn add_restore(edit state: State, id: Str, serial: Str) {
-  item = planner.Item { piece: piece.Piece.whole(0, 1), path: "a", is_first: false }
-  layout = Layout([item], [samples.drive(serial, 9000)]) catch _ { panic("one byte fits") }
-  state.put_restore(id, Restore {
+fn layout_on(serial: Str, size: contents.FileSize = 1, is_first: Bool = false) -> Layout {
+  item = planner.Item { piece: piece.Piece.whole(0, size), path: "a", is_first }
+  Layout([item], [samples.drive(serial, 9000)]) catch _ { panic("the file fits") }
+}
+
+fn add_restore(edit state: State, id: Str, serial: Str, backup: Str = "lost") {
+  state.add_restore(id, Restore {
     customer: "ann",
     customer_name: "Ann",
-    backup: "lost",
+    backup,
     first: [],
     requested_at: Moment.epoch(),
-    layout,
+    layout: layout_on(serial),
   })
+}
+
+fn edit_restore<E>(edit state: State, change: fn(edit Restore) fails E) {
+  var restore = state.restores.get("first") else panic("the sample has it")
+  change(edit restore) catch _ { panic("the change can be made") }
+  state.put_restore("first", restore)
 }
 
 fn add_backup(edit state: State, customer: Str, id: Str) {
@@ -32,11 +41,16 @@ fn add_backup(edit state: State, customer: Str, id: Str) {
 
 // Returns whether the rules let `user_id` make this edit to the sample state.
 fn is_allowed(user_id: Str, make_edit: fn(edit State)) -> Bool {
-  before = sample_state()
-  var after = copy before, tx = saved_state.fake_tx(user_id, Moment.epoch())
+  broken_rule(sample_state(), user_id, make_edit) is none
+}
+
+// Tess is the only technician.
+fn broken_rule(before: State, user_id: Str, make_edit: fn(edit State)) -> Text? {
+  role = if user_id == "tess" { access.technician_role } else { access.customer_role }
+  var after = copy before, tx = saved_state.fake_tx(user_id, Moment.epoch(), role)
   make_edit(edit after)
   saved_state.run_rules(before, after, edit tx)
-  tx.broken_rule is none
+  "{try tx.broken_rule}"
 }
 
 test "customers change only their own backups" {
@@ -107,4 +121,41 @@ test "a drive can't pass to another restore, or straight back into the stock" {
 test "a customer has at most 10 open restores" {
   expect is_allowed("ann", state => for i in 0..9 { add_restore(edit state, "{i}", "D{i}") })
   expect not is_allowed("ann", state => for i in 0..10 { add_restore(edit state, "{i}", "D{i}") })
+}
+
+test "customers restore only their own backups" {
+  (user, backup) = each(("bo", "lost"), ("ann", "missing"))
+  expect broken_rule(sample_state(), user, state => add_restore(edit state, "new", "D0", backup))
+    == "customers restore only their own backups"
+}
+
+test "only a technician changes or closes a restore" {
+  user = each("ann", "tess")
+  expect is_allowed(user, state => state.remove_restore("first")) == (user == "tess")
+  expect is_allowed(user, state => report(edit state, :passed)) == (user == "tess")
+}
+
+fn report(edit state: State, verdict: layout.Verdict) {
+  edit_restore(edit state, restore => restore.layout.report(0, verdict))
+}
+
+fn loses_history(before: State, change: fn(edit Restore)) -> Bool {
+  broken_rule(before, "tess", state => edit_restore(edit state, change))
+    == "a restore keeps its request, and its drives' loads and verdicts"
+}
+
+test "a fresh layout can't be saved over a verdict" {
+  var before = sample_state()
+  report(edit before, each(layout.Verdict.all))
+  expect loses_history(before, restore => restore.layout = layout_on("A"))
+}
+
+test "a restore keeps its request, and its drives' loads and marks" {
+  before = sample_state()
+  expect loses_history(before, restore => restore.customer = "bo")
+  expect loses_history(before, restore => restore.backup = "home")
+  expect loses_history(before, restore => restore.first = ["a"])
+  expect loses_history(before, restore => restore.layout = layout_on("D0"))
+  expect loses_history(before, restore => restore.layout = layout_on("A", size: 2))
+  expect loses_history(before, restore => restore.layout = layout_on("A", is_first: true))
 }
