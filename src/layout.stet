@@ -45,10 +45,10 @@ pub type Layout { pub readonly drives: List<AssignedDrive> }
 pub Layout is store.Row
 pub Layout is Equal
 
-spec fn loads_of(drives: [AssignedDrive]) -> [Load] { drives.map(drive => drive.load) }
+pub spec fn loads_of(drives: [AssignedDrive]) -> [Load] { drives.map(drive => drive.load) }
 
 // How many times the drives that haven't been replaced hold one byte of a file.
-spec fn active_copies(drives: [AssignedDrive], file: FileId, byte: Int) -> Int {
+pub spec fn active_copies(drives: [AssignedDrive], file: FileId, byte: Int) -> Int {
   drives.sum(drive => if drive.status is :replaced {
     0
   } else {
@@ -57,7 +57,7 @@ spec fn active_copies(drives: [AssignedDrive], file: FileId, byte: Int) -> Int {
 }
 
 // Whether the drives that are needed first come before all the others.
-spec fn is_urgent_first(drives: [AssignedDrive]) -> Bool {
+pub spec fn is_urgent_first(drives: [AssignedDrive]) -> Bool {
   every later in 0..drives.size {
     every earlier in 0..later {
       if drives[later].is_needed_first { drives[earlier].is_needed_first }
@@ -66,7 +66,7 @@ spec fn is_urgent_first(drives: [AssignedDrive]) -> Bool {
 }
 
 // Whether a drive is marked just when it holds some of an urgent file.
-spec fn marks_urgent(drives: [AssignedDrive], is_urgent: fn(Size) -> Bool) -> Bool {
+pub spec fn marks_urgent(drives: [AssignedDrive], is_urgent: fn(Size) -> Bool) -> Bool {
   every drive in drives {
     drive.is_needed_first == any piece in drive.load.pieces { is_urgent(piece.file) }
   }
@@ -74,6 +74,16 @@ spec fn marks_urgent(drives: [AssignedDrive], is_urgent: fn(Size) -> Bool) -> Bo
 
 spec fn has_urgent_item(items: [Item], file: Size) -> Bool {
   any item in items { item.is_first and item.piece.file == file }
+}
+
+// Whether each file that these drives have all of is whole, unless no drive in stock could hold it.
+pub spec fn splits_only_oversized(drives: [AssignedDrive], stock: [Drive]) -> Bool {
+  every file: FileId {
+    if fits_on_any(stock, file.size)
+        and every byte in 0..max(file.size, 1) { active_copies(drives, file, byte) == 1 } {
+      is_on(loads_of(drives), Piece.whole(file.position, file.size))
+    }
+  }
 }
 
 pub fn Layout.new(items: [Item], stock: [Drive]) -> Layout {
@@ -124,7 +134,7 @@ fn assign(items: [Item], stock: [Drive]) -> List<AssignedDrive> {
   drives.sorted_by(drive => not drive.is_needed_first)
 }
 
-proof fn holds_only_items(drives: [AssignedDrive], items: [Item], stock: [Drive]) {
+pub proof fn holds_only_items(drives: [AssignedDrive], items: [Item], stock: [Drive]) {
   require planner.is_plan_for(loads_of(drives), items.map(item => item.piece), stock)
   claim every drive in drives {
     every piece in drive.load.pieces {
@@ -224,6 +234,8 @@ pub fn Layout.replace_failed(edit self, files: [BackupFile], is_first: [Bool], s
       }
     }
   }
+
+  claim splits_only_oversized(@added_since(old self), stock)
 
   items = joined(failed_pieces(@drives))
     .map(piece => Item { piece, path: files[piece.file].path, is_first: is_first[piece.file] })

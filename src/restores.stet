@@ -8,6 +8,7 @@ import ./layout { DriveStatus, Layout, Progress, Verdict }
 import ./packing { NoPlan }
 import ./pages
 import ./paths { TreePath }
+import ./restore_rules { is_valid_edit, is_valid_new }
 import ./selection { BadSelection, Selection, needed_first }
 import ./state { database, Restore, State }
 
@@ -73,24 +74,50 @@ data NewRestore is Json { backup: Text, paths: List<TreePath>?, first: List<Tree
 
 // The plan is made in the change that takes its drives, so no other restore can take them too.
 fn create(caller: SignedIn<Text>, request: Request, new: NewRestore) -> Response {
-  selection = Selection { paths: new.paths, first: new.first }
   database.write(request, caller, (state, tx) => {
     backup = access.backup(state, tx.user_id, new.backup)
-    files = state.files_in(backup.customer, backup.id)
-    items = selection.items(files) catch e { fail selection_error(e) }
-    restore = Restore {
-      customer: backup.customer,
-      customer_name: error.found(tx.members.get(backup.customer)).name,
-      backup: backup.id,
-      first: new.first,
-      requested_at: tx.now,
-      layout: Layout(items, state.stock()) catch e { fail plan_error(e) },
-    }
-
+    name = error.found(tx.members.get(backup.customer)).name
+    restore = plan_restore(state, backup, new, name, tx.now)
     id = tx.new_id()
     state.add_restore(id, restore)
     Created(view(id, restore)).respond()
   })
+}
+
+fn plan_restore(
+  state: State,
+  backup: access.OwnBackup,
+  new: NewRestore,
+  customer_name: Str,
+  now: Moment,
+) -> Restore {
+  claim if succeeds {
+    result.customer == backup.customer and result.backup == backup.id
+  }
+
+  claim if succeeds { result.paths == new.paths and result.first == new.first }
+  claim if succeeds { is_valid_new(result, state) }
+
+  files = state.files_in(backup.customer, backup.id)
+  selection = Selection { paths: new.paths, first: new.first }
+  items = selection.items(files) catch e { fail selection_error(e) }
+  stock = state.stock()
+  restore = Restore {
+    customer: backup.customer,
+    customer_name,
+    backup: backup.id,
+    paths: new.paths,
+    first: new.first,
+    requested_at: now,
+    layout: Layout(items, stock) catch e { fail plan_error(e) },
+  }
+
+  proof layout.holds_only_items(restore.layout.drives, items, stock)
+  prove restore_rules.holds_request(restore, files)
+  prove restore_rules.puts_urgent_first(restore.layout.drives, restore, files)
+  prove layout.splits_only_oversized(restore.layout.drives, stock)
+  prove restore_rules.uses_stock(restore.layout.drives, state)
+  restore
 }
 
 fn selection_error(failure: BadSelection) -> error.Error {
@@ -143,6 +170,7 @@ fn report(
 
 fn record_verdict(state: State, edit restore: Restore, at: Size, verdict: Verdict) {
   claim restore.continues(old restore)
+  claim is_valid_edit(old restore, restore, state)
 
   restore.layout.report(at, verdict) catch _ { fail already_failed() }
 
@@ -168,6 +196,9 @@ fn replan(technician: Staff<Text>, request: Request, id: Str) -> Response {
 }
 
 fn replace_failed(state: State, edit restore: Restore) {
+  claim restore.continues(old restore)
+  claim is_valid_edit(old restore, restore, state)
+
   files = state.files_in(restore.customer, restore.backup)
   is_first = needed_first(files, restore.first) catch _ {
     panic("a restore's backup doesn't change")

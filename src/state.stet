@@ -6,6 +6,7 @@ import ./contents { Content }
 import ./drive { Drive }
 import ./layout { Layout }
 import ./paths { TreePath }
+import ./restore_rules { is_valid_edit, is_valid_new }
 import ./selection { BackupFile, is_in_path_order }
 import ./spans { Spans }
 
@@ -34,6 +35,7 @@ pub data Restore {
   customer: Text,
   customer_name: Text,
   backup: Text,
+  paths: List<TreePath>? = some([]),  // It's empty in a restore from before this was kept.
   first: List<TreePath>,
   requested_at: Moment,
   layout: Layout,
@@ -42,6 +44,7 @@ pub data Restore {
 pub fn Restore.continues(self, earlier: Restore) -> Bool {
   @customer == earlier.customer
     and @backup == earlier.backup
+    and @paths == earlier.paths
     and @first == earlier.first
     and @layout.continues(earlier.layout)
 }
@@ -99,19 +102,37 @@ pub fn State.put_file(
   replaced
 }
 
-// The drives that are available to a restore.
+// Whether these are the drives that are listed, and that no restore has.
+pub spec fn State.has_stock(self, stock: [Drive]) -> Bool {
+  opaque
+  (every drive in stock {
+    any serial: Text { @drives.row(serial) == ListedDrive { drive } }
+  })
+    and every serial: Text {
+      if @drives.row(serial) is some(listed) and listed.restore is none { stock.has(listed.drive) }
+    }
+}
+
 pub fn State.stock(self) -> List<Drive> {
-  @drives.all_by(it => it.stock_by_format).map(row => row.value().drive)
+  claim @has_stock(result)
+
+  @drives.all_by(it => it.stock_by_format).to_list().map(((_, listed)) => listed.drive)
+}
+
+// Whether these are all of the backup's files, in path order.
+pub spec fn State.has_files(self, customer: Str, backup: Str, files: [BackupFile]) -> Bool {
+  opaque
+  is_in_path_order(files)
+    and (every file in files { @files.row((customer, backup, file.path)) == file.content })
+    and every path: Text {
+      if @files.row((customer, backup, path)) is not none {
+        any file in files { file.path == path }
+      }
+    }
 }
 
 pub fn State.files_in(self, customer: Str, backup: Str) -> List<BackupFile> {
-  claim is_in_path_order(result)
-  claim every file in result { @files.row((customer, backup, file.path)) == file.content }
-  claim every path: Text {
-    if @files.has((customer, backup, path)) {
-      any file in result { file.path == path }
-    }
-  }
+  claim @has_files(customer, backup, result)
 
   rows = @files.all().under((customer, backup)).to_list()
   spec all = rows
@@ -259,6 +280,18 @@ pub State is saved_state.Stored {
       keeps_history,
     )
     proved require kept_history
+
+    if not tx.skips_proof {
+      proved require every id: Text {
+        if restores.row(id) is some(now) and before.restores.row(id) != now {
+          if before.restores.row(id) is some(was) {
+            is_valid_edit(was, now, before)
+          } else {
+            is_valid_new(now, before)
+          }
+        }
+      }
+    }
 
     tx.guard_rule(
       "a customer's open restores are limited",

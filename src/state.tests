@@ -154,6 +154,7 @@ test "a restore keeps its request, and its drives' loads and marks" {
   before = sample_state()
   expect loses_history(before, restore => restore.customer = "bo")
   expect loses_history(before, restore => restore.backup = "home")
+  expect loses_history(before, restore => restore.paths = ["b"])
   expect loses_history(before, restore => restore.first = ["a"])
   expect loses_history(before, restore => restore.layout = layout_on("D0"))
   expect loses_history(before, restore => restore.layout = layout_on("A", size: 2))

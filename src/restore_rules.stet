@@ -1,0 +1,71 @@
+// What a change has to prove of each restore that it saves. `State.rules` asks for these. They
+// never run, so they add nothing to the time for which other writers wait.
+import ./drive { Drive }
+import ./layout {
+  AssignedDrive, active_copies, is_urgent_first, loads_of, marks_urgent, splits_only_oversized,
+}
+import ./piece { FileId }
+import ./planner { is_from_stock }
+import ./selection { BackupFile, Selection, is_named }
+import ./state { Restore, State }
+
+// A new restore has each byte that was asked for on one active drive, and no other byte.
+pub spec fn is_valid_new(restore: Restore, state: State) -> Bool {
+  opaque
+  any files: List<BackupFile> {
+    state.has_files(restore.customer, restore.backup, files)
+      and holds_request(restore, files)
+      and puts_urgent_first(restore.layout.drives, restore, files)
+      and uses_stock(restore.layout.drives, state)
+  }
+}
+
+pub spec fn holds_request(restore: Restore, files: [BackupFile]) -> Bool {
+  selection = Selection { paths: restore.paths, first: restore.first }
+  every file: FileId {
+    every byte: Int {
+      active_copies(restore.layout.drives, file, byte)
+        == if selection.asks_for(files, file, byte) { 1 } else { 0 }
+    }
+  }
+}
+
+// A later change leaves each byte on as many active drives as it was on.
+pub spec fn is_valid_edit(was: Restore, now: Restore, state: State) -> Bool {
+  opaque
+  added = now.layout.added_since(was.layout)
+  if not holds_same_bytes(was, now) { return false }
+  added.is_empty() or any files: List<BackupFile> {
+    state.has_files(now.customer, now.backup, files)
+      and puts_urgent_first(added, now, files)
+      and uses_stock(added, state)
+  }
+}
+
+pub spec fn holds_same_bytes(was: Restore, now: Restore) -> Bool {
+  every file: FileId {
+    every byte: Int {
+      active_copies(now.layout.drives, file, byte) == active_copies(was.layout.drives, file, byte)
+    }
+  }
+}
+
+// The drives with some of a file that `first` names are marked, and come before the others.
+pub spec fn puts_urgent_first(
+  drives: [AssignedDrive],
+  restore: Restore,
+  files: [BackupFile],
+) -> Bool {
+  marks_urgent(drives, at => files.get(at) is some(file) and is_named(file, restore.first))
+    and is_urgent_first(drives)
+}
+
+// New drives come from the stock with no verdict, and split no file that one there could hold.
+pub spec fn uses_stock(drives: [AssignedDrive], state: State) -> Bool {
+  any stock: List<Drive> {
+    state.has_stock(stock)
+      and is_from_stock(loads_of(drives), stock)
+      and splits_only_oversized(drives, stock)
+      and every drive in drives { drive.status is :copying }
+  }
+}
