@@ -187,6 +187,39 @@ pub fn State.remove_restore(edit self, id: Str) {
   @restores.remove(id)
 }
 
+// Whether the list gives the restore each of its drives that hasn't failed, once, and no others.
+fn State.lists_drives_of(self, id: Str) -> Bool {
+  listed = @drives.count_by(it => it.restore, id)
+  restore = @restores.get(id) else return listed == 0
+  var serials = Set<Text>()
+  for assigned in restore.layout.drives {
+    if assigned.has_failed() { continue }
+    drive = assigned.load.drive
+    is_listed = @drives.get(drive.serial) == ListedDrive { drive, restore: id }
+    if not is_listed or serials.has(drive.serial) { return false }
+    serials.add(drive.serial)
+  }
+
+  serials.size == listed
+}
+
+// The ids of the restores that a change edits, or whose listed drives it does.
+fn touched_restores(before: State, after: State) -> Set<Text> {
+  var ids = Set<Text>()
+  _ = after.restores.all_changes(before.restores, (id, _, _) => {
+    ids.add(id)
+    true
+  })
+
+  _ = after.drives.all_changes(before.drives, (_, was, now) => {
+    if was?.restore is some(id) { ids.add(id) }
+    if now?.restore is some(id) { ids.add(id) }
+    true
+  })
+
+  ids
+}
+
 const max_restores_per_customer = 10
 const max_backups_per_customer = 100
 const max_bytes_per_backup = 1 << 44
@@ -254,6 +287,9 @@ pub State is saved_state.Stored {
     one_restore =
       drives.all_changes(before.drives, (_, was, now) => was?.restore is none or now is none)
     tx.guard_rule("a drive stays with its restore for as long as it's listed", one_restore)
+
+    lists_agree = touched_restores(before, after).all(id => after.lists_drives_of(id))
+    tx.guard_rule("a restore's working drives are just those listed as its own", lists_agree)
 
     own_restores = restores.all_changes(before.restores, (_, was, now) => {
       if was is none and now is some(new) {

@@ -110,12 +110,33 @@ test "a backup doesn't change while it's being restored" {
 }
 
 test "a drive can't pass to another restore, or straight back into the stock" {
-  expect not is_allowed("ann", state => add_restore(edit state, "second", "A"))
-  expect not is_allowed("tess", state => {
+  (before, rule) = (sample_state(), "a drive stays with its restore for as long as it's listed")
+  expect broken_rule(before, "ann", state => add_restore(edit state, "second", "A")) == rule
+  expect rule == broken_rule(before, "tess", state => {
     _ = state.drives.update("A", row => { row.restore = none })
   })
 
   expect is_allowed("tess", state => state.remove_restore("first"))
+}
+
+fn lists_disagree(make_edit: fn(edit State)) -> Bool {
+  broken_rule(sample_state(), "tess", make_edit)
+    == "a restore's working drives are just those listed as its own"
+}
+
+test "the list of drives agrees with the restores" {
+  expect lists_disagree(state => state.drives.remove("A"))
+  expect lists_disagree(state => state.restores.remove("first"))
+  expect lists_disagree(state => {
+    state.drives.put("B", ListedDrive { drive: samples.drive("B", 9000), restore: "first" })
+  })
+
+  // A second restore takes drive A without touching the list.
+  expect lists_disagree(state => {
+    state.restores.put("second", state.restores.get("first") else panic("the sample has it"))
+  })
+
+  expect is_allowed("tess", state => report(edit state, :failed))
 }
 
 test "a customer has at most 10 open restores" {
