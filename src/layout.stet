@@ -106,6 +106,8 @@ pub fn Layout.new(items: [Item], stock: [Drive]) -> Layout {
     }
   }
 
+  claim if fails { planner.plan failed _ }
+
   Layout { drives: assign(items, stock) }
 }
 
@@ -207,6 +209,7 @@ pub spec fn Layout.added_since(self, earlier: Layout) -> [AssignedDrive] {
 pub fn Layout.replace_failed(edit self, files: [BackupFile], is_first: [Bool], stock: [Drive]) {
   spec lost = failed_pieces(old @drives)
   claim if fails { @drives == old @drives }
+  claim if fails { planner.plan failed _ }
   claim every at, was in old @drives { was.status is :failed or @drives[at] == was }
   claim if succeeds {
     every drive in @drives { drive.status is not :failed }

@@ -249,3 +249,57 @@ test "with drives to spare, nothing is divided that one of them could hold" (see
     }
   }
 }
+
+// These fill two drives exactly when they're taken in order, but not when the largest go first.
+fn tight_backup(names: [Str; 6]) -> List<BackupFile> {
+  sizes = [5000, 3000, 2000, 4000, 3000, 3000]
+  backup_of(List.filled_by(6, at => (names[at], sizes[at])))
+}
+
+test "a restore that just fits isn't refused for its urgent files or its folders" {
+  stock = [drive("A", 10_000), drive("B", 10_000)]
+  flat = tight_backup(["a", "b", "c", "d", "e", "f"])
+  expect layout_of(flat, stock).folders(flat) == "1 A: , 2 B: "
+  expect layout_of(flat, stock, first: ["a", "d"]).folders(flat) == "1 A!: , 2 B!: "
+
+  nested = tight_backup(["a", "b/1", "b/2", "d", "e/1", "e/2"])
+  expect layout_of(nested, stock).folders(nested) == "1 A:  b/, 2 B:  e/"
+}
+
+// A drive for each few files, with little or no room to spare.
+fn Sample.tight_stock(self, edit rng: Rng) -> List<Drive> {
+  var stock = List<Drive>()
+  block_size = [1, 1000, 4096][rng.below(3)]
+  for group in @files_where(_ => true).chunks(2 + rng.below(3)) {
+    capacity = @space_for(group, block_size) + [0, 0, 2000][rng.below(3)]
+    stock.push(drive("D{stock.size}", max(capacity, 1), block_size))
+  }
+
+  stock
+}
+
+fn Sample.without_folders(self) -> Sample {
+  files = List.filled_by(@files.size, at => BackupFile { ..@files[at], path: at.zero_pad(3) })
+  Sample { ..self, files }
+}
+
+fn Sample.is_planned(self, stock: [Drive]) -> Bool {
+  _ = @layout(stock) catch _ { return false }
+  true
+}
+
+test "what's planned with no folders or nothing urgent is planned with them too" (seed: u64) {
+  var rng = random.new(seed)
+  for _ in 0..30 {
+    sample = Sample.draw(edit rng, most_files: 10, top_folders: 3, largest: 15_000)
+    stock = sample.tight_stock(edit rng)
+    unhurried = Sample { ..sample, is_first: sample.files.map(_ => false) }
+    if unhurried.is_planned(stock) or sample.without_folders().is_planned(stock) {
+      expect sample.is_planned(stock)
+
+      var layout = sample.layout([drive("ALL", 1_000_000)])
+      layout.report(0, :failed)
+      expect layout.replace_failed(sample.files, sample.is_first, stock) succeeds
+    }
+  }
+}

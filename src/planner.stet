@@ -49,7 +49,63 @@ fn is_oversized(piece: Piece, stock: [Drive]) -> Bool {
 // that may find no room once the others are placed.
 type Strategy = by_folder | awkward_then_by_folder | by_size
 
+// What a plan tries for, besides fitting. They're given up in this order.
+table Aims | heeds_urgency: Bool | heeds_folders: Bool {
+  both     | true                | true
+  urgency  | true                | false
+  folders  | false               | true
+  neither  | false               | false
+}
+
+// Returns the item as a plan with these aims sees it.
+fn Aims.view(self, item: Item) -> Item {
+  Item {
+    piece: item.piece,
+    path: if @heeds_folders { item.path } else { "" },
+    is_first: @heeds_urgency and item.is_first,
+  }
+}
+
+// Packing is greedy, so the order that urgency or folders give the pieces can miss a tight fit.
 pub fn plan(items: [Item], stock: [Drive]) -> List<Load> {
+  claim if succeeds { is_plan_for(result, items.map(item => item.piece), stock) }
+
+  // Unless the stock is too small in total, it only refuses once it has given up both aims.
+  claim if plan_for returned _ { succeeds }
+  claim if fails {
+    has_room_in_total returned false or plan_for(aims: :neither) failed _
+  }
+
+  plan_for(:both, items, stock) catch refusal {
+    if not has_room_in_total(items, stock) { fail refusal }
+    for aims in [Aims.urgency, :folders] {
+      if not items.any(item => item.is_first) { break }  // They'd repeat `neither` and `both`.
+      return plan_for(aims, items, stock) catch _ { continue }
+    }
+
+    plan_for(:neither, items, stock) catch _ { fail refusal }
+  }
+}
+
+// If this is false, there's no plan. Splitting a piece can't save room, since each part takes at
+// least a block for its instructions.
+fn has_room_in_total(items: [Item], stock: [Drive]) -> Bool {
+  block_sizes = Set.of(stock.map(drive => drive.block_size)).keys()
+  var room = stock.sum(drive => i128(drive.capacity - drive.capacity % drive.block_size))
+  for item in items {
+    room -= block_sizes.map(size => item.piece.length().round_up(size)).min() else return false
+  }
+
+  room >= 0
+}
+
+fn plan_for(aims: Aims, items: [Item], stock: [Drive]) -> List<Load> {
+  claim if succeeds { is_plan_for(result, items.map(item => item.piece), stock) }
+
+  tidiest_plan(items.map(item => aims.view(item)), stock)
+}
+
+fn tidiest_plan(items: [Item], stock: [Drive]) -> List<Load> {
   claim if succeeds { is_plan_for(result, items.map(item => item.piece), stock) }
 
   // Looking for a tidier plan never costs the customer the one that was found.

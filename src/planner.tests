@@ -47,6 +47,18 @@ test "a plan is found whenever there's a drive for each file" (
   expect loads.all(load => not load.pieces.is_empty())
 }
 
+test "a stock that has a plan has room in total" (
+  sizes: List<SampleSize>,
+  drives: List<SampleDrive>,
+) {
+  items = whole_files(sizes.map(size => size.bytes()))
+  loads = plan(items, stock_of(drives)) catch _ { return }
+  filled = loads.map(load => Drive { ..load.drive, capacity: max(load.used, 1) })
+  expect has_room_in_total(items, filled)
+}
+
+expect not has_room_in_total(whole_files([1, 1, 1]), [drive("A", 1999), drive("B", 1999)])
+
 test "earlier files, whole or split, leave the room that's reserved for a later one" {
   stock = [drive("A", 20_000), drive("B", 15_000), drive("C", 15_000)]
   entries = arrange(whole_files([each(5000, 21_000), 16_000]), stock, :by_folder)

@@ -97,6 +97,7 @@ fn plan_restore(
 
   claim if succeeds { result.paths == new.paths and result.first == new.first }
   claim if succeeds { is_valid_new(result, state) }
+  claim if fails { Selection.items failed _ or Layout.new failed _ }
 
   files = state.files_in(backup.customer, backup.id)
   selection = Selection { paths: new.paths, first: new.first }
