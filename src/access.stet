@@ -1,4 +1,6 @@
 // Who may see what. Handlers find a caller's rows through these functions.
+part secrecy
+
 import error
 import server/http { SignedIn, Staff }
 import server/verbs
@@ -19,6 +21,9 @@ pub fn OwnBackup.key(self) -> (Text, Text) { (@customer, @id) }
 
 // Someone else's backup gets 404, as if it didn't exist.
 pub fn backup(state: State, caller_id: Str, id: Str) -> OwnBackup {
+  claim succeeds == state.backups.has((caller_id, id))
+  claim if succeeds { result.customer == caller_id and result.id == id }
+
   OwnBackup { customer: caller_id, id, row: error.found(state.backups.get((caller_id, id))) }
 }
 
@@ -33,6 +38,10 @@ pub fn backup_to_change(state: State, caller_id: Str, id: Str) -> OwnBackup {
 fn is_technician(caller: SignedIn<Text>) -> Bool { caller.role >= technician_role }
 
 pub fn restore(state: State, caller: SignedIn<Text>, id: Str) -> Restore {
+  claim succeeds
+    == (state.restores.row(id) is some(row)
+      and (row.customer == caller.id or caller.role >= technician_role))
+
   found = error.found(state.restores.get(id))
   if found.customer != caller.id and not is_technician(caller) { fail error.not_found() }
   found

@@ -87,3 +87,31 @@ test "nobody else can tell that Ann has a backup" with scenarios {
     )
   })
 }
+
+test "nobody else can tell what Ann has uploaded" with scenarios {
+  set_time_limit(5m)
+  two_worlds.run(with_server, worlds => {
+    (ann, bo) = (sign_up("ann"), set_up_customer("bo").people[0])
+    backup = new_backup(ann)
+    _ = worlds.secretly(
+      owner: ann,
+      outsiders: [bo, anonymous()],
+      () => put_file(ann, backup, "bo", "the diary of bo"),
+    )
+  })
+}
+
+// The stock is shared, so Bo's own restores can show that a drive has gone, but no more than that.
+test "nobody else can tell what Ann is restoring" with scenarios {
+  set_time_limit(5m)
+  two_worlds.run(with_server, worlds => {
+    (ann, bo) = (sign_up("ann"), set_up_customer("bo").people[0])
+    (home, work) = (backup_of(ann, [("diary", 100)]), backup_of(ann, [("a", 1), ("b", 5000)]))
+    _ = worlds.secretly_either(
+      owner: ann,
+      outsiders: [bo, anonymous()],
+      () => request_restore(ann, home),
+      () => request_restore(ann, work, first: ["b"]),
+    )
+  })
+}
