@@ -1,4 +1,5 @@
 // These check the rules on the bytes that leave the server, with none of its own arithmetic.
+import json
 import server/scenarios { TestClient }
 import ./clients { add_drive, backup_of, log_in, request_restore, sample_bytes, sign_up, verify }
 import ./drive { Drive }
@@ -10,15 +11,39 @@ with scenarios
 // Returns the files that go on the drive, by their names there. It doesn't read pax headers.
 fn copy_drive(technician: TestClient, id: Str, number: Int) -> Map<Text, List<u8>> {
   tar = technician.get("/restores/{id}/drives/{number}/archive").bytes()
-  var files = Map<Text, List<u8>>(), at = 0
+  var files = Map<Text, List<u8>>(), at = 0, checksums = "", listed = ""
   while tar[at] != 0 {
     name = tar[at..].cut(0).0.utf8_lossy()
     size = Int(tar[at + 124..at + 135].parse_digits(8) else panic("the size isn't octal"))
-    if name.cut('/').1 is some(inside) { files[inside] = copy tar[at + 512..at + 512 + size] }
+    bytes = tar[at + 512..at + 512 + size]
+    if name.cut('/').1 is some(inside) {
+      expect not files.has(inside)
+      files[inside] = copy bytes
+      checksums.add("{codec.hex(sha256.sha256(bytes))}  {name}\n")
+    } else {
+      listed = bytes.utf8_lossy()
+    }
+
     at += 512 + size.round_up(512)
   }
 
+  expect listed == checksums
   files
+}
+
+// The names and sizes of what the customer is told is on a drive.
+fn shown_on_drive(client: TestClient, id: Str, number: Int) -> List<(Text, Int)> {
+  page = json.parse(client.get("/restores/{id}/files?drive={number}").body)
+  var shown = List<(Text, Int)>()
+  for file in page.at("items").items() {
+    for place in file.at("places").items() {
+      if place.at("drive").int() == number {
+        shown.push((place.at("name").text(), place.at("length").int()))
+      }
+    }
+  }
+
+  shown.sorted()
 }
 
 fn fits(sizes: [Int], drive: Drive) -> Bool {
@@ -31,8 +56,15 @@ fn merge_drives(technician: TestClient, id: Str, stock: [Drive]) -> Map<Text, Li
   restore = technician.get("/restores/{id}")
   var merged = Map<Text, List<u8>>()
   for at in 0..restore.int_at("drives.size") {
-    if restore.text_at("drives.{at}.status") == "replaced" { continue }
+    shown = shown_on_drive(technician, id, at + 1)
+    if restore.text_at("drives.{at}.status") == "replaced" {
+      expect shown.is_empty()
+      continue
+    }
+
     files = copy_drive(technician, id, at + 1)
+    sizes: List<(Text, Int)> = files.map((name, bytes) => (name, bytes.size))
+    expect shown == sizes.filter(((name, _)) => not name.ends_with("REJOIN.txt")).sorted()
     serial = restore.text_at("drives.{at}.serial")
     expect stock.any(
       drive => drive.serial == serial and fits(files.map((_, bytes) => Int(bytes.size)), drive)
