@@ -7,3 +7,6 @@ limits src/main.stet
   // `including` lets an operator link a subfolder to another disk, which they name in MORE_DATA.
   may edit ($DATA or data) including $MORE_DATA
   nobody may use saved_state.Tx.skip_proof
+  // So uploaded bytes are always checked as they're read, and only removed through the erasure queue.
+  only src/main, src/contents may use files
+  only src/erasure may use src/contents.remove
