@@ -96,6 +96,10 @@ def many_files(admin, ann):
     call(admin, "POST", "/drives", {"serial": "only", "capacity": len(MEBIBYTE), "block_size": 1})
     for number in range(DRIVES - 1):
         add_drive(number, 1 + number % 250, formats=31)
+    call(ann, "PUT", f"/backups/{backup}/files/{path_of(FILES - 3)}", MEBIBYTE)
+    with timed("refuse a restore that has room in total, where two files need one drive"):
+        call(ann, "POST", "/restores", request, 409)
+    call(ann, "PUT", f"/backups/{backup}/files/{path_of(FILES - 3)}", b"x" * 100)
     with timed(f"plan it on {DRIVES} mixed drives, where a file needs the largest"):
         reply = call(ann, "POST", "/restores", request)
         assert [drive["number"] for drive in reply["drives"] if drive["needed_first"]] == [1]
