@@ -134,24 +134,23 @@ pub spec fn State.has_files(self, customer: Str, backup: Str, files: [BackupFile
 pub fn State.files_in(self, customer: Str, backup: Str) -> List<BackupFile> {
   claim @has_files(customer, backup, result)
 
-  rows = @files.all().under((customer, backup)).to_list()
-  spec all = rows
-  prove every row in all { row.0.0 == customer and row.0.1 == backup }
-  prove every row in all { @files.row(row.0) == row.1 }
-  prove every i in 1..all.size { all[i - 1].0 < all[i].0 }
-  prove every j in 0..all.size {
-    every i in 0..j { all[i].0 < all[j].0 }
-  }
-
-  prove every j in 0..all.size {
-    every i in 0..j { all[i].0.2 < all[j].0.2 }
-  }
-
   var files = List<BackupFile>()
-  for at, ((_, _, path), content) in take rows {
-    invariant files == all[..at].map(row => BackupFile { path: row.0.2, content: row.1 })
+  for row in @files.all().under((customer, backup)) {
+    invariant is_in_path_order(files)
+    invariant every file in files { @files.row((customer, backup, file.path)) == file.content }
+    invariant every file in files {
+      every path: Text {
+        if _rest.rows_left().has((customer, backup, path)) { file.path < path }
+      }
+    }
 
-    files.push(BackupFile { path, content })
+    invariant every path: Text {
+      if @files.row((customer, backup, path)) is not none {
+        _rest.rows_left().has((customer, backup, path)) or any file in files { file.path == path }
+      }
+    }
+
+    files.push(BackupFile { path: row.key().2, content: row.value() })
   }
 
   files
