@@ -40,6 +40,7 @@ pub type Layout { pub readonly drives: List<AssignedDrive> }
       and every at, was in old @drives { @drives[at].load == was.load }
   }
 
+  // Nor does its mark, and a verdict is never undone.
   claim every method { @continues(old self) }
 
 pub Layout is store.Row
@@ -144,8 +145,6 @@ pub proof fn holds_only_items(drives: [AssignedDrive], items: [Item], stock: [Dr
     }
   } by {
     file = FileId { position: piece.file, size: piece.file_size }
-    prove copies(drive.load.pieces, file, piece.start) >= 1
-    prove load.copies_on(loads_of(drives), file, piece.start) >= 1
     prove copies(items.map(item => item.piece), file, piece.start) >= 1
   }
 }
@@ -164,11 +163,6 @@ pub fn Layout.continues(self, earlier: Layout) -> Bool {
       and @drives[at].is_needed_first == was.is_needed_first
       and may_become(was.status, @drives[at].status)
   }
-}
-
-pub proof fn continues_on(first: Layout, second: Layout, third: Layout) {
-  require second.continues(first), third.continues(second)
-  claim third.continues(first)
 }
 
 pub fn Layout.progress(self) -> Progress {

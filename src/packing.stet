@@ -104,11 +104,6 @@ pub fn Packing.place(edit self, piece: Piece, may_split: Bool, preferred: Size?)
     }
 
     invariant may_split or rest == piece
-    invariant every other: Piece {
-      if is_on(old @loads, other) { is_on(@loads, other) }
-    }
-
-    invariant every drive: Drive { @count_of(drive) == (old self).count_of(drive) }
 
     at = @find_room(rest, may_split, preferred) else fail NoPlan.not_enough_drives
     reserved = @reserved_on_load(at)

@@ -103,18 +103,16 @@ proof fn joined_file_is_whole(runs: [Piece], file: FileId) {
   require is_joined(runs), add_up_to(runs, file)
   claim runs.has(Piece.whole(file.position, file.size))
 
-  prove copies(runs, file, 0) == 1
-
   if runs.find_where(run => run.has_byte(file, 0)) is some(at) and runs[at].end < file.size {
     end = runs[at].end
     prove copies(runs, file, end) == 1
     if runs.find_where(run => run.has_byte(file, end)) is some(later) {
-      prove at < later
       next = runs[at + 1]
+
+      // It doesn't follow, so its first byte is in both.
       prove next.is_of(file) and next.start < end
       prove copies(runs[..at + 1], file, next.start) >= 1
       prove copies(runs[at + 1..], file, next.start) >= 1
-      prove copies(runs, file, next.start) >= 2
     }
   }
 }

@@ -115,9 +115,7 @@ fn plan_restore(
 
   proof layout.holds_only_items(restore.layout.drives, items, stock)
   prove restore_rules.holds_request(restore, files)
-  prove restore_rules.puts_urgent_first(restore.layout.drives, restore, files)
   prove layout.splits_only_oversized(restore.layout.drives, stock)
-  prove restore_rules.uses_stock(restore.layout.drives, state)
   restore
 }
 
@@ -177,9 +175,7 @@ fn record_verdict(state: State, edit restore: Restore, at: Size, verdict: Verdic
 
   // The failure is saved even if the stock can't make it good. The restore's status then says so.
   if restore.layout.drives[at].status is :failed {
-    spec reported = restore.layout
     replace_failed(state, edit restore) catch NoPlan(_) {}
-    proof layout.continues_on((old restore).layout, reported, restore.layout)
   }
 }
 

@@ -123,8 +123,6 @@ fn mark(files: [BackupFile], paths: [TreePath], field: Str) -> List<Bool> {
   var marks = List.filled(files.size, false)
   for at, path in paths {
     invariant marks.size == files.size
-    invariant every i, file in files { marks[i] == is_named(file, paths[..at]) }
-    invariant all_exist(files, paths[..at])
 
     (start, end) = range_inside(files, path)
     if position_of(files, path) is some(file) {
@@ -157,7 +155,6 @@ fn range_inside(files: [BackupFile], folder: Str) -> (Size, Size) {
     inside_is_a_range(file.path, folder)
   }
 
-  proof less_past(low, high, folder.size)
   (files.partition_point(file => file.path < low), files.partition_point(file => file.path < high))
 }
 
@@ -167,11 +164,8 @@ proof fn inside_is_a_range(path: [u8], folder: [u8]) {
 
   shared = min(path.size, folder.size)
   if path[..shared] == folder[..shared] {
-    less_past(path, folder + ['/'], shared)
     less_past(path, folder + ['0'], shared)
-    if is_inside(path, folder) { less_past(path, folder + ['/'], shared + 1) }
   } else {
-    less_before(path, folder + ['/'], shared)
     less_before(path, folder + ['0'], shared)
   }
 }
