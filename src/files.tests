@@ -23,6 +23,17 @@ test "a file survives a power loss, and can be replaced" {
   })
 }
 
+test "the tail of a resumed upload doesn't replace the file" {
+  with_server(() => {
+    ann = sign_up("ann")
+    id = new_backup(ann)
+    _ = put_file(ann, id, "a", "0123456789")
+    reply = put_file(ann.with_header("content-range", "bytes 7-9/10"), id, "a", "789")
+    expect ann.get("/backups/{id}/files/a").body == "0123456789"
+    expect reply.status() == 400 and reply.text_at("error") == "partial_upload"
+  })
+}
+
 test "a file can't have a folder's path, or be inside another file" {
   with_server(() => {
     ann = sign_up("ann")
