@@ -1,3 +1,4 @@
+import gzip
 import tasks
 import server/scenarios { count_files_containing, power_loss, start, wait }
 import ./clients { new_backup, put_file, sign_up }
@@ -31,6 +32,31 @@ test "the tail of a resumed upload doesn't replace the file" {
     reply = put_file(ann.with_header("content-range", "bytes 7-9/10"), id, "a", "789")
     expect ann.get("/backups/{id}/files/a").body == "0123456789"
     expect reply.status() == 400 and reply.text_at("error") == "partial_upload"
+  })
+}
+
+test "an upload is stored just when its body is the whole file, as it is" {
+  file = "abcd".bytes
+  var uploads: List<(Text, Text, List<u8>)> = [
+    ("content-encoding", "Identity", file),
+    ("content-encoding", "gzip", gzip.compress(file)),
+    ("content-encoding", "identity, gzip", gzip.compress(file)),
+  ]
+  for end in 1..=file.size {
+    for start in 0..end {
+      uploads.push(("content-range", "bytes {start}-{end - 1}/{file.size}", file[start..end]))
+    }
+  }
+
+  with_server(() => {
+    ann = sign_up("ann")
+    id = new_backup(ann)
+    for (header, value, body) in uploads {
+      _ = put_file(ann, id, "a", "old")
+      is_stored = put_file(ann.with_header(header, value), id, "a", body).status() == 200
+      expect is_stored == (body == file)
+      expect ann.get("/backups/{id}/files/a").body == if is_stored { "abcd" } else { "old" }
+    }
   })
 }
 
