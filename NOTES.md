@@ -23,7 +23,7 @@ Backups
 - A backup keeps files' paths and bytes. It doesn't keep empty folders, links, modes or times.
 - A path is UTF-8, of up to 1,024 bytes and 255 in each name, with no backslash, control character, `.` or `..`. A file and a folder can't share one.
 - Names are kept as uploaded. FAT and exFAT can't store some, such as `a:b`, or both `a` and `A`, and such a drive fails its verification.
-- Uploading to the same path again replaces the file.
+- Uploading to the same path again replaces the file. An upload can't be resumed or compressed: a `Content-Range` for less than the whole file gets 400, and a `Content-Encoding` gets 415.
 - If the server's copy of a file is damaged, its download gets 500 or is cut short. So does the archive of a drive with that file, or with a part in the same 16 MiB as the damage, and it then has no checksum list.
 - After an upgrade from a release that didn't check parts, the server reads each file of over 16 MiB once, in the background. Until then, an archive with a part of a very large one may get 500.
 - A backup can't be changed or deleted while a restore of it is open. The customer can start another.

@@ -35,6 +35,7 @@ fn upload(
 ) {
   path = TreePath.of(rest.text)
     else fail error.bad_request("That path can't be stored.", code: "bad_path")
+  check_whole_file(request)
   content_id = database.change(caller, (state, tx) => {
     _ = access.backup_to_change(state, tx.user_id, id)
     new_id = tx.new_id()
@@ -54,6 +55,22 @@ fn upload(
   }
 
   out.send(response)
+}
+
+// The body replaces the stored file, so it can't be a part of the file, or a compressed copy.
+fn check_whole_file(request: Request) {
+  if request.header("content-range") is some(range) {
+    is_whole = request.header("content-length")?.to_int() is some(size)
+      and range == "bytes 0-{size - 1}/{size}"
+    if not is_whole {
+      fail error.bad_request("Upload the whole file.", code: "partial_upload")
+    }
+  }
+
+  if request.header("content-encoding") is some(coding)
+      and coding.lower_ascii() is not "" | "identity" {
+    fail error.new(415, "Upload the file with no Content-Encoding.", code: "encoded_upload")
+  }
 }
 
 fn finish_upload(
