@@ -266,6 +266,16 @@ test "a restore that just fits isn't refused for its urgent files or its folders
   expect layout_of(nested, stock).folders(nested) == "1 A:  b/, 2 B:  e/"
 }
 
+test "files that only just fit the large drives scatter no other folder" {
+  large = [("a/big", 34_000), ("c/b/big", 28_000), ("c/urgent", 38_000), ("top", 23_000)]
+  small = [("a/b/1", 5000), ("b/1", 1000), ("b/2", 1000), ("c/a/1", 13_000), ("note", 6000)]
+  files = backup_of(large[..] + small)
+  limited = List.filled_by(8, at => drive("F{at + 1}", 41_000, max_file_size: 20_000))
+  stock = limited + [drive("M", 47_000), drive("L", 94_000, block_size: 4000)]
+  layout = layout_of(files, stock, first: ["c/urgent"])
+  expect layout.folders(files).count(" b/") == 1
+}
+
 // A drive for each few files, with little or no room to spare.
 fn Sample.tight_stock(self, edit rng: Rng) -> List<Drive> {
   var stock = List<Drive>()
