@@ -276,11 +276,12 @@ test "files that only just fit the large drives scatter no other folder" {
   expect layout.folders(files).count(" b/") == 1
 }
 
-// A drive for each few files, with little or no room to spare.
-fn Sample.tight_stock(self, edit rng: Rng) -> List<Drive> {
+// A drive for each few files of at least `smallest` bytes, with little or no room to spare.
+fn Sample.tight_stock(self, edit rng: Rng, smallest: Int = 0) -> List<Drive> {
   var stock = List<Drive>()
   block_size = [1, 1000, 4096][rng.below(3)]
-  for group in @files_where(_ => true).chunks(2 + rng.below(3)) {
+  for group in @files_where(file => @files[file].content.size >= smallest)
+      .chunks(2 + rng.below(3)) {
     capacity = @space_for(group, block_size) + [0, 0, 2000][rng.below(3)]
     stock.push(drive("D{stock.size}", max(capacity, 1), block_size))
   }
@@ -310,6 +311,29 @@ test "what's planned with no folders or nothing urgent is planned with them too"
       var layout = sample.layout([drive("ALL", 1_000_000)])
       layout.report(0, :failed)
       expect layout.replace_failed(sample.files, sample.is_first, stock) succeeds
+    }
+  }
+}
+
+test "however tight the large drives, what a spare small one could hold isn't divided" (seed: u64) {
+  var rng = random.new(seed)
+  small = List.filled_by(30, at => drive("S{at}", 60_000, max_file_size: 15_000))
+  for round in 0..30 {
+    var sample = Sample.draw(edit rng, most_files: 60, top_folders: 12, largest: 100_000)
+    if round % 2 == 0 {
+      sample.files.append(backup_of([("too large for any drive", 420_000)]))
+      sample.is_first.push(rng.below(4) == 0)
+    }
+
+    layout = sample.layout(sample.tight_stock(edit rng, smallest: 15_001) + small) catch _ {
+      continue
+    }
+
+    expect small.any(spare => layout.drives.all(assigned => assigned.load.drive != spare))
+    for group in [1, 2, 3].flat_map(depth => sample.groups(depth)) {
+      if sample.largest_in(group) <= 15_000 and sample.space_for(group, 1000) <= 60_000 {
+        expect layout.drives_with(group) == 1
+      }
     }
   }
 }
