@@ -80,11 +80,20 @@ pub fn plan(items: [Item], stock: [Drive]) -> List<Load> {
     if not has_room_in_total(items, stock) { fail refusal }
     for aims in [Aims.urgency, :folders] {
       if not items.any(item => item.is_first) { break }  // They'd repeat `neither` and `both`.
-      return plan_for(aims, items, stock) catch _ { continue }
+      return tidied(plan_for(aims, items, stock) catch _ { continue }, items, stock)
     }
 
-    plan_for(:neither, items, stock) catch _ { fail refusal }
+    tidied(plan_for(:neither, items, stock) catch _ { fail refusal }, items, stock)
   }
+}
+
+// Wins back what it can of the aims that a plan gave up, since only some drives may be tight.
+fn tidied(loads: [Load], items: [Item], stock: [Drive]) -> List<Load> {
+  claim result == loads or is_plan_for(result, items.map(item => item.piece), stock)
+
+  drives = stock.sorted_by(drive => -drive.capacity)
+  entries = arrange(items, drives, :by_folder)
+  improve(FolderTree(Guide(entries, drives)), loads)
 }
 
 // If this is false, there's no plan. Splitting a piece can't save room, since each part takes at
