@@ -58,6 +58,18 @@ test "a split file is made whole again if the replacement can hold it" {
   expect layout.drives[1].load.pieces == [Piece.whole(0, 9000)]
 }
 
+test "a failed drive's part is replaced by drives that could only just hold its file" {
+  files = files_of([20_000])
+  var layout = layout_of(files, [drive("A", 23_000, max_file_size: 19_000), drive("B", 10_000)])
+  layout.report(1, :passed)
+  layout.report(0, :failed)
+
+  // With its instructions, the part of 19,000 bytes takes more room than the file would.
+  stock = List.filled_by(20, at => drive("N{at}", 20_000))
+  expect layout.replace_failed(files, [false], stock) succeeds
+  expect layout.statuses() == "A replaced, B verified, N0 copying, N1 copying"
+}
+
 fn backup_of(files: [(Str, Int)], top: Str = "") -> List<BackupFile> {
   files.sorted().map(((path, size)) => {
     BackupFile { path: top + path, content: Content { id: "", size, sha256: "" } }
