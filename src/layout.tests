@@ -349,3 +349,21 @@ test "however tight the large drives, what a spare small one could hold isn't di
     }
   }
 }
+
+test "a failed drive is replaced if the stock has one like it, whatever else it has" (seed: u64) {
+  var rng = random.new(seed)
+  for _ in 0..30 {
+    sample = Sample.draw(edit rng, most_files: 20, top_folders: 3, largest: 100_000)
+    (block_size, limit) = ([1, 1000, 4096][rng.below(3)], [10_000, 1 << 40][rng.below(2)])
+    var layout = sample.layout(List.filled_by(100, at => drive("D{at}", 50_000, block_size, limit)))
+    layout.report(rng.below(layout.drives.size), :failed)
+
+    var stock = List.filled_by(rng.below(3), at => {
+      file = sample.files[rng.below(sample.files.size)]
+      drive("other{at}", file.content.size + 1 + rng.below(3000))
+    })
+
+    stock.push(drive("like", 50_000, block_size, limit))
+    expect layout.replace_failed(sample.files, sample.is_first, stock) succeeds
+  }
+}
