@@ -7,14 +7,7 @@ import ./piece { Piece }
 
 // A piece that's waiting for a drive. Entries are placed in order of wave, folder and rank. A
 // folder is "" or ends in a slash, so all that's below it comes together within a wave.
-pub data Entry {
-  piece: Piece,
-  is_oversized: Bool,
-  is_first: Bool,
-  wave: Int,
-  folder: Str,
-  rank: Int,
-}
+pub data Entry { piece: Piece, may_split: Bool, is_first: Bool, wave: Int, folder: Str, rank: Int }
 
 pub type Target = started(Size) | spare(Size) | anywhere
 
@@ -55,7 +48,7 @@ const too_large: i128 = max_capacity + 1
 fn cost(drive: Drive, entry: Entry) -> i128 {
   (length, limit) = (entry.piece.length(), drive.max_file_size)
   if length <= limit { return footprint(drive, entry.piece) }
-  if not entry.is_oversized { return too_large }
+  if not entry.may_split { return too_large }
   i128(length / limit) * drive.rounded(limit)
     + drive.rounded(length % limit)
     + i128(length.ceil_div(limit)) * drive.rounded(instructions_bytes)

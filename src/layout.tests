@@ -350,7 +350,7 @@ test "however tight the large drives, what a spare small one could hold isn't di
   }
 }
 
-test "a failed drive is replaced if the stock has one like it, whatever else it has" (seed: u64) {
+test "a failed drive is replaced if the stock has one like it" (seed: u64) {
   var rng = random.new(seed)
   for _ in 0..30 {
     sample = Sample.draw(edit rng, most_files: 20, top_folders: 3, largest: 100_000)
@@ -362,6 +362,11 @@ test "a failed drive is replaced if the stock has one like it, whatever else it 
       file = sample.files[rng.below(sample.files.size)]
       drive("other{at}", file.content.size + 1 + rng.below(3000))
     })
+
+    // A file that can be made whole again has to be, so the like drive may not take it in parts.
+    must_be_whole = joined(failed_pieces(layout.drives))
+      .filter(piece => piece.is_whole() and stock.any(other => other.can_hold(piece.file_size)))
+    if must_be_whole.any(piece => piece.file_size > limit) { continue }
 
     stock.push(drive("like", 50_000, block_size, limit))
     expect layout.replace_failed(sample.files, sample.is_first, stock) succeeds

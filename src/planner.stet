@@ -9,8 +9,9 @@ import ./piece { FileId, Piece, copies }
 import ./reservations { Reservation }
 import ./reserving { Policy }
 
-// A piece to place, with its file's path and whether the customer needs that first.
-pub data Item { piece: Piece, path: Str, is_first: Bool }
+// A piece to place, with its file's path and whether the customer needs that first. `may_recut`
+// lets a part be cut again, even if some drive in stock could hold its whole file.
+pub data Item { piece: Piece, path: Str, is_first: Bool, may_recut: Bool = false }
 
 // Whether one of these drives, when empty, could hold a file of this size whole.
 pub spec fn fits_on_any(stock: [Drive], size: Int) -> Bool {
@@ -20,6 +21,11 @@ pub spec fn fits_on_any(stock: [Drive], size: Int) -> Bool {
   }
 }
 
+// The rule for splitting. It's too late for a part, since the rest of its file is on other drives.
+spec fn must_stay_whole(piece: Piece, stock: [Drive]) -> Bool {
+  piece.is_whole() and fits_on_any(stock, piece.file_size)
+}
+
 // Whether the loads hold just these pieces, split only as the rule allows, on drives from the
 // stock.
 pub spec fn is_plan_for(loads: [Load], pieces: [Piece], stock: [Drive]) -> Bool {
@@ -27,7 +33,7 @@ pub spec fn is_plan_for(loads: [Load], pieces: [Piece], stock: [Drive]) -> Bool 
     every byte: Int { copies_on(loads, file, byte) == copies(pieces, file, byte) }
   })
     and (every piece in pieces {
-      if fits_on_any(stock, piece.file_size) { is_on(loads, piece) }
+      if must_stay_whole(piece, stock) { is_on(loads, piece) }
     })
     and is_from_stock(loads, stock)
 }
@@ -60,14 +66,25 @@ table Aims | heeds_urgency: Bool | heeds_folders: Bool {
 // Returns the item as a plan with these aims sees it.
 fn Aims.view(self, item: Item) -> Item {
   Item {
-    piece: item.piece,
+    ..item,
     path: if @heeds_folders { item.path } else { "" },
     is_first: @heeds_urgency and item.is_first,
   }
 }
 
-// Packing is greedy, so the order that urgency or folders give the pieces can miss a tight fit.
+// If a drive in stock could hold a file, its parts are only cut again to avoid a refusal.
 pub fn plan(items: [Item], stock: [Drive]) -> List<Load> {
+  claim if succeeds { is_plan_for(result, items.map(item => item.piece), stock) }
+  claim if plan_for_any_aims returned _ { succeeds }
+
+  plan_for_any_aims(items, stock) catch refusal {
+    if items.all(item => item.piece.is_whole() or is_oversized(item.piece, stock)) { fail refusal }
+    plan_for_any_aims(items.map(item => Item { ..item, may_recut: true }), stock)
+  }
+}
+
+// Packing is greedy, so the order that urgency or folders give the pieces can miss a tight fit.
+fn plan_for_any_aims(items: [Item], stock: [Drive]) -> List<Load> {
   claim if succeeds { is_plan_for(result, items.map(item => item.piece), stock) }
 
   // Unless the stock is too small in total, it only refuses once it has given up both aims.
@@ -138,7 +155,7 @@ fn tidiest_plan(items: [Item], stock: [Drive]) -> List<Load> {
 // Returns the first strategy that works, and its plan. The guide is for `by_folder`.
 fn pack_unreserved(items: [Item], guide: Guide) -> (Strategy, List<Load>) {
   spec pieces = items.map(item => item.piece)
-  proved require marks_only_oversized(guide.entries, guide.stock)
+  proved require obeys_splitting_rule(guide.entries, guide.stock)
   proved require is_permutation(guide.entries.map(entry => entry.piece), pieces)
   claim if succeeds { is_plan_for(result.1, pieces, guide.stock) }
 
@@ -159,7 +176,7 @@ fn pack_by(strategy: Strategy, items: [Item], stock: [Drive]) -> (Strategy, List
 // Packs by folder under each policy's reservations, until nothing is divided that a drive could
 // hold. A plan only gives way to one that's less scattered. An empty list stands for no plan.
 fn improve(tree: FolderTree, start: [Load]) -> List<Load> {
-  proved require marks_only_oversized(tree.guide.entries, tree.guide.stock)
+  proved require obeys_splitting_rule(tree.guide.entries, tree.guide.stock)
   spec pieces = tree.guide.entries.map(entry => entry.piece)
   claim result == start or is_plan_for(result, pieces, tree.guide.stock)
 
@@ -176,32 +193,33 @@ fn improve(tree: FolderTree, start: [Load]) -> List<Load> {
   best
 }
 
-spec fn marks_only_oversized(entries: [Entry], stock: [Drive]) -> Bool {
+spec fn obeys_splitting_rule(entries: [Entry], stock: [Drive]) -> Bool {
   every entry in entries {
-    if entry.is_oversized { not fits_on_any(stock, entry.piece.file_size) }
+    if entry.may_split { not must_stay_whole(entry.piece, stock) }
   }
 }
 
 fn arrange(items: [Item], stock: [Drive], strategy: Strategy) -> List<Entry> {
   claim is_permutation(result.map(entry => entry.piece), items.map(item => item.piece))
-  claim marks_only_oversized(result, stock)
+  claim obeys_splitting_rule(result, stock)
 
   awkward_above = stock.map(drive => min(drive.capacity / 8, drive.max_file_size)).min()
   entries = items.map(item => {
     is_awkward = awkward_above is some(limit) and item.piece.length() > limit
-    entry_for(item, is_oversized(item.piece, stock), is_awkward, strategy)
+    may_split = is_oversized(item.piece, stock) or (item.may_recut and not item.piece.is_whole())
+    entry_for(item, may_split, is_awkward, strategy)
   })
 
   entries.sorted_by(entry => (entry.wave, entry.folder, entry.rank))
 }
 
-fn entry_for(item: Item, is_oversized: Bool, is_awkward: Bool, strategy: Strategy) -> Entry {
-  Item { piece, path, is_first } = item
+fn entry_for(item: Item, may_split: Bool, is_awkward: Bool, strategy: Strategy) -> Entry {
+  Item { piece, path, is_first, .. } = item
   wave = if is_first { 0 } else { 2 }
-  loose = Entry { piece, is_oversized, is_first, wave, folder: "", rank: -piece.length() }
+  loose = Entry { piece, may_split, is_first, wave, folder: "", rank: -piece.length() }
   match strategy {
-    :by_size => Entry { ..loose, wave: if is_oversized { 1 } else { 0 } }  // Parts fill the gaps.
-    :awkward_then_by_folder if is_awkward and not is_oversized => loose
+    :by_size => Entry { ..loose, wave: if may_split { 1 } else { 0 } }  // Parts fill the gaps.
+    :awkward_then_by_folder if is_awkward and not may_split => loose
     :awkward_then_by_folder | :by_folder => {
       Entry { ..loose, wave: wave + 1, folder: paths.folder_of(path), rank: piece.file }
     }
@@ -209,7 +227,7 @@ fn entry_for(item: Item, is_oversized: Bool, is_awkward: Bool, strategy: Strateg
 }
 
 fn pack(guide: Guide, keeps_groups: Bool, reservations: [Reservation] = []) -> List<Load> {
-  proved require marks_only_oversized(guide.entries, guide.stock)
+  proved require obeys_splitting_rule(guide.entries, guide.stock)
   spec pieces = guide.entries.map(entry => entry.piece)
   claim if succeeds { is_plan_for(result, pieces, guide.stock) }
 
@@ -223,7 +241,7 @@ fn pack(guide: Guide, keeps_groups: Bool, reservations: [Reservation] = []) -> L
     }
 
     invariant every done in pieces[..at] {
-      if fits_on_any(stock, done.file_size) { is_on(packing.loads, done) }
+      if must_stay_whole(done, stock) { is_on(packing.loads, done) }
     }
 
     invariant every drive: Drive { packing.count_of(drive) == stock.count_of(drive) }
@@ -238,7 +256,7 @@ fn pack(guide: Guide, keeps_groups: Bool, reservations: [Reservation] = []) -> L
       }
     }
 
-    packing.place(entry.piece, entry.is_oversized, preferred)
+    packing.place(entry.piece, entry.may_split, preferred)
   }
 
   packing.loads

@@ -34,6 +34,13 @@ test "a file that one drive could hold is never split, even to make a restore fi
   ) fails :not_enough_drives
 }
 
+test "a part of a file that one drive could hold is only cut again if it has to be" {
+  part = Item { piece: Piece { ..Piece.whole(0, 9000), end: 8000 }, path: "a", is_first: false }
+  (capacity, parts) = each((50_000, 1), (11_000, 1), (10_999, 2))
+  loads = plan([part], [drive("A", 20_000, max_file_size: 4000), drive("B", capacity)])
+  expect loads.map(load => load.pieces.size) == [parts]
+}
+
 expect lengths([0], []) fails :not_enough_drives
 expect lengths([1 << 40], [drive("A", 1 << 50, max_file_size: 4000)]) fails :too_many_parts
 
