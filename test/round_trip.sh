@@ -52,6 +52,7 @@ copy_and_verify() {
   call "$admin" "/restores/$id/drives/$1/verification" --json '{"result":"passed"}' -o /dev/null
 }
 copy_and_verify 1 A
+copy_and_verify 2 B
 test -f A/files/work/tax.txt
 
 kill -9 "$server"
@@ -76,6 +77,12 @@ grep -q 'A part is missing' refusal
 cp -R D/. restored
 sh restored/parts/*/REJOIN.txt
 diff -r home restored/files
+
+# Ann may have copied B before it failed. Its replacements have the same bytes, cut differently.
+mkdir mixed
+for drive in A B C D; do cp -R "$drive/." mixed; done
+sh mixed/parts/*/REJOIN.txt
+diff -r home mixed/files
 
 # Damage to the server's copy is only found once these replies have begun, so they're cut short.
 film=$(find "${DATA:-data}/contents" -size 30000000c)
