@@ -43,6 +43,7 @@ Drives
 - A failed drive keeps its bytes until the stock can replace it. The restore shows `needs_drives` until a technician adds drives and replans.
 - A failed drive's contents go only onto drives from the stock, under new numbers. Parts that touch are joined first, so a file can become whole again. If the rest of a file is on other drives, its part is cut again sooner than be refused, even if a drive in stock could hold the whole file. If several failed drives are waiting, all are replaced or none.
 - A verified drive can still be reported as failed. A failure is final, and repeating the report does no harm.
+- A customer who has already copied a drive that then fails can copy its replacements over it. Rejoining skips the parts that are left over.
 - A drive leaves the list when it fails or its restore is closed, since it may hold a customer's files. A technician registers it again once it's wiped.
 - Only a technician closes a restore, and the customer then no longer sees it.
 - The stock holds at most 1,000 drives, with 32 different pairs of block size and file limit.

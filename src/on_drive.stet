@@ -24,7 +24,8 @@ const template: Str = embed "rejoin.txt"
 type Instructions = Text where it.size <= instructions_bytes
 
 // The instructions are also a shell script. The path stands on its own line in a quoted
-// here-document, where only a line break would be special, and a path can't have one.
+// here-document, where only a line break would be special, and a path can't have one. The
+// script skips a part that doesn't begin where the last one ended, since a failed drive left it.
 pub fn instructions(file: BackupFile) -> Instructions {
   template.replace("<sha256>", file.content.sha256).replace("<path>", file.path)
 }

@@ -4,13 +4,19 @@
 #
 # Or join the .part files yourself, in the order of their names. On Windows:
 #   copy /b FIRST.part + SECOND.part NAME
+# Leave out any that came from a drive that was replaced.
 set -e
 sha256=<sha256>
 IFS= read -r file <<'END'
 files/<path>
 END
 cd "$(dirname "$0")"
-for part in *.part; do cat "$part"; done > joined
+offset=0
+for part in *.part; do
+  [ "$part" = "$(printf %016d $offset).part" ] || continue
+  cat "$part"
+  offset=$((offset + $(wc -c < "$part")))
+done > joined
 sum=$(sha256sum joined 2> /dev/null || shasum -a 256 joined)
 if [ "${sum%% *}" != "$sha256" ]; then
   rm joined
