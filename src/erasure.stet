@@ -59,15 +59,22 @@ fn erase_files(operator: Operator, customer: Str, backup: Str) {
 // Erases what an upload wrote, unless it has become a backup's file. If that can't be saved now,
 // the next start tries again.
 pub fn abandon_upload(id: Str) {
-  database.change(rules.no_caller(), (state, tx) => {
-    if state.uploads.has(id) {
-      tx.allow_when_full()
-      state.uploads.remove(id)
-      erase_content(edit state, edit tx, id)
-    }
-  }) catch e {
+  database.change(
+    rules.no_caller(),
+    (state, tx) => erase_unfinished(edit state, edit tx, id),
+  ) catch e {
     Log.line("couldn't abandon an upload: {e}")
   }
+}
+
+fn erase_unfinished(edit state: State, edit tx: Tx, id: Str) {
+  // An upload may have been saved even though its request failed.
+  claim before erase_content(id: erased) { (old state).uploads.has(erased) }
+
+  if not state.uploads.has(id) { return }
+  tx.allow_when_full()
+  state.uploads.remove(id)
+  erase_content(edit state, edit tx, id)
 }
 
 // Call this before serving, when every upload that's listed is one that a crash cut short.

@@ -81,6 +81,13 @@ fn finish_upload(
   content: Content,
   spans: Spans,
 ) -> http.Response {
+  spec key = ((old tx).user_id, id, path)
+  claim if succeeds {
+    state.files.row(key) == content and not state.uploads.has(content.id)
+  }
+
+  claim before erasure.erase_content(id: erased) { (old state).files.row(key)?.id == erased }
+
   backup = access.backup_to_change(state, tx.user_id, id)
   if state.clashes(backup.customer, id, path) {
     fail error.conflict("A file and a folder can't have the same path.", code: "path_clash")
