@@ -152,6 +152,8 @@ pub proof fn holds_only_items(drives: [AssignedDrive], items: [Item], stock: [Dr
 pub fn AssignedDrive.has_failed(self) -> Bool { @status is :failed | :replaced }
 
 pub fn Layout.position_of(self, number: Int) -> Size? {
+  claim every at in 0..@drives.size { (result == at) == (number == at + 1) }
+
   if 1 <= number <= @drives.size { number - 1 } else { none }
 }
 

@@ -170,6 +170,16 @@ fn report(
 fn record_verdict(state: State, edit restore: Restore, at: Size, verdict: Verdict) {
   claim restore.continues(old restore)
   claim is_valid_edit(old restore, restore, state)
+  claim every other, was in (old restore).layout.drives {
+    other == at or was.status is :failed or restore.layout.drives[other] == was
+  }
+
+  claim if succeeds {
+    match verdict {
+      :passed => restore.layout.drives[at].status is :verified
+      :failed => restore.layout.drives[at].status is :failed | :replaced
+    }
+  }
 
   restore.layout.report(at, verdict) catch _ { fail already_failed() }
 
@@ -195,6 +205,9 @@ fn replan(technician: Staff<Text>, request: Request, id: Str) -> Response {
 fn replace_failed(state: State, edit restore: Restore) {
   claim restore.continues(old restore)
   claim is_valid_edit(old restore, restore, state)
+  claim every at, was in (old restore).layout.drives {
+    was.status is :failed or restore.layout.drives[at] == was
+  }
 
   files = state.files_in(restore.customer, restore.backup)
   is_first = needed_first(files, restore.first) catch _ {
