@@ -76,6 +76,7 @@ fn Aims.view(self, item: Item) -> Item {
 pub fn plan(items: [Item], stock: [Drive]) -> List<Load> {
   claim if succeeds { is_plan_for(result, items.map(item => item.piece), stock) }
   claim if plan_for_any_aims returned _ { succeeds }
+  claim if fails { plan_for_any_aims failed _ }
 
   plan_for_any_aims(items, stock) catch refusal {
     if items.all(item => item.piece.is_whole() or is_oversized(item.piece, stock)) { fail refusal }
@@ -127,6 +128,13 @@ fn has_room_in_total(items: [Item], stock: [Drive]) -> Bool {
 
 fn plan_for(aims: Aims, items: [Item], stock: [Drive]) -> List<Load> {
   claim if succeeds { is_plan_for(result, items.map(item => item.piece), stock) }
+  claim if fails { tidiest_plan failed _ }
+  claim before tidiest_plan(seen, offered) {
+    offered == stock
+      and if aims is :neither {
+        every item in seen { item.path == "" and not item.is_first }
+      }
+  }
 
   tidiest_plan(items.map(item => aims.view(item)), stock)
 }
