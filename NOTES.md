@@ -1,16 +1,12 @@
 # Notes
 
 ## Open questions
-- **Should the planner search harder before it refuses?** Files of 510, 500 and 500 kB are refused on drives of 1,000 and 990 kB, though they'd fit. A large drive with a tiny file limit can also get a restore refused for too many parts. A wider search would find more plans, but never all, and other writes wait for it.
 - **What should a drive do about a file that's damaged on the server?** Its archive stops there, so the good files after it can't be copied either, and no reply names the file. The alternative is to send the rest, and list what's missing.
-- **Should customers still see a restore once it's closed?** They don't, and the drives carry no list of what's where. So it has to stay open, with its backup locked, until they have their files. Keeping it would mean storing its list of files.
-- **Should a restore be able to name more paths?** Its request holds 64 KiB, or about 1,000 paths, and a larger one gets 413. A higher limit would make other writes wait longer.
-- **Should transfers be resumable?** An upload or a drive's download that's cut off, as by a restart of the server, has to begin again, however large it is.
 
 ## Rules that always hold
 1. Every byte that I asked for is on exactly one active drive, and so is every empty file. A drive is active until it has been replaced.
 2. No drive is given more than it holds after rounding to its blocks, or a file over its size limit.
-3. My file is never split if any drive in stock could hold it when empty, even if the restore is then refused.
+3. My file is never split if any drive in stock could hold it when empty, even if the restore is then refused. This is about whole files, and not a part whose file's other parts are on other drives.
 4. Replacing a failed drive never changes what's on any other drive, verified or not.
 5. What comes off the drives, once rejoined, is exactly what I uploaded.
 6. No other customer can see or change my backups and restores.
@@ -27,14 +23,16 @@ Backups
 - A backup keeps files' paths and bytes. It doesn't keep empty folders, links, modes or times.
 - A path is UTF-8, of up to 1,024 bytes and 255 in each name, with no backslash or ASCII control character. No name is `.` or `..`, even if a `;` follows. A file and a folder can't share one.
 - Names are kept as uploaded. FAT and exFAT can't store some, such as `a:b`, or both `a` and `A`, and such a drive fails its verification.
-- Uploading to the same path again replaces the file. An upload can't be resumed or compressed: a `Content-Range` for less than the whole file gets 400, and a `Content-Encoding` gets 415.
+- Uploading to the same path again replaces the file. An upload is the whole file, as it is: a `Content-Range` for less than the whole file gets 400, and a `Content-Encoding` gets 415.
+- Transfers can't be resumed. An upload or a download that's cut off has to begin again.
 - If the server's copy of a file is damaged, its download gets 500 or is cut short. So does the archive of a drive with that file, or with a part in the same 16 MiB as the damage, and it then has no checksum list. If the copy is missing, the status is 503.
 - After an upgrade from a release that didn't check parts, the server reads each file of over 16 MiB once, in the background. Until then, an archive with a part of a very large one may get 500.
 - A backup can't be changed or deleted while a restore of it is open. The customer can start another.
 - A customer may have 100 backups, each of 100,000 files and 16 TiB, and 10 open restores.
 
 Planning
-- A restore that the stock can't hold is refused with 409, and reserves nothing. The search is greedy, so it may refuse a fit that does exist. On rare occasions it also divides a folder that needs a particular drive, though that drive is free.
+- A restore that the stock can't hold is refused with 409, and reserves nothing. The search is greedy, so it may refuse a tight fit, such as files of 510, 500 and 500 kB on drives of 1,000 and 990 kB. A large drive with a tiny file limit can also get a restore refused for too many parts. On rare occasions the search divides a folder that needs a particular drive, though that drive is free.
+- A restore's request holds 64 KiB, or about 1,000 paths. A larger one gets 413.
 - Whatever is listed in `first` is restored, even if `paths` leaves it out. A path that names nothing is refused.
 - What's needed first goes on the lowest-numbered drives, even if that parts it from its folder. Otherwise, a folder that fits on one drive gets a new drive sooner than be divided.
 - If the stock is too tight for those two, folders are divided, and then the urgent files spread over more drives. `needed_first` always marks the drives that hold something urgent.
@@ -49,5 +47,5 @@ Drives
 - A verified drive can still be reported as failed. A failure is final, and repeating the report does no harm.
 - A customer who has already copied a drive that then fails can copy its replacements over it. Rejoining skips the parts that are left over.
 - A drive leaves the list when it fails or its restore is closed, since it may hold a customer's files. A technician registers it again once it's wiped.
-- Only a technician closes a restore, and the customer then no longer sees it.
+- Only a technician closes a restore, and the customer then no longer sees it. The drives carry no list of what's where, so it stays open until they have their files.
 - The stock holds at most 1,000 drives, with 32 different pairs of block size and file limit.
