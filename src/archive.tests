@@ -2,34 +2,12 @@
 import json
 import server/scenarios { TestClient }
 import ./clients { add_drive, backup_of, log_in, request_restore, sample_bytes, sign_up, verify }
+import ./copying { CopiedDrive, copy_drive }
 import ./drive { Drive }
 import ./main { damage_stored_byte, with_server }
 import ./samples { SampleDrive, SampleSize, stock_of }
 
 with scenarios
-
-// Returns the files that go on the drive, by their names there. It doesn't read pax headers.
-fn copy_drive(technician: TestClient, id: Str, number: Int) -> Map<Text, List<u8>> {
-  tar = technician.get("/restores/{id}/drives/{number}/archive").bytes()
-  var files = Map<Text, List<u8>>(), at = 0, checksums = "", listed = ""
-  while tar[at] != 0 {
-    name = tar[at..].cut(0).0.utf8_lossy()
-    size = Int(tar[at + 124..at + 135].parse_digits(8) else panic("the size isn't octal"))
-    bytes = tar[at + 512..at + 512 + size]
-    if name.cut('/').1 is some(inside) {
-      expect not files.has(inside)
-      files[inside] = copy bytes
-      checksums.add("{codec.hex(sha256.sha256(bytes))}  {name}\n")
-    } else {
-      listed = bytes.utf8_lossy()
-    }
-
-    at += 512 + size.round_up(512)
-  }
-
-  expect listed == checksums
-  files
-}
 
 // The names and sizes of what the customer is told is on a drive.
 fn shown_on_drive(client: TestClient, id: Str, number: Int) -> List<(Text, Int)> {
@@ -62,7 +40,8 @@ fn merge_drives(technician: TestClient, id: Str, stock: [Drive]) -> Map<Text, Li
       continue
     }
 
-    files = copy_drive(technician, id, at + 1)
+    CopiedDrive { files, damaged, .. } = copy_drive(technician, id, at + 1)
+    expect damaged.is_empty()
     sizes: List<(Text, Int)> = files.map((name, bytes) => (name, bytes.size))
     expect shown == sizes.filter(((name, _)) => not name.ends_with("REJOIN.txt")).sorted()
     serial = restore.text_at("drives.{at}.serial")
