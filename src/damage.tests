@@ -1,8 +1,9 @@
 // What comes off the drives when the server's copies have gone bad.
 import server/scenarios { TestClient }
-import ./clients { add_drive, backup_of, log_in, request_restore, sign_up }
+import ./clients { add_drive, backup_of, log_in, request_restore, sample_bytes, sign_up }
 import ./copying { copy_drive }
 import ./main { with_server }
+import ./samples { SampleDrive, SampleSize, stock_of }
 
 with scenarios
 
@@ -22,7 +23,9 @@ fn damage(name: Str, how: Damage) {
   scenarios.main_host().edit_disk(disk => {
     edit bytes = disk.files.get(name) else panic("it's stored")
     match how {
-      :changed(at) => bytes[at] ^= 1
+      // An empty file has no byte to change or lose, so it gains one.
+      :changed(_) | :short if bytes.is_empty() => bytes.push(0)
+      :changed(at) => bytes[at % bytes.size] ^= 1
       :missing => _ = disk.files.swap_remove(name)
       :unreadable => disk.denied.push(name)
       :short => _ = bytes.pop()
@@ -50,4 +53,55 @@ test "one damaged photo doesn't keep the others off the drive" {
     drive = copy_drive(admin, id, 1)
     expect drive.files.size == 199 and drive.damaged == ["files/photos/010.jpg"]
   })
+}
+
+data SampleFile { size: SampleSize, damage: Damage? }
+type Few<T> = List<T> where 1 <= it.size <= 6
+
+// These files are under 16 MiB, so damage anywhere in one spoils all of its parts.
+test "whatever is damaged, a drive gets exactly the rest, and names what it lacks" (
+  files: Few<SampleFile>,
+  drives: Few<SampleDrive>,
+) {
+  set_time_limit(5m)
+  with_server(() => {
+    (admin, ann) = (log_in("admin"), sign_up("ann"))
+    for drive in stock_of(drives) {
+      _ = add_drive(admin, drive.serial, drive.capacity, drive.block_size, drive.max_file_size)
+    }
+
+    paths = List.filled_by(files.size, at => "{at}")
+    backup =
+      backup_of(ann, List.filled_by(files.size, at => (paths[at][..], files[at].size.bytes())))
+    var restore = request_restore(ann, backup)
+    if restore.status() == 409 {
+      _ = add_drive(admin, "large", 1_000_000, max_file_size: 5000)
+      restore = request_restore(ann, backup)
+    }
+
+    (id, count) = (restore.text_at("id"), restore.int_at("drives.size"))
+    sound = List.filled_by(count, at => copy_drive(admin, id, at + 1))
+    names = List.filled_by(files.size, at => stored_name(at))
+    for at, file in files {
+      if file.damage is some(how) { damage(names[at], how) }
+    }
+
+    for at, planned in sound {
+      lost = planned.files.keys().filter(name => {
+        not name.ends_with("REJOIN.txt") and files[upload_of(name)].damage is not none
+      })
+
+      drive = copy_drive(admin, id, at + 1)
+      expect drive.damaged == lost
+      expect drive.files == planned.files.filter((name, _) => not lost.has(name))
+      expect drive.deleted.all(
+        (name, size) => planned.files.get(name) is some(good) and size <= good.size
+      )
+    }
+  })
+}
+
+// The drawn test names each file by its number, so it's the N of both files/N and parts/N/.
+fn upload_of(name: Str) -> Int {
+  name.split('/').get(1)?.to_int() else panic("the name has a number")
 }
