@@ -1,18 +1,19 @@
 # Notes
 
 ## Open questions
-- **What should a drive do about a file that's damaged on the server?** Its archive stops there, so the good files after it can't be copied either, and no reply names the file. The alternative is to send the rest, and list what's missing.
+None.
 
 ## Rules that always hold
 1. Every byte that I asked for is on exactly one active drive, and so is every empty file. A drive is active until it has been replaced.
 2. No drive is given more than it holds after rounding to its blocks, or a file over its size limit.
 3. My file is never split if any drive in stock could hold it when empty, even if the restore is then refused. This is about whole files, and not a part whose file's other parts are on other drives.
 4. Replacing a failed drive never changes what's on any other drive, verified or not.
-5. What comes off the drives, once rejoined, is exactly what I uploaded.
+5. Each of my files either comes off the drives, once rejoined, exactly as I uploaded it, or is named as damaged in the archive. Wrong bytes are never in a checksum list.
 6. No other customer can see or change my backups and restores.
 7. Among drives that are planned together, those that hold something urgent are numbered before those that don't, however tight the stock.
 8. With drives to spare, a file that needs a particular drive doesn't scatter my other folders or my urgent files.
 9. Keeping folders together, or urgent files first, never gets my restore or a replacement refused.
+10. Damage to one file never keeps another off a drive.
 
 ## Other rules
 Accounts
@@ -25,7 +26,7 @@ Backups
 - Names are kept as uploaded. FAT and exFAT can't store some, such as `a:b`, or both `a` and `A`, and such a drive fails its verification.
 - Uploading to the same path again replaces the file. An upload is the whole file, as it is: a `Content-Range` for less than the whole file gets 400, and a `Content-Encoding` gets 415.
 - Transfers can't be resumed. An upload or a download that's cut off has to begin again.
-- If the server's copy of a file is damaged, its download gets 500 or is cut short. So does the archive of a drive with that file, or with a part in the same 16 MiB as the damage, and it then has no checksum list. If the copy is missing, the status is 503.
+- If the server's copy of a file is damaged, its own download gets 500 or is cut short. If the copy is missing, the status is 503.
 - After an upgrade from a release that didn't check parts, the server reads each file of over 16 MiB once, in the background. Until then, an archive with a part of a very large one may get 500.
 - A backup can't be changed or deleted while a restore of it is open. The customer can start another.
 - A customer may have 100 backups, each of 100,000 files and 16 TiB, and 10 open restores.
@@ -49,3 +50,8 @@ Drives
 - A drive leaves the list when it fails or its restore is closed, since it may hold a customer's files. A technician registers it again once it's wiped.
 - Only a technician closes a restore, and the customer then no longer sees it. The drives carry no list of what's where, so it stays open until they have their files.
 - The stock holds at most 1,000 drives, with 32 different pairs of block size and file limit.
+
+Damage
+- A file is damaged if the server's copy is changed, missing, unreadable or of the wrong length. A part is damaged if the damage is in a 16 MiB that it touches, or can't be narrowed down: the copy can't be opened, has the wrong length, or is an older file that the server hadn't yet read when it went bad.
+- A server that has run out of file handles fails the archive, and calls nothing damaged.
+- `SERIAL.damaged` is spelled and ordered as the checksum list would have had those names, and is left out if there are none. What's under such a name is never longer than planned. A REJOIN.txt is sent even if all of its parts are damaged.

@@ -1,8 +1,10 @@
 // The route by which a technician downloads a drive's contents, as a tar archive. It has a folder
-// that's named after the drive, and beside that the checksums, which don't go on the drive.
+// that's named after the drive, and beside that the lists of checksums and of damaged names, which
+// don't go on the drive.
 import codec
 import error
 import sha256
+import tasks
 import server/http { BodyWriter, Request, Staff }
 import server/verbs { Verbs }
 import ./access
@@ -56,63 +58,90 @@ fn archive_of(state: State, restore: Restore, number: Int) -> Archive {
   Archive { serial: assigned.load.drive.serial, modified: restore.requested_at, runs, spans }
 }
 
-// The checksums come last, so an archive that stops at a damaged file can't be verified.
+// Each name that's planned for the drive goes in just one of these.
+data Lists { checksums: Text = "", damaged: Text = "" }
+
+// `checksum` is none if what belongs at `path` is damaged.
+fn Lists.add(edit self, path: Str, checksum: Text?) {
+  if checksum is some(sum) { @checksums.add("{sum}  {path}\n") } else { @damaged.add("{path}\n") }
+}
+
+// The checksums come last, so an archive that's cut short can't be verified.
 fn Archive.write(self, edit to: BodyWriter) {
-  var checksums = "", explained = Set<Size>()
+  var lists = Lists {}, explained = Set<Size>()
   for run in @runs {
-    (content, first) = (run.file.content, run.pieces[0])
-    if first.is_whole() {
-      name = on_drive.piece_name(first, run.file.path)
-      checksums += @write_file(edit to, name, content.size, body => {
-        content.read(chunk => body.add(chunk))
-        content.sha256
-      })
-
-      continue
-    }
-
-    if not explained.has(first.file) {
+    first = run.pieces[0]
+    if not first.is_whole() and not explained.has(first.file) {
       explained.add(first.file)
-      checksums += @write_instructions(edit to, first.file, run.file)
+      path = "{@serial}/{on_drive.instructions_name(first.file)}"
+      text = on_drive.instructions(run.file)
+      @write_text(edit to, path, text)
+      lists.add(path, codec.hex(sha256.sha256(text)))
     }
 
-    spans = @spans.get(content.id) else content.read_spans()
-    content.read_parts(spans, reader => {
-      for part in run.pieces {
-        name = on_drive.piece_name(part, run.file.path)
-        checksums += @write_file(edit to, name, part.length(), body => {
-          reader.read(part.start, part.end, chunk => body.add(chunk))
-        })
-      }
-    })
+    checksums = if first.is_whole() {
+      [@write_whole(edit to, run)]
+    } else {
+      @write_parts(edit to, run)
+    }
+
+    for at, piece in run.pieces { lists.add(@path_of(piece, run.file), checksums[at]) }
+    _ = tasks.yield_now()  // A missing file sends nothing, so it gives no other request a turn.
   }
 
-  to.add(tar_format.header("{@serial}.sha256", checksums.size, @modified))
-  for chunk in checksums.bytes.chunks(1 << 16) { to.add(chunk) }
-  to.add(tar_format.padding(checksums.size))
+  if not lists.damaged.is_empty() { @write_text(edit to, "{@serial}.damaged", lists.damaged) }
+  @write_text(edit to, "{@serial}.sha256", lists.checksums)
   to.add(tar_format.end_marker)
 }
 
-fn Archive.write_instructions(self, edit to: BodyWriter, position: Size, file: BackupFile) -> Text {
-  text = on_drive.instructions(file)
-  @write_file(edit to, on_drive.instructions_name(position), text.size, body => {
-    body.add(text)
-    codec.hex(sha256.sha256(text))
+fn Archive.path_of(self, piece: Piece, file: BackupFile) -> Text {
+  "{@serial}/{on_drive.piece_name(piece, file.path)}"
+}
+
+// Returns the file's SHA-256, or none if it's damaged.
+fn Archive.write_whole(self, edit to: BodyWriter, run: Run) -> Text? {
+  content = run.file.content
+  reader = try content.reader()
+  is_intact = @write_file(edit to, @path_of(run.pieces[0], run.file), content.size, body => {
+    reader.read_whole(chunk => body.add(chunk))
+  })
+
+  if is_intact { content.sha256 } else { none }
+}
+
+// Returns each part's SHA-256, or none for a part that's damaged.
+fn Archive.write_parts(self, edit to: BodyWriter, run: Run) -> List<Text?> {
+  content = run.file.content
+  var reader = content.part_reader(@spans.get(content.id)) else return run.pieces.map(_ => none)
+  var sent = List<(Piece, Text)>()
+  for part in run.pieces {
+    checksum = @write_file(edit to, @path_of(part, run.file), part.length(), body => {
+      reader.read(part.start, part.end, chunk => body.add(chunk))
+    })
+
+    sent.push((part, checksum))
+  }
+
+  damaged = reader.finish()
+  sent.map(((part, checksum)) => if damaged.touch(part.start, part.end) { none } else { checksum })
+}
+
+fn Archive.write_text(self, edit to: BodyWriter, path: Str, text: Str) {
+  @write_file(edit to, path, text.size, body => {
+    for chunk in text.bytes.chunks(1 << 16) { body.add(chunk) }
   })
 }
 
-// Writes one of the drive's files, and returns its line for the list of checksums. `fill` adds its
-// bytes, and returns their SHA-256.
-fn Archive.write_file<E>(
+// Writes one member of the archive. `fill` has to add just `size` bytes.
+fn Archive.write_file<T, E>(
   self,
   edit to: BodyWriter,
-  name: Str,
+  path: Str,
   size: Size,
-  fill: fn(edit BodyWriter) -> Text fails E,
-) -> Text {
-  path = "{@serial}/{name}"
+  fill: fn(edit BodyWriter) -> T fails E,
+) -> T {
   to.add(tar_format.header(path, size, @modified))
-  checksum = fill(edit to)
+  filled = fill(edit to)
   to.add(tar_format.padding(size))
-  "{checksum}  {path}\n"
+  filled
 }

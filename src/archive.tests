@@ -147,7 +147,7 @@ test "a file that's been damaged on the server isn't sent as if it were good" {
       }
     })
 
-    expect admin.get("/restores/{id}/drives/1/archive").status() == 500
+    expect copy_drive(admin, id, 1).damaged == ["files/letter"]
     expect ann.get("/backups/{backup}/files/letter").status() == 500
   })
 }
@@ -159,6 +159,6 @@ test "a part that has been damaged on the server isn't sent as if it were good" 
     id = request_restore(ann, backup_of(ann, [("film", 15_001)])).text_at("id")
     (at, number) = each((0, 1), (8999, 1), (9000, 2), (15_000, 2))
     damage_stored_byte(at)
-    expect admin.get("/restores/{id}/drives/{number}/archive").status() == 500
+    expect copy_drive(admin, id, number).files.keys() == ["parts/0/REJOIN.txt"]
   })
 }

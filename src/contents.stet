@@ -7,7 +7,7 @@ import io
 import settings
 import sha256 { Sha256 }
 import tasks
-import ./spans { Spans, usual_span_bytes }
+import ./spans { SpanBytes, Spans, usual_span_bytes }
 
 pub const max_file_bytes = 1 << 44
 pub type FileSize = Int where 0 <= it <= max_file_bytes
@@ -74,21 +74,85 @@ pub fn Content.read_spans(self) -> Spans {
   spans
 }
 
-// Lends `work` a reader for parts of the file. If a span that they touch has been damaged, this
-// fails, though perhaps only at the end.
-pub fn Content.read_parts<E>(self, spans: Spans, work: fn(edit PartReader) fails E) {
-  require spans.size == @size
+// Logs why the stored content couldn't be used, so that an operator can mend it. A failure that
+// says nothing about the content is passed on instead.
+fn log_damage(id: Str, failure: io.Error? = none) {
+  if failure is some(e) {
+    if e.reason is :canceled | :too_many { fail e }
+    Log.line("the stored content {id} can't be read: {e}")
+  } else {
+    Log.line("{damaged(id)}")
+  }
+}
 
-  var reader = PartReader { id: @id, file: @open(), spans, seen: Spans(spans.span_bytes) }
-  work(edit reader)
-  reader.check()
+// Returns none if `read` finds that the stored content is damaged.
+fn unless_damaged<T>(id: Str, read: fn() -> T fails io.Error | error.Error) -> T? {
+  read() catch e {
+    log_damage(id, if e is io.Error(failure) { failure } else { none })
+    none
+  }
+}
+
+// Reads for an archive, which can't stop once it has announced a length. So it always gives as many
+// bytes as were asked for, and says afterward whether they were right.
+pub type Reader { content: Content, file: io.File }
+
+// Returns none if the stored file is missing, can't be opened or has the wrong length.
+pub fn Content.reader(self) -> Reader? {
+  Reader { content: self, file: try unless_damaged(@id, () => @open()) }
+}
+
+// Passes the whole file to `add`, and returns whether it's what was uploaded.
+pub fn Reader.read_whole(self, add: fn([u8]) fails error.Error) -> Bool {
+  var hash = Sha256.new()
+  is_readable = @read_padded(0, @content.size, chunk => {
+    hash.add(chunk)
+    add(chunk)
+  })
+
+  is_same = codec.hex(hash.digest()) == @content.sha256
+  if not is_same { log_damage(@content.id) }
+  is_readable and is_same
+}
+
+const zeros = [u8(0); 1 << 16]
+
+// Passes the bytes from `start` up to `end` to `add`. Returns false if they couldn't all be read,
+// and zeros were passed for the rest.
+fn Reader.read_padded(self, start: Size, end: Size, add: fn([u8]) fails error.Error) -> Bool {
+  var at = start
+  @file.read_with(start, end - start, chunk => {
+    at += chunk.size
+    add(chunk)
+  }) catch io.Error(e) {
+    log_damage(@content.id, e)
+  }
+
+  for from in at..end by zeros.size { add(zeros.first_items(end - from)) }
+  at == end
+}
+
+// `kept` is the file's spans, if the store has them. Without those, damage can't be narrowed down,
+// so this returns none if there's any. It also does if `reader` would.
+pub fn Content.part_reader(self, kept: Spans?) -> PartReader? {
+  require kept is none or kept?.size == @size
+
+  spans = kept else try unless_damaged(@id, () => @read_spans())
+  PartReader { reader: try @reader(), seen: Spans(spans.span_bytes), spans }
 }
 
 // `seen` has what's been read since the offset `start`, where a span begins. Parts that follow one
 // another share a check, so that a span is read once however many parts it has.
-pub type PartReader { id: Str, file: io.File, spans: read Spans, start: Size = 0, seen: Spans }
+pub type PartReader {
+  reader: Reader,
+  spans: Spans,
+  start: Size = 0,
+  seen: Spans,
+  damaged_spans: Set<Size> = Set(),
+}
 
-// Passes the bytes from `start` up to `end` to `add`, and returns their SHA-256.
+// Passes the bytes from `start` up to `end` to `add`, and returns their SHA-256. Only `finish` can
+// tell whether they were right.
 pub fn PartReader.read(
   edit self,
   start: FileSize,
@@ -115,20 +179,38 @@ pub fn PartReader.read(
 
 fn PartReader.position(self) -> Size { @start + @seen.size }
 
+// Reads a span at a time, so that one that's unreadable doesn't spoil those after it.
 fn PartReader.read_up_to(edit self, end: Size, add: fn([u8]) fails error.Error) {
-  from = @position()
-  @file.read_with(from, end - from, chunk => {
-    @seen.add(chunk)
-    add(chunk)
-  })
+  while @position() < end {
+    from = @position()
+    span = from / @spans.span_bytes
+    is_readable = @reader.read_padded(from, min((span + 1) * @spans.span_bytes, end), chunk => {
+      @seen.add(chunk)
+      add(chunk)
+    })
 
-  if @position() != end { fail damaged(@id) }
+    if not is_readable { @damaged_spans.add(span) }
+  }
 }
 
-// Reads to the end of the span, and fails unless all that's been read is what was uploaded.
+// Reads to the end of the span, and compares all that's been read with what was uploaded.
 fn PartReader.check(edit self) {
   @read_up_to(min(@position().round_up(@spans.span_bytes), @spans.size), _ => {})
-  if not @spans.has_at(@start, @seen) { fail damaged(@id) }
+  @damaged_spans.extend(@spans.differences(@start, @seen))
+}
+
+pub fn PartReader.finish(take self) -> DamagedSpans {
+  var reader = self
+  reader.check()
+  if not reader.damaged_spans.is_empty() { log_damage(reader.reader.content.id) }
+  DamagedSpans { span_bytes: reader.spans.span_bytes, positions: reader.damaged_spans }
+}
+
+// Which of the spans that a PartReader read were damaged.
+pub type DamagedSpans { span_bytes: SpanBytes, positions: Set<Size> }
+
+pub fn DamagedSpans.touch(self, start: FileSize, end: FileSize) -> Bool {
+  any span in start / @span_bytes..end.ceil_div(@span_bytes) { @positions.has(span) }
 }
 
 pub fn remove(ids: [Text]) {

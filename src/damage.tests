@@ -1,6 +1,8 @@
 // What comes off the drives when the server's copies have gone bad.
 import server/scenarios { TestClient }
-import ./clients { add_drive, backup_of, log_in, request_restore, sample_bytes, sign_up }
+import ./clients {
+  add_drive, backup_of, log_in, new_backup, put_file, request_restore, sample_bytes, sign_up,
+}
 import ./copying { copy_drive }
 import ./main { with_server }
 import ./samples { SampleDrive, SampleSize, stock_of }
@@ -52,6 +54,43 @@ test "one damaged photo doesn't keep the others off the drive" {
     damage(stored_name(9), :changed(12_345))
     drive = copy_drive(admin, id, 1)
     expect drive.files.size == 199 and drive.damaged == ["files/photos/010.jpg"]
+  })
+}
+
+test "copies that are missing or have the wrong length are named in order" {
+  set_time_limit(120s)
+  with_server(() => {
+    (admin, ann) = (log_in("admin"), sign_up("ann"))
+    id = restore_photos(admin, ann)
+    damage(stored_name(199), :long)
+    damage(stored_name(9), :short)
+    damage(stored_name(0), :missing)
+    drive = copy_drive(admin, id, 1)
+    expect drive.files.size == 197
+    expect drive.damaged == [1, 10, 200].map(number => "files/{photo(number)}")
+  })
+}
+
+test "damage spoils just the parts that touch its 16 MiB" {
+  set_time_limit(5m)
+  with_server(() => {
+    (admin, ann) = (log_in("admin"), sign_up("ann"))
+    backup = new_backup(ann)
+    _ = put_file(ann, backup, "film", List.filled(40 << 20, u8('x')))
+    _ = add_drive(admin, "D1", 64 << 20, 512, max_file_size: 16 << 20)
+    id = request_restore(ann, backup).text_at("id")
+    parts = [0, 16 << 20, 32 << 20].map(start => "parts/0/{start.zero_pad(16)}.part")
+
+    damage(stored_name(0), :changed(20_000_000))
+    drive = copy_drive(admin, id, 1)
+    expect drive.damaged == ["parts/0/0000000016777216.part"]
+    expect drive.files.keys() == ["parts/0/REJOIN.txt", parts[0], parts[2]]
+
+    damage(stored_name(0), :changed(0))
+    expect copy_drive(admin, id, 1).damaged == parts[..2]
+
+    damage(stored_name(0), :long)
+    expect copy_drive(admin, id, 1).damaged == parts
   })
 }
 

@@ -30,9 +30,16 @@ pub fn Spans.add(edit self, bytes: [u8]) {
   }
 }
 
-// Whether `seen` has the same spans as this has from the offset `start`.
-pub fn Spans.has_at(self, start: Size, seen: Spans) -> Bool {
+// The positions of the spans in which `seen`, which begins at the offset `start`, differs from
+// this.
+pub fn Spans.differences(self, start: Size, seen: Spans) -> List<Size> {
   require start % @span_bytes == 0 and seen.span_bytes == @span_bytes
 
-  @checksums[start / @span_bytes..].first_items(seen.checksums.size) == seen.checksums
+  first = start / @span_bytes
+  var positions = List<Size>()
+  for at, checksum in seen.checksums {
+    if checksum != @checksums[first + at] { positions.push(first + at) }
+  }
+
+  positions
 }

@@ -1,5 +1,6 @@
 import server/scenarios { start, stored_rows, wait }
 import ./clients { add_drive, log_in, new_backup, put_file, request_restore, sign_up }
+import ./copying { copy_drive }
 import ./main { damage_stored_byte, with_server, with_upgraded_server }
 
 with scenarios
@@ -22,9 +23,9 @@ test "a large file's part is checked against just its own spans, even after an u
     }
 
     damage_stored_byte(usual_span_bytes - 1)
-    expect admin.get("/restores/{id}/drives/2/archive").status() == 200
+    expect copy_drive(admin, id, 2).damaged.is_empty()
     damage_stored_byte(usual_span_bytes + 4999)
-    expect admin.get("/restores/{id}/drives/2/archive").status() == 500
+    expect copy_drive(admin, id, 2).damaged.size == 1
   })
 }
 

@@ -84,12 +84,22 @@ for drive in A B C D; do cp -R "$drive/." mixed; done
 sh mixed/parts/*/REJOIN.txt
 diff -r home mixed/files
 
-# Damage to the server's copy is only found once these replies have begun, so they're cut short.
+# Damage to the server's copy is only found once the reply has begun, so the file's is cut short.
 film=$(find "${DATA:-data}/contents" -size 30000000c)
 printf 'a damaged sector' | dd of="$film" bs=1 seek=29999984 conv=notrunc status=none
-for request in "$admin /restores/$id/drives/4/archive" "$ann $(route_of home/films/*)"; do
-  status=0
-  call "${request% *}" "${request#* }" >> damaged 2> /dev/null || status=$?
-  test "$status" = 18  # curl's code for a partial transfer
-done
-test "$(grep -ac D.sha256 damaged)" = 0
+status=0
+call "$ann" "$(route_of home/films/*)" > damaged 2> /dev/null || status=$?
+test "$status" = 18  # curl's code for a partial transfer
+
+# The archive names the parts instead, and the film can't be rejoined without them.
+call "$admin" "/restores/$id/drives/4/archive" -o D.tar
+tar -xf D.tar
+test -s D.damaged
+tr '\n' '\0' < D.damaged | xargs -0 rm --
+sha256sum --quiet --strict -c D.sha256
+mkdir short
+cp -R A/. C/. D/. short
+if sh short/parts/*/REJOIN.txt 2> refusal || test -e short/files/films; then
+  echo 'a damaged file was rejoined' >&2
+  exit 1
+fi
