@@ -8,12 +8,13 @@ None.
 2. No drive is given more than it holds after rounding to its blocks, or a file over its size limit.
 3. My file is never split if any drive in stock could hold it when empty, even if the restore is then refused. This is about whole files, and not a part whose file's other parts are on other drives.
 4. Replacing a failed drive never changes what's on any other drive, verified or not.
-5. Each of my files either comes off the drives, once rejoined, exactly as I uploaded it, or is named as damaged in the archive. Wrong bytes are never in a checksum list.
+5. Each of my files either comes off the drives, once rejoined, exactly as I uploaded it, or is named as damaged, both in the archive and in my restore. Wrong bytes are never in a checksum list.
 6. No other customer can see or change my backups and restores.
 7. Among drives that are planned together, those that hold something urgent are numbered before those that don't, however tight the stock.
 8. With drives to spare, a file that needs a particular drive doesn't scatter my other folders or my urgent files.
 9. Keeping folders together, or urgent files first, never gets my restore or a replacement refused.
 10. Damage to one file never keeps another off a drive.
+11. Finding damage never changes what any drive is assigned, or its status.
 
 ## Other rules
 Accounts
@@ -55,3 +56,7 @@ Damage
 - A file is damaged if the server's copy is changed, missing, unreadable or of the wrong length. A part is damaged if the damage is in a 16 MiB that it touches, or can't be narrowed down: the copy can't be opened, has the wrong length, or is an older file that the server hadn't yet read when it went bad.
 - A server that has run out of file handles fails the archive, and calls nothing damaged.
 - `SERIAL.damaged` is spelled and ordered as the checksum list would have had those names, and is left out if there are none. What's under such a name is never longer than planned. A REJOIN.txt is sent even if all of its parts are damaged.
+- A drive's marks are saved before its checksum list is sent. If they can't be, the archive fails. A download that's cut off before then changes none.
+- What counts is the drive's status when the download ends. If it's `copying`, its marks become just what that download found. Otherwise the download only adds marks.
+- A failed drive's marks count until it's replaced. It then still shows their number, and its replacements begin with none.
+- The archive's route saves marks, so it answers `HEAD` with 405.

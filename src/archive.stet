@@ -18,7 +18,7 @@ import ./tar_format
 
 pub fn add_routes(edit router: http.Router<Text>) {
   router.with(restores.whole_backup, group => {
-    group.stream("GET /restores/:id/drives/:number/archive", download)
+    group.write_stream("GET /restores/:id/drives/:number/archive", download)
   })
 }
 
@@ -39,7 +39,27 @@ fn download(
     request,
     state => archive_of(state, access.any_restore(state, technician, id), number),
   )
-  out.send_with(http.download("{archive.serial}.tar", []), to => archive.write(edit to))
+
+  // The checksums come last, so a drive can't be verified until all of it has been sent and its
+  // marks are saved.
+  out.send_with(http.download("{archive.serial}.tar", []), to => {
+    (lists, damaged_files) = archive.write_drive(edit to)
+    save_marks(technician, id, number, damaged_files)
+    archive.write_lists(edit to, lists)
+  })
+}
+
+// The restore may have been closed during the download, and then has no marks to keep.
+fn save_marks(technician: Staff<Text>, id: Str, number: Int, found: Set<Size>) {
+  // Most downloads change no mark, and needn't wait for other writers.
+  marks = database.state().restores.read(id, restore => restore.layout.drives[number - 1].damaged)
+  if marks == found { return }
+  database.change(technician, (state, tx) => {
+    var restore = state.restores.get(id) else return
+    tx.allow_when_full()
+    restore.layout.mark_damaged(number - 1, found)
+    state.restores.put(id, restore)
+  })
 }
 
 fn archive_of(state: State, restore: Restore, number: Int) -> Archive {
@@ -66,9 +86,9 @@ fn Lists.add(edit self, path: Str, checksum: Text?) {
   if checksum is some(sum) { @checksums.add("{sum}  {path}\n") } else { @damaged.add("{path}\n") }
 }
 
-// The checksums come last, so an archive that's cut short can't be verified.
-fn Archive.write(self, edit to: BodyWriter) {
-  var lists = Lists {}, explained = Set<Size>()
+// Also returns the positions of the files that were damaged.
+fn Archive.write_drive(self, edit to: BodyWriter) -> (Lists, Set<Size>) {
+  var lists = Lists {}, damaged_files = Set<Size>(), explained = Set<Size>()
   for run in @runs {
     first = run.pieces[0]
     if not first.is_whole() and not explained.has(first.file) {
@@ -86,9 +106,14 @@ fn Archive.write(self, edit to: BodyWriter) {
     }
 
     for at, piece in run.pieces { lists.add(@path_of(piece, run.file), checksums[at]) }
+    if checksums.has(none) { damaged_files.add(first.file) }
     _ = tasks.yield_now()  // A missing file sends nothing, so it gives no other request a turn.
   }
 
+  (lists, damaged_files)
+}
+
+fn Archive.write_lists(self, edit to: BodyWriter, lists: Lists) {
   if not lists.damaged.is_empty() { @write_text(edit to, "{@serial}.damaged", lists.damaged) }
   @write_text(edit to, "{@serial}.sha256", lists.checksums)
   to.add(tar_format.end_marker)

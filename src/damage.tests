@@ -1,9 +1,11 @@
 // What comes off the drives when the server's copies have gone bad.
-import server/scenarios { TestClient }
+import tasks
+import server/scenarios { TestClient, power_loss, start, wait, write_bytes, write_bytes_until }
 import ./clients {
   add_drive, backup_of, log_in, new_backup, put_file, request_restore, sample_bytes, sign_up,
+  verify,
 }
-import ./copying { copy_drive }
+import ./copying { copy_drive, copy_from, download }
 import ./main { with_server }
 import ./samples { SampleDrive, SampleSize, stock_of }
 
@@ -36,6 +38,14 @@ fn damage(name: Str, how: Damage) {
   })
 }
 
+fn mend(name: Str, bytes: [u8]) {
+  scenarios.main_host().edit_disk(disk => disk.files[name] = bytes)
+}
+
+fn marks_on(client: TestClient, id: Str, number: Int) -> Int {
+  client.get("/restores/{id}").int_at("drives.{number - 1}.damaged")
+}
+
 fn photo(number: Int) -> Text { "photos/{number.zero_pad(3)}.jpg" }
 
 // Returns the id of a restore of 200 photos onto D1.
@@ -52,8 +62,142 @@ test "one damaged photo doesn't keep the others off the drive" {
     (admin, ann) = (log_in("admin"), sign_up("ann"))
     id = restore_photos(admin, ann)
     damage(stored_name(9), :changed(12_345))
+    expect marks_on(ann, id, 1) == 0
     drive = copy_drive(admin, id, 1)
     expect drive.files.size == 199 and drive.damaged == ["files/photos/010.jpg"]
+    expect marks_on(ann, id, 1) == 1
+    expect ann.get("/restores/{id}").text_at("drives.0.status") == "copying"
+
+    mend(stored_name(9), sample_bytes(photo(10), 20_000))
+    mended = copy_drive(admin, id, 1)
+    expect mended.files.size == 200 and mended.damaged.is_empty()
+    expect marks_on(ann, id, 1) == 0
+  })
+}
+
+test "a verified drive keeps its marks, and its replacement begins with none" {
+  set_time_limit(120s)
+  with_server(() => {
+    (admin, ann) = (log_in("admin"), sign_up("ann"))
+    id = restore_photos(admin, ann)
+    damage(stored_name(9), :changed(12_345))
+    _ = copy_drive(admin, id, 1)
+    expect verify(admin, id, 1, "passed").text_at("status") == "ready"
+    expect marks_on(ann, id, 1) == 1
+
+    mend(stored_name(9), sample_bytes(photo(10), 20_000))
+    expect copy_drive(admin, id, 1).files.size == 200
+    expect marks_on(ann, id, 1) == 1
+    power_loss()
+    start([])
+    expect marks_on(ann, id, 1) == 1
+
+    _ = add_drive(admin, "D2", 8_000_000, 512)
+    expect verify(admin, id, 1, "failed").text_at("drives.0.status") == "replaced"
+    expect marks_on(ann, id, 2) == 0
+    expect copy_drive(admin, id, 2).files.size == 200
+  })
+}
+
+// Returns the id of a restore of "a", "b" and "c" onto D1.
+fn restore_letters(technician: TestClient, customer: TestClient, size: Int = 100) -> Text {
+  backup = backup_of(customer, [("a", size), ("b", size), ("c", size)])
+  _ = add_drive(technician, "D1", 4000 + 3 * size)
+  request_restore(customer, backup).text_at("id")
+}
+
+test "a download of a verified drive adds marks, and the restore stays ready" {
+  with_server(() => {
+    (admin, ann) = (log_in("admin"), sign_up("ann"))
+    id = restore_letters(admin, ann)
+    damage(stored_name(0), :short)
+    _ = copy_drive(admin, id, 1)
+    _ = verify(admin, id, 1, "passed")
+    mend(stored_name(0), sample_bytes("a", 100))
+    damage(stored_name(1), :short)
+    expect copy_drive(admin, id, 1).damaged == ["files/b"]
+    expect marks_on(ann, id, 1) == 2 and ann.get("/restores/{id}").text_at("status") == "ready"
+  })
+}
+
+test "asking for an archive's headers changes no mark" {
+  with_server(() => {
+    (admin, ann) = (log_in("admin"), sign_up("ann"))
+    id = restore_letters(admin, ann)
+    damage(stored_name(0), :short)
+    _ = copy_drive(admin, id, 1)
+    mend(stored_name(0), sample_bytes("a", 100))
+    expect admin.call("HEAD", "/restores/{id}/drives/1/archive", "").status() == 405
+    expect marks_on(ann, id, 1) == 1
+  })
+}
+
+test "whatever fails, an archive that ends has saved its marks, and no status changes" {
+  set_time_limit(120s)
+  with_server(() => {
+    (admin, ann) = (log_in("admin"), sign_up("ann"))
+    id = restore_letters(admin, ann)
+    damage(stored_name(1), :changed(0))
+    replies = simulate(() => tasks.map_index(2, _ => download(admin, id, 1)))
+    power_loss()
+    start([])
+
+    // A read that fails makes another file damaged too.
+    for reply in replies {
+      if reply.end is :status(200) {
+        expect copy_from(reply).damaged.has("files/b") and marks_on(ann, id, 1) >= 1
+      }
+    }
+
+    expect ann.get("/restores/{id}").text_at("drives.0.status") == "copying"
+  })
+}
+
+// Returns the id of a restore in which "a" has a mark but has been mended, and the other two files
+// have gone bad. The connection "slow" has asked for its drive, and has stopped reading within "a".
+fn begin_slow_download(technician: TestClient, customer: TestClient) -> Text {
+  id = restore_letters(technician, customer, 300_000)
+  damage(stored_name(0), :short)
+  _ = copy_drive(technician, id, 1)
+  mend(stored_name(0), sample_bytes("a", 300_000))
+  for upload in [1, 2] { damage(stored_name(upload), :short) }
+  headers = technician.headers.map(((name, value)) => "{name}: {value}\r\n").join("")
+  request = "GET /restores/{id}/drives/1/archive HTTP/1.1\r\nhost: localhost\r\n{headers}\r\n"
+  _ = write_bytes_until("slow", request, 0s, _ => true)
+  wait(1s)
+  id
+}
+
+type Interruption = passed | failed | closed
+
+test "a report or a closing during a download is kept, and the archive still ends" {
+  meanwhile = each(Interruption.all)
+  with_server(() => {
+    (admin, ann) = (log_in("admin"), sign_up("ann"))
+    id = begin_slow_download(admin, ann)
+    _ = match meanwhile {
+      :closed => admin.delete("/restores/{id}")
+      :passed | :failed => verify(admin, id, 1, meanwhile.name)
+    }
+
+    rest = write_bytes("slow", [], 10s).bytes()
+    expect rest.contains("D1.damaged") and rest.ends_with("\r\n0\r\n\r\n")
+    restore = ann.get("/restores/{id}")
+    match meanwhile {
+      :passed => expect restore.text_at("status") == "ready" and marks_on(ann, id, 1) == 3
+      :failed => expect restore.text_at("status") == "needs_drives" and marks_on(ann, id, 1) == 3
+      :closed => expect restore.status() == 404
+    }
+  })
+}
+
+test "a download that's given up changes no mark" {
+  with_server(() => {
+    (admin, ann) = (log_in("admin"), sign_up("ann"))
+    id = begin_slow_download(admin, ann)
+    scenarios.close("slow")
+    wait(5m)
+    expect marks_on(ann, id, 1) == 1
   })
 }
 
@@ -68,6 +212,7 @@ test "copies that are missing or have the wrong length are named in order" {
     drive = copy_drive(admin, id, 1)
     expect drive.files.size == 197
     expect drive.damaged == [1, 10, 200].map(number => "files/{photo(number)}")
+    expect marks_on(ann, id, 1) == 3
   })
 }
 
@@ -88,6 +233,7 @@ test "damage spoils just the parts that touch its 16 MiB" {
 
     damage(stored_name(0), :changed(0))
     expect copy_drive(admin, id, 1).damaged == parts[..2]
+    expect marks_on(ann, id, 1) == 1
 
     damage(stored_name(0), :long)
     expect copy_drive(admin, id, 1).damaged == parts
@@ -132,6 +278,7 @@ test "whatever is damaged, a drive gets exactly the rest, and names what it lack
 
       drive = copy_drive(admin, id, at + 1)
       expect drive.damaged == lost
+      expect marks_on(ann, id, at + 1) == Set.of(lost.map(name => upload_of(name))).size
       expect drive.files == planned.files.filter((name, _) => not lost.has(name))
       expect drive.deleted.all(
         (name, size) => planned.files.get(name) is some(good) and size <= good.size

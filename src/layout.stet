@@ -20,8 +20,14 @@ table may_become(was: DriveStatus, now: DriveStatus) -> Bool {
 
 pub type Progress = in_progress | needs_drives | ready
 
-// `is_needed_first` says that the drive holds something that the customer needs first.
-pub data AssignedDrive { load: Load, is_needed_first: Bool, status: DriveStatus = :copying }
+// `is_needed_first` says that the drive holds something that the customer needs first. `damaged`
+// has the files that have a mark on it, because a download found them or their parts damaged.
+pub data AssignedDrive {
+  load: Load,
+  is_needed_first: Bool,
+  status: DriveStatus = :copying,
+  damaged: Set<Size> = Set(),
+}
 
 // A drive's number is its position here, counting from 1.
 pub type Layout { pub readonly drives: List<AssignedDrive> }
@@ -194,6 +200,15 @@ pub fn Layout.report(edit self, at: Size, verdict: Verdict) {
     (:passed, true) => fail AlreadyFailed {}
     (:failed, true) => {}
   }
+}
+
+// Records the files that a download of one drive found damaged. A drive that has had its verdict
+// isn't copied again, so it still lacks those that were found before.
+pub fn Layout.mark_damaged(edit self, at: Size, found: Set<Size>) {
+  require at < @drives.size
+
+  if @drives[at].status is :copying { @drives[at].damaged.clear() }
+  @drives[at].damaged.add_all(found)
 }
 
 pub spec fn Layout.added_since(self, earlier: Layout) -> [AssignedDrive] {

@@ -34,6 +34,7 @@ data DriveView {
   pieces: Int,
   used: Int,
   capacity: Int,
+  damaged: Int,
 }
 
 data RestoreView is Json {
@@ -57,6 +58,7 @@ fn view(id: Str, restore: Restore) -> RestoreView {
       pieces: assigned.load.pieces.size,
       used: assigned.load.used,
       capacity: assigned.load.drive.capacity,
+      damaged: assigned.damaged.size,
     }
   })
 

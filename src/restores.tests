@@ -22,7 +22,7 @@ test "a restore takes drives from the stock, and holds its backup still until it
     backup = two_folders(ann)
     reply = request_restore(ann, backup, first: ["work"])
     expect reply.json_at("drives.0")
-      == `{"number":1,"serial":"A","status":"copying","needed_first":true,"pieces":1,"used":6000,"capacity":10000}`
+      == `{"number":1,"serial":"A","status":"copying","needed_first":true,"pieces":1,"used":6000,"capacity":10000,"damaged":0}`
     expect reply.int_at("drives.1.used") == 8000
       and reply.json_at("drives.1.needed_first") == "false"
 
