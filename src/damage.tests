@@ -1,4 +1,5 @@
 // What comes off the drives when the server's copies have gone bad.
+import json
 import tasks
 import server/scenarios { TestClient, power_loss, start, wait, write_bytes, write_bytes_until }
 import ./clients {
@@ -46,6 +47,16 @@ fn marks_on(client: TestClient, id: Str, number: Int) -> Int {
   client.get("/restores/{id}").int_at("drives.{number - 1}.damaged")
 }
 
+// The paths that a query lists, over all of its pages.
+fn listed(client: TestClient, id: Str, query: Str) -> List<Text> {
+  var paths = List<Text>(), from = ""
+  loop {
+    page = json.parse(client.get("/restores/{id}/files?{query}&from={from}").body)
+    for file in page.at("items").items() { paths.push(file.at("path").text()) }
+    from = page.at("next").opt_text() else return paths
+  }
+}
+
 fn photo(number: Int) -> Text { "photos/{number.zero_pad(3)}.jpg" }
 
 // Returns the id of a restore of 200 photos onto D1.
@@ -67,6 +78,9 @@ test "one damaged photo doesn't keep the others off the drive" {
     expect drive.files.size == 199 and drive.damaged == ["files/photos/010.jpg"]
     expect marks_on(ann, id, 1) == 1
     expect ann.get("/restores/{id}").text_at("drives.0.status") == "copying"
+    expect listed(ann, id, "damaged=true") == [photo(10)]
+    others = listed(ann, id, "damaged=false")
+    expect others.size == 199 and not others.has(photo(10))
 
     mend(stored_name(9), sample_bytes(photo(10), 20_000))
     mended = copy_drive(admin, id, 1)
@@ -94,7 +108,7 @@ test "a verified drive keeps its marks, and its replacement begins with none" {
 
     _ = add_drive(admin, "D2", 8_000_000, 512)
     expect verify(admin, id, 1, "failed").text_at("drives.0.status") == "replaced"
-    expect marks_on(ann, id, 2) == 0
+    expect marks_on(ann, id, 2) == 0 and listed(ann, id, "damaged=true").is_empty()
     expect copy_drive(admin, id, 2).files.size == 200
   })
 }
@@ -117,6 +131,43 @@ test "a download of a verified drive adds marks, and the restore stays ready" {
     damage(stored_name(1), :short)
     expect copy_drive(admin, id, 1).damaged == ["files/b"]
     expect marks_on(ann, id, 1) == 2 and ann.get("/restores/{id}").text_at("status") == "ready"
+  })
+}
+
+test "the customer alone can list their damaged files, by path and in pages" {
+  with_server(() => {
+    (admin, ann) = (log_in("admin"), sign_up("ann"))
+    id = restore_letters(admin, ann)
+    for upload in [0, 2] { damage(stored_name(upload), :changed(0)) }
+    _ = copy_drive(admin, id, 1)
+    page = ann.get("/restores/{id}/files")
+    expect [0, 1, 2].map(at => page.json_at("items.{at}.damaged")) == ["true", "false", "true"]
+    expect listed(ann, id, "damaged=true&limit=1") == ["a", "c"]
+    expect listed(ann, id, "damaged=true&path=c") == ["c"]
+    expect listed(ann, id, "damaged=false&path=c").is_empty()
+    expect ann.get("/restores/{id}/files?damaged=maybe").status() == 400
+    expect sign_up("bo").get("/restores/{id}/files?damaged=true").status() == 404
+
+    // A drive is active until it's replaced.
+    expect verify(admin, id, 1, "failed").text_at("status") == "needs_drives"
+    expect listed(ann, id, "damaged=true") == ["a", "c"]
+  })
+}
+
+test "a split file is damaged if it has a mark on any of its drives" {
+  with_server(() => {
+    (admin, ann) = (log_in("admin"), sign_up("ann"))
+    for serial in ["D1", "D2"] { _ = add_drive(admin, serial, 12_000, 512) }
+    id = request_restore(ann, backup_of(ann, [("film", 15_001), ("tax", 100)])).text_at("id")
+    damage(stored_name(0), :changed(0))
+    _ = copy_drive(admin, id, 1)
+    expect marks_on(ann, id, 1) == 1 and marks_on(ann, id, 2) == 0
+    expect listed(ann, id, "drive=2&damaged=true") == ["film"]
+    expect listed(ann, id, "drive=2&damaged=false") == ["tax"]
+
+    second = copy_drive(admin, id, 2)
+    expect second.damaged == ["parts/0/0000000000009728.part"]
+    expect second.files.keys() == ["parts/0/REJOIN.txt", "files/tax"]
   })
 }
 
@@ -284,6 +335,13 @@ test "whatever is damaged, a drive gets exactly the rest, and names what it lack
         (name, size) => planned.files.get(name) is some(good) and size <= good.size
       )
     }
+
+    var good = List<Text>(), bad = List<Text>()
+    for at, file in files {
+      if file.damage is none { good.push(paths[at]) } else { bad.push(paths[at]) }
+    }
+
+    expect listed(ann, id, "damaged=true") == bad and listed(ann, id, "damaged=false") == good
   })
 }
 

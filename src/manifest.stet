@@ -12,8 +12,15 @@ import ./state { database }
 
 pub fn add_routes(edit router: http.Router<Text>) { router.read("GET /restores/:id/files", list) }
 
-// `path` narrows the list to a file or a folder, and `drive` to what's on the drive of that number.
-data Wanted is http.Query { path: TreePath?, drive: Int?, from: Text = "", limit: PageSize = 100 }
+// `path` narrows the list to a file or a folder, `drive` to what's on the drive of that number, and
+// `damaged` to the files that have a mark on any active drive, or on none.
+data Wanted is http.Query {
+  path: TreePath?,
+  drive: Int?,
+  damaged: Bool?,
+  from: Text = "",
+  limit: PageSize = 100,
+}
 
 data PlaceView { drive: Int, serial: Text, name: Text, offset: Int, length: Int }
 
@@ -23,6 +30,7 @@ data FileView is Json {
   sha256: Text,
   places: List<PlaceView>,
   rejoin: Text?,
+  damaged: Bool,
 }
 
 data Place { number: Int, piece: Piece }
@@ -42,6 +50,8 @@ fn list(caller: SignedIn<Text>, request: Request, id: Str, wanted: Wanted) -> Pa
         return none
       }
 
+      damaged = places.any(place => restore.layout.drives[place.number - 1].damaged.has(file))
+      if wanted.damaged is some(asked) and asked != damaged { return none }
       FileView {
         path,
         size: content.size,
@@ -50,6 +60,7 @@ fn list(caller: SignedIn<Text>, request: Request, id: Str, wanted: Wanted) -> Pa
           .sorted_by(place => place.piece.start)
           .map(place => view(place, path, restore.layout)),
         rejoin: if places[0].piece.is_whole() { none } else { on_drive.instructions_name(file) },
+        damaged,
       }
     }))
   })
