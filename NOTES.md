@@ -28,7 +28,7 @@ Backups
 - Uploading to the same path again replaces the file. An upload is the whole file, as it is: a `Content-Range` for less than the whole file gets 400, and a `Content-Encoding` gets 415.
 - Transfers can't be resumed. An upload or a download that's cut off has to begin again.
 - If the server's copy of a file is damaged, its own download gets 500 or is cut short. If the copy is missing, the status is 503.
-- After an upgrade from a release that didn't check parts, the server reads each file of over 16 MiB once, in the background. Until then, an archive with a part of a very large one may get 500.
+- After an upgrade from a release that didn't check parts, the server reads each file of over 16 MiB once, in the background. Until then, or for as long as the file is damaged, an archive pauses to read all of it before sending a part. So an archive has no limit on its CPU time.
 - A backup can't be changed or deleted while a restore of it is open. The customer can start another.
 - A customer may have 100 backups, each of 100,000 files and 16 TiB, and 10 open restores.
 

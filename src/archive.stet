@@ -17,8 +17,12 @@ import ./state { database, Restore, State }
 import ./tar_format
 
 pub fn add_routes(edit router: http.Router<Text>) {
-  router.with(restores.whole_backup, group => {
-    group.write_stream("GET /restores/:id/drives/:number/archive", download)
+  // An older file with no spans is read in full before a part is sent, and a damaged one never gets
+  // any. A limit on CPU time would stop its archive for good. The reading gives others their turns.
+  router.any_cpu(unlimited => {
+    unlimited.with(http.Options { memory: restores.whole_backup.memory }, group => {
+      group.write_stream("GET /restores/:id/drives/:number/archive", download)
+    })
   })
 }
 
