@@ -10,6 +10,7 @@ import server/verbs { Verbs }
 import ./access
 import ./on_drive
 import ./piece { Piece }
+import ./restore_rules { is_valid_edit }
 import ./restores
 import ./selection { BackupFile }
 import ./spans { Spans }
@@ -53,17 +54,32 @@ fn download(
   })
 }
 
-// The restore may have been closed during the download, and then has no marks to keep.
 fn save_marks(technician: Staff<Text>, id: Str, number: Int, found: Set<Size>) {
   // Most downloads change no mark, and needn't wait for other writers.
   marks = database.state().restores.read(id, restore => restore.layout.drives[number - 1].damaged)
   if marks == found { return }
   database.change(technician, (state, tx) => {
-    var restore = state.restores.get(id) else return
     tx.allow_when_full()
-    restore.layout.mark_damaged(number - 1, found)
-    state.restores.put(id, restore)
+    mark_damaged(edit state, id, number - 1, found)
   })
+}
+
+// The restore may have been closed during the download, and then has no marks to keep.
+fn mark_damaged(edit state: State, id: Str, at: Size, found: Set<Size>) {
+  claim identical(state, State { ..old state, restores: state.restores })
+  claim state.restores.differs_only_at(old state.restores, id)
+  claim if (old state).restores.row(id) is some(was) {
+    state.restores.row(id) is some(now)
+      and now == Restore { ..was, layout: now.layout }
+      and now.layout.has_marked(was.layout, at, found)
+      and is_valid_edit(was, now, old state)
+  } else {
+    not state.restores.has(id)
+  }
+
+  var restore = state.restores.get(id) else return
+  restore.layout.mark_damaged(at, found)
+  state.restores.put(id, restore)
 }
 
 fn archive_of(state: State, restore: Restore, number: Int) -> Archive {

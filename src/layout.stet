@@ -46,7 +46,7 @@ pub type Layout { pub readonly drives: List<AssignedDrive> }
       and every at, was in old @drives { @drives[at].load == was.load }
   }
 
-  // Nor does its mark, and a verdict is never undone.
+  // Nor does its urgency. A verdict is never undone, and nor is a mark once there's a verdict.
   claim every method { @continues(old self) }
 
 pub Layout is store.Row
@@ -101,7 +101,7 @@ pub fn Layout.new(items: [Item], stock: [Drive]) -> Layout {
 
   claim if succeeds { is_urgent_first(result.drives) }
   claim if succeeds {
-    every drive in result.drives { drive.status is :copying }
+    every drive in result.drives { drive.is_new() }
   }
 
   claim if succeeds { planner.is_plan_for(loads_of(result.drives), pieces, stock) }
@@ -124,7 +124,7 @@ fn assign(items: [Item], stock: [Drive]) -> List<AssignedDrive> {
   claim if succeeds { marks_urgent(result, file => has_urgent_item(items, file)) }
   claim if succeeds { is_urgent_first(result) }
   claim if succeeds {
-    every drive in result { drive.status is :copying }
+    every drive in result { drive.is_new() }
   }
 
   claim if succeeds {
@@ -155,6 +155,8 @@ pub proof fn holds_only_items(drives: [AssignedDrive], items: [Item], stock: [Dr
   }
 }
 
+pub spec fn AssignedDrive.is_new(self) -> Bool { @status is :copying and @damaged.is_empty() }
+
 pub fn AssignedDrive.has_failed(self) -> Bool { @status is :failed | :replaced }
 
 pub fn Layout.position_of(self, number: Int) -> Size? {
@@ -163,13 +165,14 @@ pub fn Layout.position_of(self, number: Int) -> Size? {
   if 1 <= number <= @drives.size { number - 1 } else { none }
 }
 
-// Whether each of the earlier layout's drives has kept its number, its load, its mark and any
-// verdict.
+// Whether each of the earlier layout's drives has kept its number, its load, its urgency and any
+// verdict. One that has a verdict has to have kept its marks of damage too.
 pub fn Layout.continues(self, earlier: Layout) -> Bool {
   @drives.size >= earlier.drives.size and every at, was in earlier.drives {
     @drives[at].load == was.load
       and @drives[at].is_needed_first == was.is_needed_first
       and may_become(was.status, @drives[at].status)
+      and (@drives[at].status is :copying or @drives[at].damaged.has_all(was.damaged))
   }
 }
 
@@ -206,9 +209,26 @@ pub fn Layout.report(edit self, at: Size, verdict: Verdict) {
 // isn't copied again, so it still lacks those that were found before.
 pub fn Layout.mark_damaged(edit self, at: Size, found: Set<Size>) {
   require at < @drives.size
+  claim @has_marked(old self, at, found)
 
   if @drives[at].status is :copying { @drives[at].damaged.clear() }
   @drives[at].damaged.add_all(found)
+}
+
+// Whether all that has changed is one drive's marks, which are now those that were found, along
+// with its earlier ones if it has had a verdict.
+pub spec fn Layout.has_marked(self, earlier: Layout, at: Int, found: Set<Size>) -> Bool {
+  @drives.size == earlier.drives.size and every other, was in earlier.drives {
+    now = @drives[other]
+    if other == at {
+      now == AssignedDrive { ..was, damaged: now.damaged } and every file: Size {
+        now.damaged.has(file)
+          == (found.has(file) or (was.status is not :copying and was.damaged.has(file)))
+      }
+    } else {
+      now == was
+    }
+  }
 }
 
 pub spec fn Layout.added_since(self, earlier: Layout) -> [AssignedDrive] {
@@ -226,7 +246,7 @@ pub fn Layout.replace_failed(edit self, files: [BackupFile], is_first: [Bool], s
     every drive in @drives { drive.status is not :failed }
   }
 
-  claim every drive in @added_since(old self) { drive.status is :copying }
+  claim every drive in @added_since(old self) { drive.is_new() }
   claim marks_urgent(@added_since(old self), file => is_first.get(file) == true)
   claim is_urgent_first(@added_since(old self))
   claim is_from_stock(loads_of(@added_since(old self)), stock)

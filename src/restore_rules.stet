@@ -60,12 +60,13 @@ pub spec fn puts_urgent_first(
     and is_urgent_first(drives)
 }
 
-// New drives come from the stock with no verdict, and split no file that one there could hold.
+// New drives come from the stock with no verdict or damage, and split no file that one there could
+// hold.
 pub spec fn uses_stock(drives: [AssignedDrive], state: State) -> Bool {
   any stock: List<Drive> {
     state.has_stock(stock)
       and is_from_stock(loads_of(drives), stock)
       and splits_only_oversized(drives, stock)
-      and every drive in drives { drive.status is :copying }
+      and every drive in drives { drive.is_new() }
   }
 }

@@ -171,7 +171,7 @@ test "a fresh layout can't be saved over a verdict" {
   expect loses_history(before, restore => restore.layout = layout_on("A"))
 }
 
-test "a restore keeps its request, and its drives' loads and marks" {
+test "a restore keeps its request, and its drives' loads and urgency" {
   before = sample_state()
   expect loses_history(before, restore => restore.customer = "bo")
   expect loses_history(before, restore => restore.backup = "home")
@@ -180,4 +180,16 @@ test "a restore keeps its request, and its drives' loads and marks" {
   expect loses_history(before, restore => restore.layout = layout_on("D0"))
   expect loses_history(before, restore => restore.layout = layout_on("A", size: 2))
   expect loses_history(before, restore => restore.layout = layout_on("A", is_first: true))
+}
+
+test "a drive's marks can't be cleared along with its verdict, or after it" {
+  var before = sample_state()
+  edit_restore(edit before, restore => restore.layout.mark_damaged(0, Set.of([0])))
+  expect not loses_history(before, restore => restore.layout = layout_on("A"))
+
+  var unmarked = layout_on("A")
+  unmarked.report(0, :passed)
+  expect loses_history(before, restore => restore.layout = unmarked)
+  report(edit before, :passed)
+  expect loses_history(before, restore => restore.layout = unmarked)
 }
