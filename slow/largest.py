@@ -53,7 +53,41 @@ def path_of(number):
     return "d/" * 508 + f"{number // 100:03}/{number % 100:04}"
 
 
-def many_files(admin, ann):
+def stored_files(data):
+    return [entry.path for entry in os.scandir(f"{data}/contents")]
+
+
+def flip_first_byte(path):
+    with open(path, "r+b") as file:
+        byte = file.read(1)[0]
+        file.seek(0)
+        file.write(bytes([byte ^ 1]))
+
+
+def damaged_drive(admin, ann, restore, data):
+    """Spoils every file of a restore that's on one drive, and then mends them."""
+    def download(label, marks):
+        with timed(f"download it with {label}"):
+            send(admin, "GET", f"{restore}/drives/1/archive").read()
+        assert call(ann, "GET", restore)["drives"][0]["damaged"] == marks
+
+    for path in stored_files(data):
+        flip_first_byte(path)
+    download("every file changed", FILES)
+    with timed("look for a file that isn't damaged"):
+        assert call(ann, "GET", f"{restore}/files?damaged=false") == {"items": [], "next": None}
+    for path in stored_files(data):
+        flip_first_byte(path)
+    download("every file mended", 0)
+    os.rename(f"{data}/contents", f"{data}/away")
+    download("every file missing", FILES)
+    os.rename(f"{data}/away", f"{data}/contents")
+    with timed("pass it"):
+        call(admin, "POST", f"{restore}/drives/1/verification", {"result": "passed"})
+    download("every file back", FILES)
+
+
+def many_files(admin, ann, data):
     backup = call(ann, "POST", "/backups", {"name": "many"})["id"]
 
     def upload(number):
@@ -90,6 +124,7 @@ def many_files(admin, ann):
         restore = "/restores/" + call(ann, "POST", "/restores", request)["id"]
     with timed("download that drive"):
         assert len(send(admin, "GET", f"{restore}/drives/1/archive").read()) > FILES * 3000
+    damaged_drive(admin, ann, restore, data)
     call(admin, "DELETE", restore)
 
     call(ann, "PUT", f"/backups/{backup}/files/{path_of(FILES - 2)}", MEBIBYTE)
@@ -107,7 +142,7 @@ def many_files(admin, ann):
     call(ann, "DELETE", f"/backups/{backup}")
 
 
-def huge_file(admin, ann):
+def huge_file(admin, ann, data):
     backup = call(ann, "POST", "/backups", {"name": "huge"})["id"]
     with timed("upload a file of over 8 GiB"):
         chunks = (MEBIBYTE for _ in range(HUGE_MEBIBYTES))
@@ -132,6 +167,16 @@ def huge_file(admin, ann):
                             digest.update(chunk)
                 reply.read()
         assert digest.hexdigest() == uploaded["sha256"]
+
+        [stored] = stored_files(data)
+        flip_first_byte(stored)
+        with timed(f"download it {label}, damaged"):
+            for drive in restore["drives"]:
+                reply = send(admin, "GET", f"{route}/drives/{drive['number']}/archive")
+                while reply.read(len(MEBIBYTE)):
+                    pass
+        assert sum(drive["damaged"] for drive in call(ann, "GET", route)["drives"]) == 1
+        flip_first_byte(stored)
         call(admin, "DELETE", route)
 
 
@@ -145,13 +190,13 @@ def main():
             admin, ann = (
                 call(None, "POST", route, {"name": name, "password": f"{name} password"})["token"]
                 for route, name in [("/login", "admin"), ("/join", "ann")])
-            many_files(admin, ann)
+            many_files(admin, ann, data)
             with timed("erase the backup"):
                 deadline = time.time() + 300
                 while os.listdir(f"{data}/contents"):
                     assert time.time() < deadline, "the backup wasn't erased"
                     time.sleep(1)
-            huge_file(admin, ann)
+            huge_file(admin, ann, data)
             with open(f"/proc/{server.pid}/status") as status:
                 print(*(line for line in status if line.startswith("VmHWM")), end="")
         finally:
