@@ -1,7 +1,9 @@
 // What comes off the drives when the server's copies have gone bad.
 import json
 import tasks
-import server/scenarios { TestClient, power_loss, start, wait, write_bytes, write_bytes_until }
+import server/scenarios {
+  DiskFault, TestClient, power_loss, set_disk_fault, start, wait, write_bytes, write_bytes_until,
+}
 import ./clients {
   add_drive, backup_of, log_in, new_backup, put_file, request_restore, sample_bytes, sign_up,
   verify,
@@ -201,6 +203,22 @@ test "whatever fails, an archive that ends has saved its marks, and no status ch
     }
 
     expect ann.get("/restores/{id}").text_at("drives.0.status") == "copying"
+  })
+}
+
+test "on a failing disk, an archive ends just if it has no marks to save" {
+  (fault, status) = each((DiskFault.full, 507), (DiskFault.error, 503))
+  with_server(() => {
+    (admin, ann) = (log_in("admin"), sign_up("ann"))
+    id = restore_letters(admin, ann)
+    set_disk_fault(fault)
+    expect copy_drive(admin, id, 1).files.size == 3
+    damage(stored_name(0), :short)
+    expect download(admin, id, 1).status() == status
+
+    set_disk_fault(:ok)
+    wait(1m)
+    expect copy_drive(admin, id, 1).damaged == ["files/a"] and marks_on(ann, id, 1) == 1
   })
 }
 
