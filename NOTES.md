@@ -1,7 +1,7 @@
 # Notes
 
 ## Open questions
-None.
+- **Should a download clear a mark when it may not have reached the drive?** It does, as the ticket says, while the drive is `copying`. If a mended file's drive is downloaded somewhere else and then passed, it lacks that file and shows no mark. The server can't tell, unless a report were to say which download it's about.
 
 ## Rules that always hold
 1. Every byte that I asked for is on exactly one active drive, and so is every empty file. A drive is active until it has been replaced.
