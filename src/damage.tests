@@ -328,8 +328,9 @@ test "whatever is damaged, a drive gets exactly the rest, and names what it lack
     backup =
       backup_of(ann, List.filled_by(files.size, at => (paths[at][..], files[at].size.bytes())))
     var restore = request_restore(ann, backup)
-    if restore.status() == 409 {
-      _ = add_drive(admin, "large", 1_000_000, max_file_size: 5000)
+    for limit in [5000, 1_000_000] {  // The first makes parts, unless rule 3 keeps the files whole.
+      if restore.status() != 409 { break }
+      _ = add_drive(admin, "large{limit}", 1_000_000, max_file_size: limit)
       restore = request_restore(ann, backup)
     }
 
