@@ -1,7 +1,8 @@
 # Notes
 
 ## Open questions
-- **Should a download clear a mark when it may not have reached the drive?** It does, as the ticket says, while the drive is `copying`. If a mended file's drive is downloaded somewhere else and then passed, it lacks that file and shows no mark. The server can't tell, unless a report were to say which download it's about.
+- **May a technician set the address of a restore of their own?** They may, since they're its customer and it could otherwise never be shipped. The ticket's 403 is taken to be for other people's restores.
+- **Should a repeated shipment get 200 once its restore is closed?** The ticket says "whatever has happened since", but a closed restore isn't kept, and nor are its address and shipments. So it gets 404, like any request about that restore.
 
 ## Rules that always hold
 1. Every byte that I asked for is on exactly one active drive, and so is every empty file. A drive is active until it has been replaced.
@@ -15,6 +16,9 @@
 9. Keeping folders together, or urgent files first, never gets my restore or a replacement refused.
 10. Damage to one file never keeps another off a drive.
 11. Finding damage never changes what any drive is assigned, or its status.
+12. A drive of my restore is shipped only when it's verified, only once, and only to the address that I have set at that moment.
+13. A drive that was shipped to me is never given to another restore until a technician has wiped it, or written it off and registered it again.
+14. Losing a drive changes no shipment, and no other drive that hasn't failed.
 
 ## Other rules
 Accounts
@@ -46,17 +50,32 @@ Drives
 - Only file data, rounded up to blocks, is counted. Technicians allow for a file system's overhead in the capacity that they register.
 - A failed drive keeps its bytes until the stock can replace it. The restore shows `needs_drives` until a technician adds drives and replans.
 - A failed drive's contents go only onto drives from the stock, under new numbers. Parts that touch are joined first, so a file can become whole again. If the rest of a file is on other drives, its part is cut again sooner than be refused, even if a drive in stock could hold the whole file. If several failed drives are waiting, all are replaced or none.
-- A verified drive can still be reported as failed. A failure is final, and repeating the report does no harm.
+- A verified, shipped or delivered drive can still be reported as failed. Passing one changes nothing. A failure is final, and repeating the report does no harm.
 - A customer who has already copied a drive that then fails can copy its replacements over it. Rejoining skips the parts that are left over.
-- A drive leaves the list when it fails or its restore is closed, since it may hold a customer's files. A technician registers it again once it's wiped.
-- Only a technician closes a restore, and the customer then no longer sees it. The drives carry no list of what's where, so it stays open until they have their files.
+- A drive that was never shipped leaves the list when it fails or its restore is closed, since it may hold a customer's files. A technician registers it again once it's wiped.
+- Only a technician closes a restore, and the customer then no longer sees it. The drives carry no list of what's where, so it stays open until they have their files. Closing gets 409 `in_transit` while any drive is `shipped`.
 - The stock holds at most 1,000 drives, with 32 different pairs of block size and file limit.
+
+Shipping
+- An address has 1 to 500 bytes, and may have line breaks. A tracking number has 1 to 100. Both are kept and compared byte for byte. A restore shows no `address` until it has one.
+- Only a restore's customer sets its address, and may change it at any time. A technician gets 403, and another customer 404.
+- A parcel is refused, in this order, with 400 for an empty list or a repeated number, 404 for an unknown number, 409 `wrong_address`, and 409 `not_shippable` if any of its drives isn't `verified`. A refusal ships nothing. A drive needn't wait for the others, and may have marks of damage.
+- Repeating an earlier shipment's drives, in any order, with its tracking and address, gets 200 and changes nothing, even if the address has changed or a drive has failed since.
+- Shipments are numbered from 1, oldest first. Each lists its drives in ascending order, and never changes.
+- A receipt for a drive that was never shipped gets 409 `not_shipped`, even if it has failed. Otherwise `received` for a failed drive gets 409 `already_failed`. Repeating a receipt does no harm.
+- A receipt of `failed` does just what a failed verification does, even for a delivered drive. So it also replaces any other failed drives that are waiting, and tries again if it's repeated while its drive is waiting.
+- Apart from its address and receipts, a customer can change nothing about a restore.
+
+Getting drives back
+- From shipping on, a drive is listed with `out_with`, the customer's name. When it fails or its restore is closed, it loses `restore` but stays listed. It isn't in stock, and its serial stays taken.
+- Wiping puts it back in stock as it was registered, or gets 409 if that would pass the stock's limits. Deleting writes it off. Both get 409 `drive_in_use` while it shows a `restore`. Wiping a drive that's in stock changes nothing.
 
 Damage
 - A file is damaged if the server's copy is changed, missing, unreadable or of the wrong length. A part is damaged if the damage is in a 16 MiB that it touches, or can't be narrowed down: the copy can't be opened, has the wrong length, or is an older file that the server hadn't yet read when it went bad.
 - A server that has run out of file handles fails the archive, and calls nothing damaged.
 - `SERIAL.damaged` is spelled and ordered as the checksum list would have had those names, and is left out if there are none. What's under such a name is never longer than planned. A REJOIN.txt is sent even if all of its parts are damaged.
 - A drive's marks are saved before its checksum list is sent. If they can't be, the archive fails. A download that's cut off before then changes none.
-- What counts is the drive's status when the download ends. If it's `copying`, its marks become just what that download found. Otherwise the download only adds marks.
+- What counts is the drive's status when the download ends. If it's `copying`, its marks become just what that download found. If it has ever been shipped, they don't change, though the archive still ends and names what it found. Otherwise the download only adds marks.
+- The archive of a `shipped` or `delivered` drive gets 409 `already_shipped`.
 - A failed drive's marks count until it's replaced. It then still shows their number, and its replacements begin with none.
 - The archive's route saves marks, so it answers `HEAD` with 405.
