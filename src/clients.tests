@@ -61,3 +61,7 @@ pub fn verify(technician: TestClient, restore: Str, number: Int, verdict: Str) -
     json.object().put("result", verdict).finish(),
   )
 }
+
+pub fn put_address(customer: TestClient, restore: Str, address: Str) -> Reply {
+  customer.put("/restores/{restore}/address", json.object().put("address", address).finish())
+}

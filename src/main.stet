@@ -20,6 +20,7 @@ import ./inventory
 import ./manifest
 import ./older_files
 import ./restores
+import ./shipping
 import ./state { database }
 
 fn add_routes(edit router: http.Router<Text>) {
@@ -28,6 +29,7 @@ fn add_routes(edit router: http.Router<Text>) {
   files.add_routes(edit router)
   inventory.add_routes(edit router)
   restores.add_routes(edit router)
+  shipping.add_routes(edit router)
   manifest.add_routes(edit router)
   archive.add_routes(edit router)
   erasure.add_task(edit router)

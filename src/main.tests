@@ -6,7 +6,9 @@ import server/request_search
 import server/rules
 import server/scenarios { anonymous }
 import server/two_worlds
-import ./clients { add_drive, backup_of, log_in, new_backup, put_file, request_restore, sign_up }
+import ./clients {
+  add_drive, backup_of, log_in, new_backup, put_address, put_file, request_restore, sign_up,
+}
 
 const admin_settings = ["ADMIN_NAME=admin", "ADMIN_PASSWORD=admin password"]
 
@@ -48,10 +50,9 @@ fn set_up_customer(name: Str) -> Customer {
   lost = backup_of(owner, [("{name}/letter", 100)])
   _ = admin.delete("/restores/{request_restore(owner, lost).text_at("id")}")
   paths: List<Text> = [name, "{name}/letter"]
-  _ = owner.post(
-    "/restores",
-    json.object().put("backup", lost).put("paths", paths).put("first", paths).finish(),
-  )
+  wanted = json.object().put("backup", lost).put("paths", paths).put("first", paths)
+  restore = owner.post("/restores", wanted.finish()).text_at("id")
+  _ = put_address(owner, restore, "the house of {name}")
 
   Customer {
     people: [owner],

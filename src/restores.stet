@@ -26,7 +26,7 @@ pub fn add_routes(edit router: http.Router<Text>) {
   })
 }
 
-data DriveView {
+pub data DriveView {
   number: Int,
   serial: Text,
   status: DriveStatus,
@@ -37,17 +37,18 @@ data DriveView {
   damaged: Int,
 }
 
-data RestoreView is Json {
+pub data RestoreView is Json {
   id: Text,
   customer: Text,
   backup: Text,
   requested_at: Moment,
   status: Progress,
   drives: List<DriveView>,
+  address: Text?,
 }
 
-fn view(id: Str, restore: Restore) -> RestoreView {
-  Restore { customer_name, backup, requested_at, layout, .. } = restore
+pub fn view(id: Str, restore: Restore) -> RestoreView {
+  Restore { customer_name, backup, requested_at, layout, address, .. } = restore
   drives = List.filled_by(layout.drives.size, at => {
     assigned = layout.drives[at]
     DriveView {
@@ -69,6 +70,7 @@ fn view(id: Str, restore: Restore) -> RestoreView {
     requested_at,
     status: layout.progress(),
     drives,
+    address,
   }
 }
 

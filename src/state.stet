@@ -8,6 +8,7 @@ import ./layout { Layout }
 import ./paths { TreePath }
 import ./restore_rules { is_valid_edit, is_valid_new }
 import ./selection { BackupFile, is_in_path_order }
+import ./shipment { Address }
 import ./spans { Spans }
 
 pub type BackupName = Text where 1 <= it.size <= 200
@@ -39,6 +40,7 @@ pub data Restore {
   first: List<TreePath>,
   requested_at: Moment,
   layout: Layout,
+  address: Address? = none,
 }
 
 pub fn Restore.continues(self, earlier: Restore) -> Bool {
@@ -48,6 +50,9 @@ pub fn Restore.continues(self, earlier: Restore) -> Bool {
     and @first == earlier.first
     and @layout.continues(earlier.layout)
 }
+
+// Whether all that has changed is something that the restore's customer may change.
+pub fn Restore.is_customers_edit(self, earlier: Restore) -> Bool { @layout == earlier.layout }
 
 pub data RestoreIndexes { backup: store.Index<(Text, Text)> }  // by customer and backup
 
@@ -301,10 +306,23 @@ pub State is saved_state.Stored {
     kept_own_restores = tx.keeps_rule("customers restore only their own backups", own_restores)
     proved require kept_own_restores
 
-    by_technician = restores.all_old_rows(before.restores, _ => tx.role >= access.technician_role)
+    by_technician = restores.all_changes(before.restores, (_, was, now) => {
+      earlier = was else return true
+      if tx.role >= access.technician_role { return true }
+      earlier.customer == tx.user_id and now is some(later) and later.is_customers_edit(earlier)
+    })
+
     kept_by_technician =
-      tx.keeps_rule("only a technician changes or closes a restore", by_technician)
+      tx.keeps_rule("only a technician closes a restore, or does its work", by_technician)
     proved require kept_by_technician
+
+    own_address = restores.all_changes(before.restores, (_, was, now) => {
+      later = now else return true
+      later.address == was?.address or later.customer == tx.user_id
+    })
+
+    kept_own_address = tx.keeps_rule("only its customer sets a restore's address", own_address)
+    proved require kept_own_address
 
     keeps_history = restores.all_changes(before.restores, (_, was, now) => {
       if was is some(earlier) and now is some(later) { later.continues(earlier) } else { true }

@@ -150,10 +150,16 @@ test "customers restore only their own backups" {
     == "customers restore only their own backups"
 }
 
-test "only a technician changes or closes a restore" {
+test "only a technician verifies a drive or closes a restore" {
   user = each("ann", "tess")
   expect is_allowed(user, state => state.remove_restore("first")) == (user == "tess")
   expect is_allowed(user, state => report(edit state, :passed)) == (user == "tess")
+}
+
+test "only its customer sets a restore's address" {
+  user = each("ann", "bo", "tess")
+  expect (user == "ann")
+    == is_allowed(user, state => edit_restore(edit state, restore => restore.address = "Elm St"))
 }
 
 fn report(edit state: State, verdict: layout.Verdict) {
