@@ -65,3 +65,19 @@ pub fn verify(technician: TestClient, restore: Str, number: Int, verdict: Str) -
 pub fn put_address(customer: TestClient, restore: Str, address: Str) -> Reply {
   customer.put("/restores/{restore}/address", json.object().put("address", address).finish())
 }
+
+pub fn post_parcel(
+  technician: TestClient,
+  restore: Str,
+  drives: List<Int>,
+  tracking: Str,
+  address: Str,
+) -> Reply {
+  body = json.object().put("drives", drives).put("tracking", tracking).put("address", address)
+  technician.post("/restores/{restore}/shipments", body.finish())
+}
+
+// Describes a reply as "200", or as "409 wrong_address".
+pub fn outcome(reply: Reply) -> Text {
+  if reply.status() == 409 { "409 {reply.text_at("error")}" } else { "{reply.status()}" }
+}

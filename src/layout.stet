@@ -7,27 +7,30 @@ import ./planner { Item, fits_on_any, is_from_stock }
 import ./selection { BackupFile }
 
 // A failed drive keeps its pieces until it has been replaced, so that they're never unassigned.
-pub type DriveStatus = copying | verified | failed | replaced
+pub type DriveStatus = copying | verified | shipped | failed | replaced
 
-// A failure is final, and a drive that has had a verdict is never copied again.
+// A failure is final, and a drive never goes back to being copied, or to waiting to be shipped.
 table may_become(was: DriveStatus, now: DriveStatus) -> Bool {
-  :copying  | _                                 => true
-  :verified | :verified or :failed or :replaced => true
-  :failed   | :failed or :replaced              => true
-  :replaced | :replaced                         => true
-  _         | _                                 => false
+  :copying  | _                                => true
+  :verified | :verified or :shipped or :failed or :replaced => true
+  :shipped  | :shipped or :failed or :replaced => true
+  :failed   | :failed or :replaced             => true
+  :replaced | :replaced                        => true
+  _         | _                                => false
 }
 
-pub type Progress = in_progress | needs_drives | ready
+pub type Progress = in_progress | needs_drives | ready | shipped
 
 // `is_needed_first` says that the drive holds something that the customer needs first. `damaged`
 // has the files that have a mark on it, because a download found them or their parts damaged.
+// `was_shipped` stays set when the drive fails.
 pub data AssignedDrive {
   load: Load,
   is_needed_first: Bool,
   status: DriveStatus = :copying,
   damaged: Set<Size> = Set(),
-}
+  was_shipped: Bool = false,
+} where status is :failed | :replaced or was_shipped == (status is :shipped)
 
 // A drive's number is its position here, counting from 1.
 pub type Layout { pub readonly drives: List<AssignedDrive> }
@@ -177,11 +180,15 @@ pub fn Layout.continues(self, earlier: Layout) -> Bool {
 }
 
 pub fn Layout.progress(self) -> Progress {
-  claim (result is :ready) == every drive in @drives { drive.status is :verified | :replaced }
   claim (result is :needs_drives) == any drive in @drives { drive.status is :failed }
+  claim (result is :ready)
+    == ((any drive in @drives { drive.status is :verified })
+      and every drive in @drives { drive.status is not :copying | :failed })
+  claim (result is :shipped) == every drive in @drives { drive.status is :shipped | :replaced }
 
   if @drives.any(drive => drive.status is :failed) { return :needs_drives }
-  if @drives.any(drive => drive.status is :copying) { :in_progress } else { :ready }
+  if @drives.any(drive => drive.status is :copying) { return :in_progress }
+  if @drives.any(drive => drive.status is :verified) { :ready } else { :shipped }
 }
 
 pub type Verdict = passed | failed
@@ -193,15 +200,30 @@ pub fn Layout.report(edit self, at: Size, verdict: Verdict) {
   claim every other, was in old @drives { other == at or @drives[other] == was }
   claim if (old @drives)[at].status is :failed | :replaced {
     @drives == old @drives and fails == (verdict is :passed)
+  } else if verdict is :passed and (old @drives)[at].was_shipped {
+    succeeds and @drives == old @drives
   } else {
     succeeds and @drives[at].status == if verdict is :passed { :verified } else { :failed }
   }
 
   match (verdict, @drives[at].has_failed()) {
-    (:passed, false) => @drives[at].status = :verified
+    (:passed, false) => if not @drives[at].was_shipped { @drives[at].status = :verified }
     (:failed, false) => @drives[at].status = :failed
     (:passed, true) => fail AlreadyFailed {}
     (:failed, true) => {}
+  }
+}
+
+pub data NotShippable {}
+
+// Ships the drives that have these numbers, or none of them.
+pub fn Layout.ship(edit self, numbers: [Int]) {
+  require numbers.all(number => 1 <= number <= @drives.size)
+
+  if not numbers.all(number => @drives[number - 1].status is :verified) { fail NotShippable {} }
+  for number in numbers {
+    verified = copy @drives[number - 1]
+    @drives[number - 1] = AssignedDrive { ..verified, status: :shipped, was_shipped: true }
   }
 }
 

@@ -7,7 +7,8 @@ import server/rules
 import server/scenarios { anonymous }
 import server/two_worlds
 import ./clients {
-  add_drive, backup_of, log_in, new_backup, put_address, put_file, request_restore, sign_up,
+  add_drive, backup_of, log_in, new_backup, post_parcel, put_address, put_file, request_restore,
+  sign_up, verify,
 }
 
 const admin_settings = ["ADMIN_NAME=admin", "ADMIN_PASSWORD=admin password"]
@@ -46,13 +47,15 @@ fn set_up_customer(name: Str) -> Customer {
 
   admin = log_in("admin")
   serials = admin.get("/drives").int_at("items.size") * 10
-  for i in 0..4 { _ = add_drive(admin, "D{serials + i}", 10_000) }
-  lost = backup_of(owner, [("{name}/letter", 100)])
+  for i in 0..6 { _ = add_drive(admin, "D{(serials + i).zero_pad(3)}", 10_000) }
+  lost = backup_of(owner, [("{name}/letter", 6000), ("{name}/photo", 6000)])
   _ = admin.delete("/restores/{request_restore(owner, lost).text_at("id")}")
   paths: List<Text> = [name, "{name}/letter"]
   wanted = json.object().put("backup", lost).put("paths", paths).put("first", paths)
   restore = owner.post("/restores", wanted.finish()).text_at("id")
   _ = put_address(owner, restore, "the house of {name}")
+  for number in [1, 2] { _ = verify(admin, restore, number, "passed") }
+  _ = post_parcel(admin, restore, [1, 2], "the parcel of {name}", "the house of {name}")
 
   Customer {
     people: [owner],
@@ -63,6 +66,7 @@ fn set_up_customer(name: Str) -> Customer {
       "DELETE /restores/:id",
       "/restores/:id/drives/*",
       "/restores/:id/replan",
+      "/restores/:id/shipments",
     ],
     leavers: [(spare, spare.new_request("POST", "/logout", ""))],
   }

@@ -10,6 +10,7 @@ import ./pages
 import ./paths { TreePath }
 import ./restore_rules { is_valid_edit, is_valid_new }
 import ./selection { BadSelection, Selection, needed_first }
+import ./shipment { Shipment }
 import ./state { database, Restore, State }
 
 // The limits for a route that may go through every file of the largest backup.
@@ -37,6 +38,14 @@ pub data DriveView {
   damaged: Int,
 }
 
+pub data ShipmentView {
+  number: Int,
+  drives: List<Int>,
+  tracking: Text,
+  address: Text,
+  shipped_at: Moment,
+}
+
 pub data RestoreView is Json {
   id: Text,
   customer: Text,
@@ -45,10 +54,11 @@ pub data RestoreView is Json {
   status: Progress,
   drives: List<DriveView>,
   address: Text?,
+  shipments: List<ShipmentView>,
 }
 
 pub fn view(id: Str, restore: Restore) -> RestoreView {
-  Restore { customer_name, backup, requested_at, layout, address, .. } = restore
+  Restore { customer_name, backup, requested_at, layout, address, shipments, .. } = restore
   drives = List.filled_by(layout.drives.size, at => {
     assigned = layout.drives[at]
     DriveView {
@@ -71,7 +81,13 @@ pub fn view(id: Str, restore: Restore) -> RestoreView {
     status: layout.progress(),
     drives,
     address,
+    shipments: List.filled_by(shipments.size, at => shipment_view(at + 1, shipments[at])),
   }
+}
+
+fn shipment_view(number: Int, shipment: Shipment) -> ShipmentView {
+  Shipment { drives, tracking, address, shipped_at } = shipment
+  ShipmentView { number, drives, tracking, address, shipped_at }
 }
 
 data NewRestore is Json { backup: Text, paths: List<TreePath>?, first: List<TreePath> = [] }
@@ -180,7 +196,11 @@ fn record_verdict(state: State, edit restore: Restore, at: Size, verdict: Verdic
 
   claim if succeeds {
     match verdict {
-      :passed => restore.layout.drives[at].status is :verified
+      :passed => if (old restore).layout.drives[at].was_shipped {
+        restore == old restore
+      } else {
+        restore.layout.drives[at].status is :verified
+      }
       :failed => restore.layout.drives[at].status is :failed | :replaced
     }
   }
@@ -223,7 +243,11 @@ fn replace_failed(state: State, edit restore: Restore) {
 
 fn close(technician: Staff<Text>, request: Request, id: Str) -> Response {
   database.write(request, technician, (state, _) => {
-    _ = access.any_restore(state, technician, id)
+    restore = access.any_restore(state, technician, id)
+    if restore.layout.drives.any(drive => drive.status is :shipped) {
+      fail error.conflict("A drive is still on its way.", code: "in_transit")
+    }
+
     state.remove_restore(id)
     http.empty(204)
   })

@@ -1,16 +1,17 @@
 // The routes by which a restore's drives get to its customer.
 import error
 import json { Json }
-import server/http { Request, Response, SignedIn }
+import server/http { Request, Response, SignedIn, Staff }
 import server/verbs { Verbs }
 import ./access
 import ./restores { view }
-import ./shipment { Address }
-import ./state { database }
+import ./shipment { Address, Shipment, Tracking }
+import ./state { database, Restore }
 
 pub fn add_routes(edit router: http.Router<Text>) {
   router.with(restores.whole_backup, group => {
     group.write("PUT /restores/:id/address", set_address)
+    group.write("POST /restores/:id/shipments", ship)
   })
 }
 
@@ -24,4 +25,40 @@ fn set_address(caller: SignedIn<Text>, request: Request, id: Str, new: NewAddres
     state.put_restore(id, restore)
     http.json_of(200, view(id, restore))
   })
+}
+
+type DriveNumbers = List<Int>
+  where not it.is_empty() and Set.of(it).size == it.size, "must list one or more different drives"
+
+data Parcel is Json { drives: DriveNumbers, tracking: Tracking, address: Address }
+
+fn ship(technician: Staff<Text>, request: Request, id: Str, parcel: Parcel) -> Response {
+  Parcel { drives, tracking, address } = parcel
+  database.write(request, technician, (state, tx) => {
+    var restore = access.any_restore(state, technician, id)
+    shipment = Shipment { drives: drives.sorted(), tracking, address, shipped_at: tx.now }
+    if restore.shipments.any(earlier => shipment.repeats(earlier)) {
+      return http.json_of(200, view(id, restore))
+    }
+
+    add_shipment(edit restore, shipment)
+    state.put_restore(id, restore)
+    http.json_of(201, view(id, restore))
+  })
+}
+
+fn add_shipment(edit restore: Restore, shipment: Shipment) {
+  if shipment.drives.any(number => restore.layout.position_of(number) is none) {
+    fail error.not_found()
+  }
+
+  if restore.address != shipment.address {
+    fail error.conflict("That isn't the restore's address.", code: "wrong_address")
+  }
+
+  restore.layout.ship(shipment.drives) catch _ {
+    fail error.conflict("Only a drive that's verified can be shipped.", code: "not_shippable")
+  }
+
+  restore.shipments.push(shipment)
 }

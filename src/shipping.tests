@@ -1,5 +1,7 @@
-import server/scenarios { TestClient }
-import ./clients { add_drive, backup_of, log_in, put_address, request_restore, sign_up }
+import server/scenarios { Reply, TestClient, power_loss, start }
+import ./clients {
+  add_drive, backup_of, log_in, outcome, post_parcel, put_address, request_restore, sign_up, verify,
+}
 import ./main { with_server }
 
 with scenarios
@@ -20,7 +22,35 @@ fn with_restore(play: fn(Scene)) {
   })
 }
 
-fn Scene.shown(self) -> scenarios.Reply { @ann.get("/restores/{@id}") }
+fn Scene.shown(self) -> Reply { @ann.get("/restores/{@id}") }
+
+// Describes the restore as in "ready: shipped verified verified".
+fn Scene.statuses(self) -> Text {
+  shown = @shown()
+  drives = List.filled_by(shown.int_at("drives.size"), at => shown.text_at("drives.{at}.status"))
+  "{shown.text_at("status")}: {drives.join(" ")}"
+}
+
+fn Scene.pass(self, number: Int) { expect verify(@admin, @id, number, "passed").status() == 200 }
+
+fn Scene.send(self, drives: List<Int>, tracking: Str, address: Str) -> Text {
+  outcome(post_parcel(@admin, @id, drives, tracking, address))
+}
+
+fn Scene.close(self) -> Text { outcome(@admin.delete("/restores/{@id}")) }
+
+fn Scene.ship_first(self) {
+  @pass(1)
+  _ = put_address(@ann, @id, elm)
+  expect @send([1], "T1", elm) == "201"
+}
+
+fn Scene.ship_all(self) {
+  @ship_first()
+  for number in [2, 3] { @pass(number) }
+  _ = put_address(@ann, @id, oak)
+  expect @send([3, 2], "T2", oak) == "201"
+}
 
 test "only a restore's customer sets its address" {
   with_restore(scene => {
@@ -48,5 +78,85 @@ test "an address has 1 to 500 bytes, and is kept as it's written" {
     for address in ["", "x".repeat(501), "é".repeat(251)] {
       expect put_address(scene.ann, scene.id, address).status() == 400
     }
+  })
+}
+
+test "a verified drive is shipped once, without waiting for the others" {
+  with_restore(scene => {
+    expect scene.shown().json_at("shipments") == "[]"
+    scene.pass(1)
+    expect scene.send([1], "T1", elm) == "409 wrong_address"
+    _ = put_address(scene.ann, scene.id, elm)
+    expect scene.send([1, 2], "T1", elm) == "409 not_shippable"
+    expect scene.statuses() == "in_progress: verified copying copying"
+
+    reply = post_parcel(scene.admin, scene.id, [1], "T1", elm)
+    expect reply.status() == 201 and reply.body == scene.shown().body
+    expect scene.statuses() == "in_progress: shipped copying copying"
+    expect reply.int_at("shipments.size") == 1
+    expect reply.text_at("shipments.0.shipped_at").starts_with("2027-03-01T09:0")
+
+    scenarios.wait(1h)
+    expect scene.send([1], "T1", elm) == "200"
+    expect scene.send([1], "T9", elm) == "409 not_shippable"
+    scene.pass(1)
+    expect scene.shown().body == reply.body
+  })
+}
+
+test "a parcel goes to the current address, and an earlier one keeps its own" {
+  with_restore(scene => {
+    scene.ship_first()
+    for number in [2, 3] { scene.pass(number) }
+    expect scene.statuses() == "ready: shipped verified verified"
+    _ = put_address(scene.ann, scene.id, oak)
+    for stale in [elm, "2 oak rd", "{oak} "] {
+      expect scene.send([3, 2], "T2", stale) == "409 wrong_address"
+    }
+
+    expect scene.send([3, 2], "T2", oak) == "201"
+    shown = scene.shown()
+    expect shown.json_at("shipments.0")
+      .starts_with(`{"number":1,"drives":[1],"tracking":"T1","address":"1 Elm St",`)
+    expect shown.json_at("shipments.1")
+      .starts_with(`{"number":2,"drives":[2,3],"tracking":"T2","address":"2 Oak Rd",`)
+
+    for _ in 0..2 {
+      expect scene.send([1], "T1", elm) == "200" and scene.send([2, 3], "T2", oak) == "200"
+      expect scene.send([1], "T1", oak) == "409 not_shippable"
+      expect scene.send([2], "T2", oak) == "409 not_shippable"
+      expect scene.statuses() == "shipped: shipped shipped shipped"
+      expect scene.close() == "409 in_transit"
+      expect scene.shown().body == shown.body
+      power_loss()
+      start([])
+    }
+  })
+}
+
+test "a parcel is refused for its list, then an unknown number, its address and its drives" {
+  with_restore(scene => {
+    scene.ship_first()
+    before = scene.shown().body
+    expect post_parcel(scene.ann, scene.id, [1], "T1", elm).status() == 403
+    expect scene.send([], "T2", oak) == "400"
+    for number in [1, 2, 9] { expect scene.send([number, number], "T1", elm) == "400" }
+    for tracking in ["", "x".repeat(101)] { expect scene.send([2], tracking, elm) == "400" }
+    for number in [-1, 0, 4, 9] { expect scene.send([2, number], "T2", oak) == "404" }
+    expect scene.send([9], "T2", elm) == "404"
+    expect scene.send([2], "T2", oak) == "409 wrong_address"
+    expect scene.send([2], "x".repeat(100), elm) == "409 not_shippable"
+    expect scene.shown().body == before
+  })
+}
+
+test "a shipped drive can fail its verification, and its shipment stays" {
+  with_restore(scene => {
+    scene.ship_all()
+    shipments = scene.shown().json_at("shipments")
+    _ = verify(scene.admin, scene.id, 1, "failed")
+    expect scene.statuses() == "needs_drives: failed shipped shipped"
+    expect scene.send([1], "T1", elm) == "200" and scene.send([1], "T3", oak) == "409 not_shippable"
+    expect scene.shown().json_at("shipments") == shipments
   })
 }

@@ -8,7 +8,7 @@ import ./layout { Layout }
 import ./paths { TreePath }
 import ./restore_rules { is_valid_edit, is_valid_new }
 import ./selection { BackupFile, is_in_path_order }
-import ./shipment { Address }
+import ./shipment { Address, Shipment }
 import ./spans { Spans }
 
 pub type BackupName = Text where 1 <= it.size <= 200
@@ -41,6 +41,7 @@ pub data Restore {
   requested_at: Moment,
   layout: Layout,
   address: Address? = none,
+  shipments: List<Shipment> = [],  // oldest first
 }
 
 pub fn Restore.continues(self, earlier: Restore) -> Bool {
@@ -49,10 +50,13 @@ pub fn Restore.continues(self, earlier: Restore) -> Bool {
     and @paths == earlier.paths
     and @first == earlier.first
     and @layout.continues(earlier.layout)
+    and @shipments.first_items(earlier.shipments.size) == earlier.shipments
 }
 
 // Whether all that has changed is something that the restore's customer may change.
-pub fn Restore.is_customers_edit(self, earlier: Restore) -> Bool { @layout == earlier.layout }
+pub fn Restore.is_customers_edit(self, earlier: Restore) -> Bool {
+  @layout == earlier.layout and @shipments == earlier.shipments
+}
 
 pub data RestoreIndexes { backup: store.Index<(Text, Text)> }  // by customer and backup
 
@@ -329,7 +333,7 @@ pub State is saved_state.Stored {
     })
 
     kept_history = tx.keeps_rule(
-      "a restore keeps its request, and its drives' loads and verdicts",
+      "a restore keeps its request, its shipments, and its drives' loads and verdicts",
       keeps_history,
     )
     proved require kept_history

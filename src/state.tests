@@ -168,7 +168,7 @@ fn report(edit state: State, verdict: layout.Verdict) {
 
 fn loses_history(before: State, change: fn(edit Restore)) -> Bool {
   broken_rule(before, "tess", state => edit_restore(edit state, change))
-    == "a restore keeps its request, and its drives' loads and verdicts"
+    == "a restore keeps its request, its shipments, and its drives' loads and verdicts"
 }
 
 test "a fresh layout can't be saved over a verdict" {
@@ -198,4 +198,44 @@ test "a drive's marks can't be cleared along with its verdict, or after it" {
   expect loses_history(before, restore => restore.layout = unmarked)
   report(edit before, :passed)
   expect loses_history(before, restore => restore.layout = unmarked)
+}
+
+fn parcel_of_first(address: Address = "Elm St") -> Shipment {
+  Shipment { drives: [1], tracking: "T1", address, shipped_at: Moment.epoch() }
+}
+
+fn ship(edit state: State) {
+  edit_restore(edit state, restore => {
+    restore.layout.ship([1])
+    restore.shipments.push(parcel_of_first())
+  })
+}
+
+fn verified_state() -> State {
+  var state = sample_state()
+  edit_restore(edit state, restore => restore.address = "Elm St")
+  report(edit state, :passed)
+  state
+}
+
+fn shipped_state() -> State {
+  var state = verified_state()
+  ship(edit state)
+  state
+}
+
+test "only a technician ships a drive" {
+  user = each("ann", "tess")
+  expect (broken_rule(verified_state(), user, state => ship(edit state)) is none)
+    == (user == "tess")
+}
+
+test "a shipment never changes, and its drive can't be made ready to ship again" {
+  before = shipped_state()
+  expect loses_history(before, restore => restore.shipments = [])
+  expect loses_history(before, restore => restore.shipments = [parcel_of_first("Oak Rd")])
+
+  var verified = layout_on("A")
+  verified.report(0, :passed)
+  expect loses_history(before, restore => restore.layout = verified)
 }
