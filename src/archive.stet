@@ -56,8 +56,12 @@ fn download(
 
 fn save_marks(technician: Staff<Text>, id: Str, number: Int, found: Set<Size>) {
   // Most downloads change no mark, and needn't wait for other writers.
-  marks = database.state().restores.read(id, restore => restore.layout.drives[number - 1].damaged)
-  if marks == found { return }
+  is_settled = database.state().restores.read(id, restore => {
+    drive = restore.layout.drives[number - 1]
+    drive.was_shipped or drive.damaged == found
+  })
+
+  if is_settled == true { return }
   database.change(technician, (state, tx) => {
     tx.allow_when_full()
     mark_damaged(edit state, id, number - 1, found)
@@ -85,6 +89,10 @@ fn mark_damaged(edit state: State, id: Str, at: Size, found: Set<Size>) {
 fn archive_of(state: State, restore: Restore, number: Int) -> Archive {
   assigned = restore.layout.drives[error.found(restore.layout.position_of(number))]
   if assigned.has_failed() { fail restores.already_failed() }
+  if assigned.was_shipped {
+    fail error.conflict("That drive has already been shipped.", code: "already_shipped")
+  }
+
   files = state.files_in(restore.customer, restore.backup)
   var runs = List<Run>(), spans = Map<Text, Spans>()
   for pieces in assigned.load.pieces.chunks_by(piece => piece.file) {

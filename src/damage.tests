@@ -5,8 +5,8 @@ import server/scenarios {
   DiskFault, TestClient, power_loss, set_disk_fault, start, wait, write_bytes, write_bytes_until,
 }
 import ./clients {
-  add_drive, backup_of, log_in, new_backup, put_file, request_restore, sample_bytes, sign_up,
-  verify,
+  add_drive, backup_of, log_in, new_backup, post_parcel, put_address, put_file, request_restore,
+  sample_bytes, sign_up, verify,
 }
 import ./copying { copy_drive, copy_from, download }
 import ./main { with_server }
@@ -257,6 +257,22 @@ test "a report or a closing during a download is kept, and the archive still end
       :failed => expect restore.text_at("status") == "needs_drives" and marks_on(ann, id, 1) == 3
       :closed => expect restore.status() == 404
     }
+  })
+}
+
+test "a download that's under way changes no mark of a drive that's shipped, even if it fails" {
+  is_lost = each(false, true)
+  with_server(() => {
+    (admin, ann) = (log_in("admin"), sign_up("ann"))
+    id = begin_slow_download(admin, ann)
+    _ = verify(admin, id, 1, "passed")
+    _ = put_address(ann, id, "1 Elm St")
+    expect post_parcel(admin, id, [1], "T1", "1 Elm St").status() == 201
+    if is_lost { _ = verify(admin, id, 1, "failed") }
+
+    rest = write_bytes("slow", [], 10s).bytes()
+    expect rest.contains("D1.damaged") and rest.ends_with("\r\n0\r\n\r\n")
+    expect marks_on(ann, id, 1) == 1 and listed(ann, id, "damaged=true") == ["a"]
   })
 }
 

@@ -169,13 +169,15 @@ pub fn Layout.position_of(self, number: Int) -> Size? {
 }
 
 // Whether each of the earlier layout's drives has kept its number, its load, its urgency and any
-// verdict. One that has a verdict has to have kept its marks of damage too.
+// verdict. One that has a verdict has to have kept its marks of damage too, and one that was
+// shipped can't have gained any.
 pub fn Layout.continues(self, earlier: Layout) -> Bool {
   @drives.size >= earlier.drives.size and every at, was in earlier.drives {
     @drives[at].load == was.load
       and @drives[at].is_needed_first == was.is_needed_first
       and may_become(was.status, @drives[at].status)
       and (@drives[at].status is :copying or @drives[at].damaged.has_all(was.damaged))
+      and (not was.was_shipped or (@drives[at].was_shipped and @drives[at].damaged == was.damaged))
   }
 }
 
@@ -228,21 +230,23 @@ pub fn Layout.ship(edit self, numbers: [Int]) {
 }
 
 // Records the files that a download of one drive found damaged. A drive that has had its verdict
-// isn't copied again, so it still lacks those that were found before.
+// isn't copied again, so it still lacks those that were found before. One that has been shipped is
+// out of any download's reach.
 pub fn Layout.mark_damaged(edit self, at: Size, found: Set<Size>) {
   require at < @drives.size
   claim @has_marked(old self, at, found)
 
+  if @drives[at].was_shipped { return }
   if @drives[at].status is :copying { @drives[at].damaged.clear() }
   @drives[at].damaged.add_all(found)
 }
 
 // Whether all that has changed is one drive's marks, which are now those that were found, along
-// with its earlier ones if it has had a verdict.
+// with its earlier ones if it has had a verdict. If it was ever shipped, nothing has changed.
 pub spec fn Layout.has_marked(self, earlier: Layout, at: Int, found: Set<Size>) -> Bool {
   @drives.size == earlier.drives.size and every other, was in earlier.drives {
     now = @drives[other]
-    if other == at {
+    if other == at and not was.was_shipped {
       now == AssignedDrive { ..was, damaged: now.damaged } and every file: Size {
         now.damaged.has(file)
           == (found.has(file) or (was.status is not :copying and was.damaged.has(file)))

@@ -2,6 +2,7 @@ import server/scenarios { Reply, TestClient, power_loss, start }
 import ./clients {
   add_drive, backup_of, log_in, outcome, post_parcel, put_address, request_restore, sign_up, verify,
 }
+import ./copying { download }
 import ./main { with_server }
 
 with scenarios
@@ -99,6 +100,7 @@ test "a verified drive is shipped once, without waiting for the others" {
     scenarios.wait(1h)
     expect scene.send([1], "T1", elm) == "200"
     expect scene.send([1], "T9", elm) == "409 not_shippable"
+    expect outcome(download(scene.admin, scene.id, 1)) == "409 already_shipped"
     scene.pass(1)
     expect scene.shown().body == reply.body
   })
@@ -156,6 +158,7 @@ test "a shipped drive can fail its verification, and its shipment stays" {
     shipments = scene.shown().json_at("shipments")
     _ = verify(scene.admin, scene.id, 1, "failed")
     expect scene.statuses() == "needs_drives: failed shipped shipped"
+    expect outcome(download(scene.admin, scene.id, 1)) == "409 already_failed"
     expect scene.send([1], "T1", elm) == "200" and scene.send([1], "T3", oak) == "409 not_shippable"
     expect scene.shown().json_at("shipments") == shipments
   })

@@ -239,3 +239,16 @@ test "a shipment never changes, and its drive can't be made ready to ship again"
   verified.report(0, :passed)
   expect loses_history(before, restore => restore.layout = verified)
 }
+
+test "a drive that was shipped gains no mark, even once it has failed" {
+  var marked = layout_on("A")
+  marked.mark_damaged(0, Set.of([0]))
+  marked.report(0, :passed)
+  marked.ship([1])
+  expect loses_history(shipped_state(), restore => restore.layout = marked)
+
+  // Nor can it be made to look as if it had failed here.
+  var failed = layout_on("A")
+  failed.report(0, :failed)
+  expect loses_history(shipped_state(), restore => restore.layout = failed)
+}
