@@ -6,12 +6,13 @@ import server/http { Created, Reply, Request, Response, Staff }
 import server/verbs { Verbs }
 import ./drive { BlockSize, Capacity, Drive, FileLimit, Serial, max_capacity }
 import ./pages
-import ./state { database, ListedDrive }
+import ./state { database, ListedDrive, State }
 
 pub fn add_routes(edit router: http.Router<Text>) {
   router.write("POST /drives", register)
   router.read("GET /drives", list)
   router.write("DELETE /drives/:serial", remove)
+  router.write("POST /drives/:serial/wiped", restock)
 }
 
 data NewDrive is Json {
@@ -21,10 +22,11 @@ data NewDrive is Json {
   max_file_size: FileLimit = max_capacity,
 }
 
-data ListedDriveView is Json { drive: format.Flat<Drive>, restore: Text? }
+data ListedDriveView is Json { drive: format.Flat<Drive>, restore: Text?, out_with: Text? }
 
 fn view(listed: ListedDrive) -> ListedDriveView {
-  ListedDriveView { drive: format.Flat { value: listed.drive }, restore: listed.restore }
+  ListedDrive { drive, restore, out_with } = listed
+  ListedDriveView { drive: format.Flat { value: drive }, restore, out_with }
 }
 
 fn register(technician: Staff<Text>, request: Request, new: NewDrive) -> Response {
@@ -46,12 +48,26 @@ fn list(_: Staff<Text>, request: Request, wanted: pages.Wanted) -> pages.Page<Li
   })
 }
 
+fn unused_drive(state: State, serial: Str) -> Drive {
+  listed = error.found(state.drives.get(serial))
+  if listed.restore is not none {
+    fail error.conflict("That drive belongs to a restore.", code: "drive_in_use")
+  }
+
+  listed.drive
+}
+
+fn restock(technician: Staff<Text>, request: Request, serial: Str) -> Response {
+  database.write(request, technician, (state, _) => {
+    listed = ListedDrive { drive: unused_drive(state, serial) }
+    state.drives.put(serial, listed)
+    http.json_of(200, view(listed))
+  })
+}
+
 fn remove(technician: Staff<Text>, request: Request, serial: Str) -> Response {
   database.write(request, technician, (state, _) => {
-    if error.found(state.drives.get(serial)).restore is not none {
-      fail error.conflict("That drive belongs to a restore.", code: "drive_in_use")
-    }
-
+    _ = unused_drive(state, serial)
     state.drives.remove(serial)
     http.empty(204)
   })

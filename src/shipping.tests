@@ -1,3 +1,4 @@
+import json
 import server/scenarios { Reply, TestClient, power_loss, start }
 import ./clients {
   add_drive, backup_of, log_in, outcome, post_parcel, put_address, request_restore, sign_up, verify,
@@ -31,6 +32,25 @@ fn Scene.statuses(self) -> Text {
   drives = List.filled_by(shown.int_at("drives.size"), at => shown.text_at("drives.{at}.status"))
   "{shown.text_at("status")}: {drives.join(" ")}"
 }
+
+// Describes the list of drives as in "D1 used ann, D2 ann, D3". A used one shows a `restore`.
+fn Scene.listed(self) -> Text {
+  page = json.parse(@admin.get("/drives").body)
+  var lines = List<Text>()
+  for drive in page.at("items").items() {
+    var line = copy drive.at("serial").text()
+    if drive.at("restore").opt_text() is not none { line.add(" used") }
+    if drive.at("out_with").opt_text() is some(name) { line.add(" {name}") }
+    lines.push(line)
+  }
+
+  lines.join(", ")
+}
+
+fn Scene.stock_up(self, serial: Str) -> Text { outcome(add_drive(@admin, serial, 8000, 512)) }
+fn Scene.wipe(self, serial: Str) -> Text { outcome(@admin.post("/drives/{serial}/wiped", "")) }
+fn Scene.write_off(self, serial: Str) -> Text { outcome(@admin.delete("/drives/{serial}")) }
+fn Scene.replan(self) -> Text { outcome(@admin.post("/restores/{@id}/replan", "")) }
 
 fn Scene.pass(self, number: Int) { expect verify(@admin, @id, number, "passed").status() == 200 }
 
@@ -95,6 +115,7 @@ test "a verified drive is shipped once, without waiting for the others" {
     expect reply.status() == 201 and reply.body == scene.shown().body
     expect scene.statuses() == "in_progress: shipped copying copying"
     expect reply.int_at("shipments.size") == 1
+    expect scene.listed() == "D1 used ann, D2 used, D3 used"
     expect reply.text_at("shipments.0.shipped_at").starts_with("2027-03-01T09:0")
 
     scenarios.wait(1h)
@@ -130,6 +151,7 @@ test "a parcel goes to the current address, and an earlier one keeps its own" {
       expect scene.statuses() == "shipped: shipped shipped shipped"
       expect scene.close() == "409 in_transit"
       expect scene.shown().body == shown.body
+      expect scene.listed() == "D1 used ann, D2 used ann, D3 used ann"
       power_loss()
       start([])
     }
@@ -161,5 +183,45 @@ test "a shipped drive can fail its verification, and its shipment stays" {
     expect outcome(download(scene.admin, scene.id, 1)) == "409 already_failed"
     expect scene.send([1], "T1", elm) == "200" and scene.send([1], "T3", oak) == "409 not_shippable"
     expect scene.shown().json_at("shipments") == shipments
+  })
+}
+
+test "a shipped drive that fails isn't used again until it's wiped" {
+  with_restore(scene => {
+    scene.ship_first()
+    expect scene.wipe("D1") == "409 drive_in_use" and scene.write_off("D1") == "409 drive_in_use"
+    _ = verify(scene.admin, scene.id, 1, "failed")
+    expect scene.listed() == "D1 ann, D2 used, D3 used"
+    expect scene.replan() == "409 not_enough_drives" and scene.stock_up("D1") == "409 serial_taken"
+    expect scene.ann.post("/drives/D1/wiped", "").status() == 403
+    expect scene.admin.post("/drives/D1/wiped", "").body
+      == `{"serial":"D1","capacity":8000,"block_size":512,"max_file_size":1099511627776}`
+
+    // It comes back as drive 4, which has never been shipped.
+    expect scene.replan() == "200" and scene.listed() == "D1 used, D2 used, D3 used"
+    _ = verify(scene.admin, scene.id, 4, "failed")
+    expect scene.listed() == "D2 used, D3 used"
+  })
+}
+
+test "a restore leaves its lost drive alone once that's back in stock, or someone else's" {
+  (is_written_off, is_reused) = (each(false, true), each(false, true))
+  with_restore(scene => {
+    scene.ship_first()
+    _ = scene.stock_up("D4")
+    _ = verify(scene.admin, scene.id, 1, "failed")
+    if is_written_off {
+      expect scene.write_off("D1") == "204" and scene.stock_up("D1") == "201"
+    } else {
+      expect scene.wipe("D1") == "200"
+    }
+
+    bo = sign_up("bo")
+    if is_reused {
+      expect request_restore(bo, backup_of(bo, [("a", 1)])).status() == 201
+    }
+
+    expect verify(scene.admin, scene.id, 1, "failed").status() == 200 and scene.close() == "204"
+    expect scene.listed() == if is_reused { "D1 used" } else { "D1" }
   })
 }

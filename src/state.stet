@@ -4,7 +4,7 @@ import server/store
 import ./access
 import ./contents { Content }
 import ./drive { Drive }
-import ./layout { Layout }
+import ./layout { AssignedDrive, Layout }
 import ./paths { TreePath }
 import ./restore_rules { is_valid_edit, is_valid_new }
 import ./selection { BackupFile, is_in_path_order }
@@ -16,15 +16,18 @@ pub type BackupName = Text where 1 <= it.size <= 200
 // One folder tree that a customer has uploaded.
 pub data Backup { name: BackupName, bytes: Size = 0 }
 
-// A drive is in stock until it's given to a restore.
-pub data ListedDrive { drive: Drive, restore: Text? = none }
+// `out_with` is the name of the customer that it was shipped to, until it has been wiped.
+pub data ListedDrive { drive: Drive, restore: Text? = none, out_with: Text? = none }
+
+pub fn ListedDrive.is_in_stock(self) -> Bool { @restore is none and @out_with is none }
+
 pub data DriveIndexes { stock_by_format: store.Index<(Int, Int)>, restore: store.Index<Text> }
 
 pub DriveIndexes is store.Indexes<Text, ListedDrive> {
   fn add_keys(edit self, _serial: Text, listed: ListedDrive) {
     if listed.restore is some(id) {
       @restore.add(id)
-    } else {
+    } else if listed.is_in_stock() {
       @stock_by_format.add(listed.drive.format())
     }
   }
@@ -56,6 +59,12 @@ pub fn Restore.continues(self, earlier: Restore) -> Bool {
 // Whether all that has changed is something that the restore's customer may change.
 pub fn Restore.is_customers_edit(self, earlier: Restore) -> Bool {
   @layout == earlier.layout and @shipments == earlier.shipments
+}
+
+// How one of its drives that hasn't failed is listed.
+fn Restore.listing(self, id: Str, assigned: AssignedDrive) -> ListedDrive {
+  out_with: Text? = if assigned.was_shipped { @customer_name } else { none }
+  ListedDrive { drive: assigned.load.drive, restore: id, out_with }
 }
 
 pub data RestoreIndexes { backup: store.Index<(Text, Text)> }  // by customer and backup
@@ -111,14 +120,18 @@ pub fn State.put_file(
   replaced
 }
 
-// Whether these are the drives that are listed, and that no restore has.
+// Whether these are the drives that are listed, and that no restore or customer has.
 pub spec fn State.has_stock(self, stock: [Drive]) -> Bool {
   opaque
   (every drive in stock {
     any serial: Text { @drives.row(serial) == ListedDrive { drive } }
   })
     and every serial: Text {
-      if @drives.row(serial) is some(listed) and listed.restore is none { stock.has(listed.drive) }
+      if @drives.row(serial) is some(listed)
+          and listed.restore is none
+          and listed.out_with is none {
+        stock.has(listed.drive)
+      }
     }
 }
 
@@ -170,28 +183,37 @@ pub fn State.is_being_restored(self, customer: Str, backup: Str) -> Bool {
 }
 
 pub fn State.add_restore(edit self, id: Str, take restore: Restore) {
-  list_drives(edit @drives, id, restore.layout)
+  list_drives(edit @drives, id, restore)
   @restores.insert(id, restore)
 }
 
 pub fn State.put_restore(edit self, id: Str, take restore: Restore) {
-  list_drives(edit @drives, id, restore.layout)
+  list_drives(edit @drives, id, restore)
   @restores.put(id, restore)
 }
 
-// Takes a restore's drives out of the stock. A drive that has failed is no longer listed, so that
-// it can be registered again once it's repaired.
-fn list_drives(edit drives: Drives, id: Str, layout: Layout) {
-  _ = drives.remove_range_by(it => it.restore, :exactly(id))
-  for assigned in layout.drives {
-    drive = assigned.load.drive
-    if not assigned.has_failed() { drives.put(drive.serial, ListedDrive { drive, restore: id }) }
+// Takes a restore's drives out of the stock, and releases those that have failed. One that failed
+// earlier is left alone, since it may have been wiped and given out again.
+fn list_drives(edit drives: Drives, id: Str, restore: Restore) {
+  release_drives(edit drives, id)
+  for assigned in restore.layout.drives {
+    if assigned.has_failed() { continue }
+    drives.put(assigned.load.drive.serial, restore.listing(id, assigned))
   }
 }
 
-// Its drives may hold the customer's files, so they don't go back into the stock.
+// A restore's drives may hold the customer's files, so none goes back into the stock. Those that
+// were shipped stay listed. The others don't, so that they can be registered again once wiped.
+fn release_drives(edit drives: Drives, id: Str) {
+  for (serial, listed) in drives.remove_range_by(it => it.restore, :exactly(id)) {
+    if listed.out_with is not none {
+      drives.put(serial, ListedDrive { drive: listed.drive, out_with: listed.out_with })
+    }
+  }
+}
+
 pub fn State.remove_restore(edit self, id: Str) {
-  _ = @drives.remove_range_by(it => it.restore, :exactly(id))
+  release_drives(edit @drives, id)
   @restores.remove(id)
 }
 
@@ -203,7 +225,7 @@ fn State.lists_drives_of(self, id: Str) -> Bool {
   for assigned in restore.layout.drives {
     if assigned.has_failed() { continue }
     drive = assigned.load.drive
-    is_listed = @drives.get(drive.serial) == ListedDrive { drive, restore: id }
+    is_listed = @drives.get(drive.serial) == restore.listing(id, assigned)
     if not is_listed or serials.has(drive.serial) { return false }
     serials.add(drive.serial)
   }
@@ -271,7 +293,8 @@ pub State is saved_state.Stored {
       message: "A backup holds at most 100,000 files and 16 TiB.",
     )
 
-    if drives.size() > before.drives.size() {
+    adds_no_stock = drives.all_changes(before.drives, (_, _, now) => now?.is_in_stock() != true)
+    if not adds_no_stock {
       stock = after.stock()
       formats = Set.of(stock.map(drive => drive.format()))
       tx.guard_rule(
@@ -292,9 +315,14 @@ pub State is saved_state.Stored {
       )
     tx.guard_rule("a backup doesn't change while it's being restored", holds_still)
 
-    one_restore =
-      drives.all_changes(before.drives, (_, was, now) => was?.restore is none or now is none)
-    tx.guard_rule("a drive stays with its restore for as long as it's listed", one_restore)
+    one_restore = drives.all_changes(before.drives, (_, was, now) => {
+      listed = now else return true
+      was?.restore is none
+        or listed.restore == was?.restore
+        or (listed.restore is none and listed.out_with is not none)
+    })
+
+    tx.guard_rule("a restore's drive can't pass to another, or into the stock", one_restore)
 
     lists_agree = touched_restores(before, after).all(id => after.lists_drives_of(id))
     tx.guard_rule("a restore's working drives are just those listed as its own", lists_agree)
@@ -337,6 +365,15 @@ pub State is saved_state.Stored {
       keeps_history,
     )
     proved require kept_history
+
+    stays_out = drives.all_changes(before.drives, (_, was, now) => {
+      earlier = was else return true
+      if earlier.out_with is none or now == ListedDrive { ..earlier, restore: none } { return true }
+      is_back = now is none or now == ListedDrive { ..earlier, out_with: none }
+      is_back and earlier.restore is none and tx.role >= access.technician_role
+    })
+
+    tx.guard_rule("a shipped drive stays out until it's wiped or written off", stays_out)
 
     if not tx.skips_proof {
       proved require every id: Text {

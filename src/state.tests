@@ -110,7 +110,7 @@ test "a backup doesn't change while it's being restored" {
 }
 
 test "a drive can't pass to another restore, or straight back into the stock" {
-  (before, rule) = (sample_state(), "a drive stays with its restore for as long as it's listed")
+  (before, rule) = (sample_state(), "a restore's drive can't pass to another, or into the stock")
   expect broken_rule(before, "ann", state => add_restore(edit state, "second", "A")) == rule
   expect rule == broken_rule(before, "tess", state => {
     _ = state.drives.update("A", row => { row.restore = none })
@@ -251,4 +251,46 @@ test "a drive that was shipped gains no mark, even once it has failed" {
   var failed = layout_on("A")
   failed.report(0, :failed)
   expect loses_history(shipped_state(), restore => restore.layout = failed)
+}
+
+fn comes_back_unwiped(before: State, user_id: Str, make_edit: fn(edit State)) -> Bool {
+  broken_rule(before, user_id, make_edit)
+    == "a shipped drive stays out until it's wiped or written off"
+}
+
+fn wipe(edit state: State) {
+  _ = state.drives.update("A", row => { row.out_with = none })
+}
+
+test "a shipped drive stays out until its restore lets it go, and a technician takes it back" {
+  var before = shipped_state()
+  expect broken_rule(before, "tess", state => wipe(edit state)) is not none
+  expect comes_back_unwiped(before, "tess", state => {
+    state.remove_restore("first")
+    state.drives.remove("A")
+  })
+
+  if each(false, true) { before.remove_restore("first") } else { report(edit before, :failed) }
+  expect comes_back_unwiped(before, "ann", state => wipe(edit state))
+  expect comes_back_unwiped(before, "ann", state => state.drives.remove("A"))
+  expect comes_back_unwiped(before, "ann", state => add_restore(edit state, "second", "A"))
+  expect broken_rule(before, "tess", state => wipe(edit state)) is none
+  expect broken_rule(before, "tess", state => state.drives.remove("A")) is none
+}
+
+test "a drive is listed as out just when it's shipped" {
+  expect lists_disagree(state => _ = state.drives.update("A", row => { row.out_with = "Ann" }))
+  expect "a restore's working drives are just those listed as its own"
+    == broken_rule(verified_state(), "tess", state => {
+      ship(edit state)
+      wipe(edit state)
+    })
+}
+
+test "a wiped drive counts against the stock's limits" {
+  (count, formats, fits) = each((999, 31, true), (1000, 1, false), (32, 32, false))
+  var before = shipped_state()
+  before.remove_restore("first")
+  add_drives(edit before, count, formats)
+  expect (broken_rule(before, "tess", state => wipe(edit state)) is none) == fits
 }
