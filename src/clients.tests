@@ -81,3 +81,10 @@ pub fn post_parcel(
 pub fn outcome(reply: Reply) -> Text {
   if reply.status() == 409 { "409 {reply.text_at("error")}" } else { "{reply.status()}" }
 }
+
+pub fn post_receipt(client: TestClient, restore: Str, number: Int, result: Str) -> Reply {
+  client.post(
+    "/restores/{restore}/drives/{number}/receipt",
+    json.object().put("result", result).finish(),
+  )
+}

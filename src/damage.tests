@@ -5,8 +5,8 @@ import server/scenarios {
   DiskFault, TestClient, power_loss, set_disk_fault, start, wait, write_bytes, write_bytes_until,
 }
 import ./clients {
-  add_drive, backup_of, log_in, new_backup, post_parcel, put_address, put_file, request_restore,
-  sample_bytes, sign_up, verify,
+  add_drive, backup_of, log_in, new_backup, post_parcel, post_receipt, put_address, put_file,
+  request_restore, sample_bytes, sign_up, verify,
 }
 import ./copying { copy_drive, copy_from, download }
 import ./main { with_server }
@@ -257,6 +257,23 @@ test "a report or a closing during a download is kept, and the archive still end
       :failed => expect restore.text_at("status") == "needs_drives" and marks_on(ann, id, 1) == 3
       :closed => expect restore.status() == 404
     }
+  })
+}
+
+test "a drive is shipped and delivered with its marks" {
+  with_server(() => {
+    (admin, ann) = (log_in("admin"), sign_up("ann"))
+    backup = backup_of(ann, [("work/tax", 6000), ("music/b", 6000), ("photos/a", 6000)])
+    for serial in ["D1", "D2", "D3"] { _ = add_drive(admin, serial, 8000, 512) }
+    id = request_restore(ann, backup, first: ["work"]).text_at("id")
+    damage(stored_name(0), :changed(0))
+    _ = copy_drive(admin, id, 1)
+    _ = verify(admin, id, 1, "passed")
+    _ = put_address(ann, id, "1 Elm St")
+    expect post_parcel(admin, id, [1], "T1", "1 Elm St").status() == 201
+    expect marks_on(ann, id, 1) == 1 and listed(ann, id, "damaged=true") == ["work/tax"]
+    expect post_receipt(ann, id, 1, "received").text_at("drives.0.status") == "delivered"
+    expect marks_on(ann, id, 1) == 1 and listed(ann, id, "damaged=true") == ["work/tax"]
   })
 }
 

@@ -7,19 +7,20 @@ import ./planner { Item, fits_on_any, is_from_stock }
 import ./selection { BackupFile }
 
 // A failed drive keeps its pieces until it has been replaced, so that they're never unassigned.
-pub type DriveStatus = copying | verified | shipped | failed | replaced
+pub type DriveStatus = copying | verified | shipped | delivered | failed | replaced
 
-// A failure is final, and a drive never goes back to being copied, or to waiting to be shipped.
+// A drive never goes back a step, and a failure is final.
 table may_become(was: DriveStatus, now: DriveStatus) -> Bool {
-  :copying  | _                                => true
-  :verified | :verified or :shipped or :failed or :replaced => true
-  :shipped  | :shipped or :failed or :replaced => true
-  :failed   | :failed or :replaced             => true
-  :replaced | :replaced                        => true
-  _         | _                                => false
+  :copying   | _                                  => true
+  :verified  | :verified or :shipped or :failed or :replaced => true
+  :shipped   | :shipped or :delivered or :failed or :replaced => true
+  :delivered | :delivered or :failed or :replaced => true
+  :failed    | :failed or :replaced               => true
+  :replaced  | :replaced                          => true
+  _          | _                                  => false
 }
 
-pub type Progress = in_progress | needs_drives | ready | shipped
+pub type Progress = in_progress | needs_drives | ready | shipped | delivered
 
 // `is_needed_first` says that the drive holds something that the customer needs first. `damaged`
 // has the files that have a mark on it, because a download found them or their parts damaged.
@@ -30,7 +31,7 @@ pub data AssignedDrive {
   status: DriveStatus = :copying,
   damaged: Set<Size> = Set(),
   was_shipped: Bool = false,
-} where status is :failed | :replaced or was_shipped == (status is :shipped)
+} where status is :failed | :replaced or was_shipped == (status is :shipped | :delivered)
 
 // A drive's number is its position here, counting from 1.
 pub type Layout { pub readonly drives: List<AssignedDrive> }
@@ -186,11 +187,15 @@ pub fn Layout.progress(self) -> Progress {
   claim (result is :ready)
     == ((any drive in @drives { drive.status is :verified })
       and every drive in @drives { drive.status is not :copying | :failed })
-  claim (result is :shipped) == every drive in @drives { drive.status is :shipped | :replaced }
+  claim (result is :shipped)
+    == ((any drive in @drives { drive.status is :shipped })
+      and every drive in @drives { drive.status is :shipped | :delivered | :replaced })
+  claim (result is :delivered) == every drive in @drives { drive.status is :delivered | :replaced }
 
   if @drives.any(drive => drive.status is :failed) { return :needs_drives }
   if @drives.any(drive => drive.status is :copying) { return :in_progress }
-  if @drives.any(drive => drive.status is :verified) { :ready } else { :shipped }
+  if @drives.any(drive => drive.status is :verified) { return :ready }
+  if @drives.any(drive => drive.status is :shipped) { :shipped } else { :delivered }
 }
 
 pub type Verdict = passed | failed
@@ -227,6 +232,13 @@ pub fn Layout.ship(edit self, numbers: [Int]) {
     verified = copy @drives[number - 1]
     @drives[number - 1] = AssignedDrive { ..verified, status: :shipped, was_shipped: true }
   }
+}
+
+pub fn Layout.deliver(edit self, at: Size) {
+  require at < @drives.size and @drives[at].was_shipped
+
+  if @drives[at].has_failed() { fail AlreadyFailed {} }
+  @drives[at].status = :delivered
 }
 
 // Records the files that a download of one drive found damaged. A drive that has had its verdict

@@ -7,8 +7,8 @@ import server/rules
 import server/scenarios { anonymous }
 import server/two_worlds
 import ./clients {
-  add_drive, backup_of, log_in, new_backup, post_parcel, put_address, put_file, request_restore,
-  sign_up, verify,
+  add_drive, backup_of, log_in, new_backup, post_parcel, post_receipt, put_address, put_file,
+  request_restore, sign_up, verify,
 }
 
 const admin_settings = ["ADMIN_NAME=admin", "ADMIN_PASSWORD=admin password"]
@@ -56,6 +56,7 @@ fn set_up_customer(name: Str) -> Customer {
   _ = put_address(owner, restore, "the house of {name}")
   for number in [1, 2] { _ = verify(admin, restore, number, "passed") }
   _ = post_parcel(admin, restore, [1, 2], "the parcel of {name}", "the house of {name}")
+  _ = post_receipt(owner, restore, 1, "received")
 
   Customer {
     people: [owner],
@@ -64,7 +65,8 @@ fn set_up_customer(name: Str) -> Customer {
       "/drives/*",
       "/technicians/*",
       "DELETE /restores/:id",
-      "/restores/:id/drives/*",
+      "/restores/:id/drives/:number/archive",
+      "/restores/:id/drives/:number/verification",
       "/restores/:id/replan",
       "/restores/:id/shipments",
     ],

@@ -187,7 +187,7 @@ fn report(
   })
 }
 
-fn record_verdict(state: State, edit restore: Restore, at: Size, verdict: Verdict) {
+pub fn record_verdict(state: State, edit restore: Restore, at: Size, verdict: Verdict) {
   claim restore.continues(old restore)
   claim is_valid_edit(old restore, restore, state)
   claim every other, was in (old restore).layout.drives {

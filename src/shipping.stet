@@ -6,12 +6,13 @@ import server/verbs { Verbs }
 import ./access
 import ./restores { view }
 import ./shipment { Address, Shipment, Tracking }
-import ./state { database, Restore }
+import ./state { database, Restore, State }
 
 pub fn add_routes(edit router: http.Router<Text>) {
   router.with(restores.whole_backup, group => {
     group.write("PUT /restores/:id/address", set_address)
     group.write("POST /restores/:id/shipments", ship)
+    group.write("POST /restores/:id/drives/:number/receipt", report_arrival)
   })
 }
 
@@ -61,4 +62,34 @@ fn add_shipment(edit restore: Restore, shipment: Shipment) {
   }
 
   restore.shipments.push(shipment)
+}
+
+type Arrival = received | failed
+data Receipt is Json { result: Arrival }
+
+fn report_arrival(
+  caller: SignedIn<Text>,
+  request: Request,
+  id: Str,
+  number: Int,
+  receipt: Receipt,
+) -> Response {
+  database.write(request, caller, (state, _) => {
+    var restore = access.restore(state, caller, id)
+    at = error.found(restore.layout.position_of(number))
+    record_arrival(state, edit restore, at, receipt.result)
+    state.put_restore(id, restore)
+    http.json_of(200, view(id, restore))
+  })
+}
+
+fn record_arrival(state: State, edit restore: Restore, at: Size, arrival: Arrival) {
+  if not restore.layout.drives[at].was_shipped {
+    fail error.conflict("That drive hasn't been shipped.", code: "not_shipped")
+  }
+
+  match arrival {
+    :received => restore.layout.deliver(at) catch _ { fail restores.already_failed() }
+    :failed => restores.record_verdict(state, edit restore, at, :failed)
+  }
 }

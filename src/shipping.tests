@@ -1,7 +1,8 @@
 import json
 import server/scenarios { Reply, TestClient, power_loss, start }
 import ./clients {
-  add_drive, backup_of, log_in, outcome, post_parcel, put_address, request_restore, sign_up, verify,
+  add_drive, backup_of, log_in, outcome, post_parcel, post_receipt, put_address, request_restore,
+  sign_up, verify,
 }
 import ./copying { download }
 import ./main { with_server }
@@ -56,6 +57,15 @@ fn Scene.pass(self, number: Int) { expect verify(@admin, @id, number, "passed").
 
 fn Scene.send(self, drives: List<Int>, tracking: Str, address: Str) -> Text {
   outcome(post_parcel(@admin, @id, drives, tracking, address))
+}
+
+fn Scene.report(self, number: Int, result: Str) -> Text {
+  outcome(post_receipt(@ann, @id, number, result))
+}
+
+fn Scene.paths_on(self, number: Int) -> List<Text> {
+  page = json.parse(@ann.get("/restores/{@id}/files?drive={number}").body)
+  page.at("items").items().map(file => file.at("path").text())
 }
 
 fn Scene.close(self) -> Text { outcome(@admin.delete("/restores/{@id}")) }
@@ -223,5 +233,100 @@ test "a restore leaves its lost drive alone once that's back in stock, or someon
 
     expect verify(scene.admin, scene.id, 1, "failed").status() == 200 and scene.close() == "204"
     expect scene.listed() == if is_reused { "D1 used" } else { "D1" }
+  })
+}
+
+test "delivered drives stay out after their restore closes, until they're wiped or written off" {
+  with_restore(scene => {
+    scene.ship_all()
+    for number in [1, 2, 3, 3] { expect scene.report(number, "received") == "200" }
+    scene.pass(1)
+    expect scene.statuses() == "delivered: delivered delivered delivered"
+    expect outcome(download(scene.admin, scene.id, 1)) == "409 already_shipped"
+    expect scene.wipe("D1") == "409 drive_in_use"
+    expect scene.close() == "204" and scene.listed() == "D1 ann, D2 ann, D3 ann"
+
+    work = json.object().put("backup", scene.backup).put("paths", ["work"]).finish()
+    expect outcome(scene.ann.post("/restores", work)) == "409 not_enough_drives"
+    expect scene.stock_up("D1") == "409 serial_taken"
+    expect scene.wipe("D1") == "200" and scene.wipe("D1") == "200"
+    expect scene.listed() == "D1, D2 ann, D3 ann"
+    expect scene.ann.post("/restores", work).text_at("drives.0.serial") == "D1"
+    expect scene.write_off("D2") == "204" and scene.wipe("D2") == "404"
+    expect scene.listed() == "D1 used, D3 ann"
+  })
+}
+
+test "a lost drive's replacement is verified, shipped and received like any other" {
+  with_restore(scene => {
+    scene.ship_all()
+    for number in [1, 3] { expect scene.report(number, "received") == "200" }
+    expect scene.report(2, "failed") == "200"
+    expect scene.statuses() == "needs_drives: delivered failed delivered"
+    expect scene.listed() == "D1 used ann, D2 ann, D3 used ann"
+    expect scene.report(2, "received") == "409 already_failed"
+
+    expect scene.stock_up("D4") == "201" and scene.replan() == "200"
+    expect scene.statuses() == "in_progress: delivered replaced delivered copying"
+    expect scene.paths_on(4) == ["music/b"]
+    expect scene.report(2, "received") == "409 already_failed"
+    scene.pass(4)
+    expect scene.statuses() == "ready: delivered replaced delivered verified"
+    expect scene.send([4], "T3", oak) == "201"
+    expect scene.statuses() == "shipped: delivered replaced delivered shipped"
+    expect scene.report(4, "received") == "200"
+    expect scene.statuses() == "delivered: delivered replaced delivered delivered"
+    expect scene.shown().json_at("shipments.1.drives") == "[2,3]"
+  })
+}
+
+test "a delivered drive that turns out unreadable is replaced at once, and only once" {
+  with_restore(scene => {
+    scene.ship_all()
+    for serial in ["D4", "D5"] { _ = scene.stock_up(serial) }
+    for result in ["received", "failed", "failed"] { expect scene.report(1, result) == "200" }
+    expect scene.statuses() == "in_progress: replaced shipped shipped copying"
+    expect scene.paths_on(4) == ["work/tax"]
+    expect scene.shown().json_at("drives.3.needed_first") == "true"
+    expect scene.listed() == "D1 ann, D2 used ann, D3 used ann, D4 used, D5"
+    expect scene.wipe("D1") == "200"
+    expect scene.wipe("D2") == "409 drive_in_use" and scene.write_off("D2") == "409 drive_in_use"
+    expect scene.listed() == "D1, D2 used ann, D3 used ann, D4 used, D5"
+  })
+}
+
+test "a customer reports only on their own drives that were shipped" {
+  with_restore(scene => {
+    scene.ship_first()
+    expect scene.report(2, "failed") == "409 not_shipped"
+    expect scene.report(4, "failed") == "404" and scene.report(1, "passed") == "400"
+    expect verify(scene.ann, scene.id, 1, "failed").status() == 403
+    expect post_receipt(sign_up("bo"), scene.id, 1, "failed").status() == 404
+    expect scene.statuses() == "in_progress: shipped copying copying"
+
+    scene.pass(2)
+    _ = verify(scene.admin, scene.id, 3, "failed")
+    for number in [2, 3] {
+      for result in ["received", "failed"] {
+        expect scene.report(number, result) == "409 not_shipped"
+      }
+    }
+
+    // Failed drives are replaced together, whoever reports the last of them.
+    for serial in ["D4", "D5"] { _ = scene.stock_up(serial) }
+    expect scene.report(1, "failed") == "200"
+    expect scene.statuses() == "in_progress: replaced verified replaced copying copying"
+  })
+}
+
+test "closing keeps just the shipped drives listed, and a full stock can't take one back" {
+  set_time_limit(120s)
+  with_restore(scene => {
+    scene.ship_first()
+    expect post_receipt(scene.admin, scene.id, 1, "received").status() == 200
+    expect scene.close() == "204" and scene.listed() == "D1 ann"
+    for at in 0..1000 { expect scene.stock_up("S{at}") == "201" }
+    expect scene.admin.post("/drives/D1/wiped", "").status() == 409
+    expect scene.wipe("S0") == "200" and scene.listed().starts_with("D1 ann, S0, ")
   })
 }

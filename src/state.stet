@@ -56,9 +56,13 @@ pub fn Restore.continues(self, earlier: Restore) -> Bool {
     and @shipments.first_items(earlier.shipments.size) == earlier.shipments
 }
 
-// Whether all that has changed is something that the restore's customer may change.
+// Whether a change is one that the restore's customer may make, by an address or a receipt. It
+// ships nothing, and leaves alone each drive that wasn't shipped, unless it replaces a failed one.
 pub fn Restore.is_customers_edit(self, earlier: Restore) -> Bool {
-  @layout == earlier.layout and @shipments == earlier.shipments
+  @shipments == earlier.shipments and every at, was in earlier.layout.drives {
+    @layout.drives.get(at) is some(now)
+      and (was.was_shipped or now == was or (was.status is :failed and now.damaged == was.damaged))
+  }
 }
 
 // How one of its drives that hasn't failed is listed.

@@ -294,3 +294,21 @@ test "a wiped drive counts against the stock's limits" {
   add_drives(edit before, count, formats)
   expect (broken_rule(before, "tess", state => wipe(edit state)) is none) == fits
 }
+
+test "only its customer or a technician reports on a shipped drive" {
+  (user, is_lost) = (each("ann", "bo", "tess"), each(false, true))
+  rule = broken_rule(shipped_state(), user, state => {
+    edit_restore(edit state, restore => {
+      if is_lost { restore.layout.report(0, :failed) } else { restore.layout.deliver(0) }
+    })
+  })
+
+  expect (rule is none) == (user != "bo")
+}
+
+test "a customer can't fail or mark a drive that wasn't shipped" {
+  expect not is_allowed("ann", state => report(edit state, :failed))
+  expect not is_allowed("ann", state => {
+    edit_restore(edit state, restore => restore.layout.mark_damaged(0, Set.of([0])))
+  })
+}
