@@ -3,6 +3,7 @@ part secrecy
 
 import error
 import server/http { SignedIn, Staff }
+import server/saved_state { Tx }
 import server/verbs
 import ./pages
 import ./state { Backup, Restore, State }
@@ -42,8 +43,21 @@ pub fn restore(state: State, caller: SignedIn<Text>, id: Str) -> Restore {
     == (state.restores.row(id) is some(row)
       and (row.customer == caller.id or caller.role >= technician_role))
 
+  restore_for(state, caller.id, caller.role, id)
+}
+
+// This goes by who the change is made for, as `State.rules` does.
+pub fn restore_to_change(state: State, tx: Tx, id: Str) -> Restore {
+  claim succeeds
+    == (state.restores.row(id) is some(row)
+      and (row.customer == tx.user_id or tx.role >= technician_role))
+
+  restore_for(state, tx.user_id, tx.role, id)
+}
+
+fn restore_for(state: State, user_id: Str, role: Int, id: Str) -> Restore {
   found = error.found(state.restores.get(id))
-  if found.customer != caller.id and not is_technician(caller) { fail error.not_found() }
+  if found.customer != user_id and role < technician_role { fail error.not_found() }
   found
 }
 

@@ -159,7 +159,9 @@ pub proof fn holds_only_items(drives: [AssignedDrive], items: [Item], stock: [Dr
   }
 }
 
-pub spec fn AssignedDrive.is_new(self) -> Bool { @status is :copying and @damaged.is_empty() }
+pub spec fn AssignedDrive.is_new(self) -> Bool {
+  @status is :copying and @damaged.is_empty() and not @was_shipped
+}
 
 pub fn AssignedDrive.has_failed(self) -> Bool { @status is :failed | :replaced }
 
@@ -226,6 +228,8 @@ pub data NotShippable {}
 // Ships the drives that have these numbers, or none of them.
 pub fn Layout.ship(edit self, numbers: [Int]) {
   require numbers.all(number => 1 <= number <= @drives.size)
+  claim succeeds == every number in numbers { (old @drives)[number - 1].status is :verified }
+  claim if succeeds { @has_shipped(old self, numbers) } else { @drives == old @drives }
 
   if not numbers.all(number => @drives[number - 1].status is :verified) { fail NotShippable {} }
   for number in numbers {
@@ -234,8 +238,29 @@ pub fn Layout.ship(edit self, numbers: [Int]) {
   }
 }
 
+// Whether all that has changed is that these drives, which were verified, have been shipped.
+pub spec fn Layout.has_shipped(self, earlier: Layout, numbers: [Int]) -> Bool {
+  @drives.size == earlier.drives.size
+    and (every number in numbers { 1 <= number <= @drives.size })
+    and every at, was in earlier.drives {
+      if numbers.has(at + 1) {
+        was.status is :verified
+          and not was.was_shipped
+          and @drives[at] == AssignedDrive { ..was, status: :shipped, was_shipped: true }
+      } else {
+        @drives[at] == was
+      }
+    }
+}
+
 pub fn Layout.deliver(edit self, at: Size) {
   require at < @drives.size and @drives[at].was_shipped
+  claim every other, was in old @drives { other == at or @drives[other] == was }
+  claim if (old @drives)[at].status is :failed | :replaced {
+    fails and @drives == old @drives
+  } else {
+    succeeds and @drives[at].status is :delivered
+  }
 
   if @drives[at].has_failed() { fail AlreadyFailed {} }
   @drives[at].status = :delivered
@@ -280,6 +305,7 @@ pub fn Layout.replace_failed(edit self, files: [BackupFile], is_first: [Bool], s
   claim if fails { @drives == old @drives }
   claim if fails { planner.plan failed _ }
   claim every at, was in old @drives { was.status is :failed or @drives[at] == was }
+  claim every at, was in old @drives { @drives[at].damaged == was.damaged }
   claim if succeeds {
     every drive in @drives { drive.status is not :failed }
   }

@@ -9,10 +9,11 @@ import ./planner { is_from_stock }
 import ./selection { BackupFile, Selection, is_named }
 import ./state { Restore, State }
 
-// A new restore has each byte that was asked for on one active drive, and no other byte.
+// A new restore has each byte that was asked for on one active drive, and no other byte. It has
+// shipped nothing.
 pub spec fn is_valid_new(restore: Restore, state: State) -> Bool {
   opaque
-  any files: List<BackupFile> {
+  restore.shipments.is_empty() and any files: List<BackupFile> {
     state.has_files(restore.customer, restore.backup, files)
       and holds_request(restore, files)
       and puts_urgent_first(restore.layout.drives, restore, files)
@@ -30,11 +31,13 @@ pub spec fn holds_request(restore: Restore, files: [BackupFile]) -> Bool {
   }
 }
 
-// A later change leaves each byte on as many active drives as it was on.
+// A later change leaves each byte on as many active drives as it was on, and ships at most one
+// parcel.
 pub spec fn is_valid_edit(was: Restore, now: Restore, state: State) -> Bool {
   opaque
   added = now.layout.added_since(was.layout)
   if not holds_same_bytes(was, now) { return false }
+  if not ships_nothing(was, now) and not ships_parcel(was, now) { return false }
   added.is_empty() or any files: List<BackupFile> {
     state.has_files(now.customer, now.backup, files)
       and puts_urgent_first(added, now, files)
@@ -48,6 +51,22 @@ pub spec fn holds_same_bytes(was: Restore, now: Restore) -> Bool {
       active_copies(now.layout.drives, file, byte) == active_copies(was.layout.drives, file, byte)
     }
   }
+}
+
+pub spec fn ships_nothing(was: Restore, now: Restore) -> Bool {
+  now.shipments == was.shipments and every at, earlier in was.layout.drives {
+    now.layout.drives.get(at)?.was_shipped == earlier.was_shipped
+  }
+}
+
+// There's one more shipment, to the address that's set. It lists just the drives that have become
+// shipped, each of which was verified and had never been shipped.
+pub spec fn ships_parcel(was: Restore, now: Restore) -> Bool {
+  parcel = now.shipments.last() else return false
+  now.shipments == was.shipments + [parcel]
+    and was.address == parcel.address
+    and now.address == parcel.address
+    and now.layout.has_shipped(was.layout, parcel.drives)
 }
 
 // The drives with some of a file that `first` names are marked, and come before the others.

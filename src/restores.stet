@@ -190,6 +190,11 @@ fn report(
 pub fn record_verdict(state: State, edit restore: Restore, at: Size, verdict: Verdict) {
   claim restore.continues(old restore)
   claim is_valid_edit(old restore, restore, state)
+  claim restore == Restore { ..old restore, layout: restore.layout }
+  claim every kept, was in (old restore).layout.drives {
+    restore.layout.drives[kept].damaged == was.damaged
+  }
+
   claim every other, was in (old restore).layout.drives {
     other == at or was.status is :failed or restore.layout.drives[other] == was
   }
@@ -229,6 +234,11 @@ fn replan(technician: Staff<Text>, request: Request, id: Str) -> Response {
 fn replace_failed(state: State, edit restore: Restore) {
   claim restore.continues(old restore)
   claim is_valid_edit(old restore, restore, state)
+  claim restore == Restore { ..old restore, layout: restore.layout }
+  claim every at, was in (old restore).layout.drives {
+    restore.layout.drives[at].damaged == was.damaged
+  }
+
   claim every at, was in (old restore).layout.drives {
     was.status is :failed or restore.layout.drives[at] == was
   }

@@ -4,6 +4,7 @@ import json { Json }
 import server/http { Request, Response, SignedIn, Staff }
 import server/verbs { Verbs }
 import ./access
+import ./restore_rules { is_valid_edit, ships_parcel }
 import ./restores { view }
 import ./shipment { Address, Shipment, Tracking }
 import ./state { database, Restore, State }
@@ -20,7 +21,7 @@ data NewAddress is Json { address: Address }
 
 fn set_address(caller: SignedIn<Text>, request: Request, id: Str, new: NewAddress) -> Response {
   database.write(request, caller, (state, tx) => {
-    var restore = access.restore(state, caller, id)
+    var restore = access.restore_to_change(state, tx, id)
     if restore.customer != tx.user_id { fail error.forbidden() }
     restore.address = new.address
     state.put_restore(id, restore)
@@ -49,6 +50,15 @@ fn ship(technician: Staff<Text>, request: Request, id: Str, parcel: Parcel) -> R
 }
 
 fn add_shipment(edit restore: Restore, shipment: Shipment) {
+  claim succeeds
+    == ((old restore).address == shipment.address and every number in shipment.drives {
+      number >= 1 and (old restore).layout.drives.get(number - 1)?.status == :verified
+    })
+
+  claim if succeeds {
+    ships_parcel(old restore, restore) and restore.shipments.last() == shipment
+  }
+
   if shipment.drives.any(number => restore.layout.position_of(number) is none) {
     fail error.not_found()
   }
@@ -74,8 +84,8 @@ fn report_arrival(
   number: Int,
   receipt: Receipt,
 ) -> Response {
-  database.write(request, caller, (state, _) => {
-    var restore = access.restore(state, caller, id)
+  database.write(request, caller, (state, tx) => {
+    var restore = access.restore_to_change(state, tx, id)
     at = error.found(restore.layout.position_of(number))
     record_arrival(state, edit restore, at, receipt.result)
     state.put_restore(id, restore)
@@ -84,6 +94,23 @@ fn report_arrival(
 }
 
 fn record_arrival(state: State, edit restore: Restore, at: Size, arrival: Arrival) {
+  require at < restore.layout.drives.size
+  spec drive = (old restore).layout.drives[at]
+  claim restore.continues(old restore) and restore.is_customers_edit(old restore)
+  claim is_valid_edit(old restore, restore, state)
+  claim restore == Restore { ..old restore, layout: restore.layout }
+  claim every other, was in (old restore).layout.drives {
+    other == at or was.status is :failed or restore.layout.drives[other] == was
+  }
+
+  claim if not drive.was_shipped or (arrival is :received and drive.status is :failed | :replaced) {
+    fails
+  } else if arrival is :received {
+    succeeds and restore.layout.drives[at].status is :delivered
+  } else {
+    succeeds and restore.layout.drives[at].status is :failed | :replaced
+  }
+
   if not restore.layout.drives[at].was_shipped {
     fail error.conflict("That drive hasn't been shipped.", code: "not_shipped")
   }
