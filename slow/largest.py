@@ -87,6 +87,27 @@ def damaged_drive(admin, ann, restore, data):
     download("every file back", FILES)
 
 
+def ship_drives(admin, ann, restore):
+    """Ships each working drive by itself with the longest label, and has it received."""
+    address = "\x01" * 500
+    with timed("set the address"):
+        drives = call(ann, "PUT", f"{restore}/address", {"address": address})["drives"]
+    numbers = [drive["number"] for drive in drives if drive["status"] == "copying"]
+    with timed(f"pass {len(numbers)} drives"):
+        for number in numbers:
+            call(admin, "POST", f"{restore}/drives/{number}/verification", {"result": "passed"})
+    label = {"tracking": "\x01" * 100, "address": address}
+    with timed("refuse one parcel of them all, with a replaced drive"):
+        call(admin, "POST", f"{restore}/shipments", {"drives": numbers + [1], **label}, 409)
+    with timed("ship them one at a time"):
+        for number in numbers:
+            call(admin, "POST", f"{restore}/shipments", {"drives": [number], **label}, 201)
+    with timed("receive them"):
+        for number in numbers:
+            reply = call(ann, "POST", f"{restore}/drives/{number}/receipt", {"result": "received"})
+    assert reply["status"] == "delivered" and len(reply["shipments"]) == len(numbers)
+
+
 def many_files(admin, ann, data):
     backup = call(ann, "POST", "/backups", {"name": "many"})["id"]
 
@@ -117,7 +138,19 @@ def many_files(admin, ann, data):
     with timed("replace a drive"):
         reply = call(admin, "POST", f"{restore}/drives/1/verification", {"result": "failed"})
         assert len(reply["drives"]) == DRIVES + 1
-    call(admin, "DELETE", restore)
+    ship_drives(admin, ann, restore)
+    add_drive(DRIVES + 1, FILES // DRIVES)
+    with timed("replace a delivered drive"):
+        reply = call(ann, "POST", f"{restore}/drives/2/receipt", {"result": "failed"})
+        assert len(reply["drives"]) == DRIVES + 2
+    with timed("close the restore"):
+        call(admin, "DELETE", restore)
+    returned = [drive["serial"] for drive in reply["drives"][1:-1]]
+    with timed(f"wipe {len(returned)} drives"):
+        for serial in returned:
+            call(admin, "POST", f"/drives/{serial}/wiped")
+    for serial in returned:
+        call(admin, "DELETE", f"/drives/{serial}")
 
     add_drive(0, FILES)
     with timed("plan it on one drive"):
