@@ -11,13 +11,13 @@ pub type DriveStatus = copying | verified | shipped | delivered | failed | repla
 
 // A drive never goes back a step, and a failure is final.
 table may_become(was: DriveStatus, now: DriveStatus) -> Bool {
-  :copying   | _                                  => true
-  :verified  | :verified or :shipped or :failed or :replaced => true
-  :shipped   | :shipped or :delivered or :failed or :replaced => true
-  :delivered | :delivered or :failed or :replaced => true
-  :failed    | :failed or :replaced               => true
-  :replaced  | :replaced                          => true
-  _          | _                                  => false
+  :replaced  | :failed                => false
+  _          | :failed or :replaced   => true
+  :copying   | _                      => true
+  :verified  | :verified or :shipped  => true
+  :shipped   | :shipped or :delivered => true
+  :delivered | :delivered             => true
+  _          | _                      => false
 }
 
 pub type Progress = in_progress | needs_drives | ready | shipped | delivered
