@@ -1,12 +1,11 @@
 # Notes
 
 ## Open questions
-- **May a technician set the address of a restore of their own?** They may, since they're its customer and it could otherwise never be shipped. The ticket's 403 is taken to be for other people's restores.
-- **Should a repeated shipment get 200 once its restore is closed?** The ticket says "whatever has happened since", but a closed restore isn't kept, and nor are its address and shipments. So it gets 404, like any request about that restore.
+- **Should plans set aside room for `drive-N.sha256`?** The ticket puts it on every drive and leaves plans as they are, but a plan may fill a drive to its last block, and a long list may pass a drive's file limit. Rule 2 wins: such a drive gets no list, and the technician has to send it separately. That will be common in a restore of several drives, above all where a file is split. Setting room aside would mend it for new plans, but would change them, and refuse some restores that fit today.
 
 ## Rules that always hold
 1. Every byte that I asked for is on exactly one active drive, and so is every empty file. A drive is active until it has been replaced.
-2. No drive is given more than it holds after rounding to its blocks, or a file over its size limit.
+2. No drive is given more than it holds after rounding to its blocks, or a file over its size limit. That counts its own checksum list.
 3. My file is never split if any drive in stock could hold it when empty, even if the restore is then refused. This is about whole files, and not a part whose file's other parts are on other drives.
 4. Replacing a failed drive never changes what's on any other drive, verified or not.
 5. Each of my files either comes off the drives, once rejoined, exactly as I uploaded it, or is named as damaged, both in the archive and in my restore. Wrong bytes are never in a checksum list.
@@ -19,6 +18,8 @@
 12. A drive of my restore is shipped only when it's verified, only once, and only to the address that I have set at that moment.
 13. A drive that was shipped to me is never given to another restore until a technician has wiped it, or written it off and registered it again.
 14. Losing a drive changes no shipment, and no other drive that hasn't failed.
+15. If my drive passed the technician's check and hasn't changed since, it passes mine. For a drive with no list of its own, mine needs the list from the technician.
+16. If anything that's named in my drive's list has been changed or lost, my check fails.
 
 ## Other rules
 Accounts
@@ -44,7 +45,7 @@ Planning
 - If the stock is too tight for those two, folders are divided, and then the urgent files spread over more drives. `needed_first` always marks the drives that hold something urgent.
 - The stock is never too tight if the urgent files together, and the remaining files of each top-level folder, could each have a drive to themselves. Files outside any folder count as one folder.
 - The same goes at any depth: if the urgent files and each folder at that depth could have a drive each, none of them is divided. The files that are directly in a folder higher up count as one folder.
-- Each part of a split file sets aside 2,048 bytes, rounded up to blocks, for its instructions. So a drive's `used` can be a little more than is written, and its `max_file_size` has to be at least 2,048. A plan makes at most 100,000 cuts.
+- Each part of a split file sets aside 2,048 bytes, rounded up to blocks, for its instructions. So a drive's `max_file_size` has to be at least 2,048. Its `used` counts all of that room, and not its checksum list, so it can be more or less than is written. A plan makes at most 100,000 cuts.
 
 Drives
 - Only file data, rounded up to blocks, is counted. Technicians allow for a file system's overhead in the capacity that they register.
@@ -53,14 +54,20 @@ Drives
 - A verified, shipped or delivered drive can still be reported as failed. Passing one changes nothing. A failure is final, and repeating the report does no harm.
 - A customer who has already copied a drive that then fails can copy its replacements over it. Rejoining skips the parts that are left over.
 - A drive that was never shipped leaves the list when it fails or its restore is closed, since it may hold a customer's files. A technician registers it again once it's wiped.
-- Only a technician closes a restore, and the customer then no longer sees it. The drives carry no list of what's where, so it stays open until they have their files. Closing gets 409 `in_transit` while any drive is `shipped`.
+- Only a technician closes a restore, and the customer then no longer sees it. A drive only lists what's on it, and not what's damaged or on the others, so it stays open until they have their files. Closing gets 409 `in_transit` while any drive is `shipped`.
 - The stock holds at most 1,000 drives, with 32 different pairs of block size and file limit.
+
+A drive's own checksum list
+- `SERIAL/drive-N.sha256` has the lines of `SERIAL.sha256`, in order, without the leading `SERIAL/`. N is the drive's number, with no leading zeros. It has no line for itself or for what this download found damaged, and is empty if nothing else is left.
+- `SERIAL.sha256` ends with a line for it. It isn't one of the drive's `pieces` or the restore's files.
+- It's left out, along with that line, just if it's over the drive's file limit or its blocks don't fit beside everything else. It's never cut short. Instructions count at their real size. A damaged name counts at its planned size, since an earlier download may have left it on the drive.
+- It's made at each download, so replacements and the drives of older restores get one too.
 
 Shipping
 - An address has 1 to 500 bytes, and may have line breaks. A tracking number has 1 to 100. Both are kept and compared byte for byte. A restore shows no `address` until it has one.
-- Only a restore's customer sets its address, and may change it at any time. A technician gets 403, and another customer 404.
+- Only a restore's customer sets its address, and may change it at any time. That may be a technician, if the restore is their own. Any other technician gets 403, and another customer 404.
 - A parcel is refused, in this order, with 400 for an empty list or a repeated number, 404 for an unknown number, 409 `wrong_address`, and 409 `not_shippable` if any of its drives isn't `verified`. A refusal ships nothing. A drive needn't wait for the others, and may have marks of damage.
-- Repeating an earlier shipment's drives, in any order, with its tracking and address, gets 200 and changes nothing, even if the address has changed or a drive has failed since.
+- Repeating an earlier shipment's drives, in any order, with its tracking and address, gets 200 and changes nothing, even if the address has changed or a drive has failed since. Once the restore is closed, it gets 404.
 - Shipments are numbered from 1, oldest first. Each lists its drives in ascending order, and never changes.
 - A receipt for a drive that was never shipped gets 409 `not_shipped`, even if it has failed. Otherwise `received` for a failed drive gets 409 `already_failed`. Repeating a receipt does no harm.
 - A receipt of `failed` does just what a failed verification does, even for a delivered drive. So it also replaces any other failed drives that are waiting, and tries again if it's repeated while its drive is waiting.
@@ -73,8 +80,8 @@ Getting drives back
 Damage
 - A file is damaged if the server's copy is changed, missing, unreadable or of the wrong length. A part is damaged if the damage is in a 16 MiB that it touches, or can't be narrowed down: the copy can't be opened, has the wrong length, or is an older file that the server hadn't yet read when it went bad.
 - A server that has run out of file handles fails the archive, and calls nothing damaged.
-- `SERIAL.damaged` is spelled and ordered as the checksum list would have had those names, and is left out if there are none. What's under such a name is never longer than planned. A REJOIN.txt is sent even if all of its parts are damaged.
-- A drive's marks are saved before its checksum list is sent. If they can't be, the archive fails. A download that's cut off before then changes none.
+- `SERIAL.damaged` is spelled and ordered as `SERIAL.sha256` would have had those names, and is left out if there are none. What's under such a name is never longer than planned. A REJOIN.txt is sent even if all of its parts are damaged.
+- A drive's marks are saved before either checksum list is sent. If they can't be, the archive fails. A download that's cut off before then changes none.
 - What counts is the drive's status when the download ends. If it's `copying`, its marks become just what that download found. If it has ever been shipped, they don't change, though the archive still ends and names what it found. Otherwise the download only adds marks.
 - The archive of a `shipped` or `delivered` drive gets 409 `already_shipped`.
 - A failed drive's marks count until it's replaced. It then still shows their number, and its replacements begin with none.
