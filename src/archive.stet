@@ -1,13 +1,14 @@
 // The route by which a technician downloads a drive's contents, as a tar archive. It has a folder
 // that's named after the drive, and beside that the lists of checksums and of damaged names, which
-// don't go on the drive.
+// don't go on the drive. The folder has the customer's copy of the checksums, if there's room.
 import codec
 import error
-import sha256
+import sha256 { Sha256 }
 import tasks
 import server/http { BodyWriter, Request, Staff }
 import server/verbs { Verbs }
 import ./access
+import ./drive { Drive }
 import ./on_drive
 import ./piece { Piece }
 import ./restore_rules { is_valid_edit }
@@ -31,7 +32,13 @@ pub fn add_routes(edit router: http.Router<Text>) {
 data Run { file: BackupFile, pieces: List<Piece> }
 
 // `spans` has those that the store keeps for the split files, by content id.
-data Archive { serial: Text, modified: Moment, runs: List<Run>, spans: Map<Text, Spans> }
+data Archive {
+  drive: Drive,
+  number: Int,
+  modified: Moment,
+  runs: List<Run>,
+  spans: Map<Text, Spans>,
+}
 
 fn download(
   technician: Staff<Text>,
@@ -47,7 +54,7 @@ fn download(
 
   // The checksums come last, so a drive can't be verified until all of it has been sent and its
   // marks are saved.
-  out.send_with(http.download("{archive.serial}.tar", []), to => {
+  out.send_with(http.download("{archive.drive.serial}.tar", []), to => {
     (lists, damaged_files) = archive.write_drive(edit to)
     save_marks(technician, id, number, damaged_files)
     archive.write_lists(edit to, lists)
@@ -103,16 +110,32 @@ fn archive_of(state: State, restore: Restore, number: Int) -> Archive {
     }
   }
 
-  Archive { serial: assigned.load.drive.serial, modified: restore.requested_at, runs, spans }
+  Archive { drive: assigned.load.drive, number, modified: restore.requested_at, runs, spans }
 }
 
-// Each name that's planned for the drive goes in just one of these.
-data Lists { checksums: Text = "", damaged: Text = "" }
-
-// `checksum` is none if what belongs at `path` is damaged.
-fn Lists.add(edit self, path: Str, checksum: Text?) {
-  if checksum is some(sum) { @checksums.add("{sum}  {path}\n") } else { @damaged.add("{path}\n") }
+// Each name that's planned for the drive goes either in both lists of checksums, or in `damaged`.
+// `sizes` has them all, since even a copy that's missing now may be there from an earlier download.
+data Lists {
+  for_technician: Text = "",
+  for_customer: Text = "",
+  damaged: Text = "",
+  sizes: List<Size> = [],
 }
+
+// `checksum` is none if what belongs under `name` is damaged.
+fn Lists.add(edit self, drive: Drive, name: Str, size: Size, checksum: Text?) {
+  @sizes.push(size)
+  if checksum is some(sum) {
+    @for_technician.add(checksum_line(sum, path_on(drive, name)))
+    @for_customer.add(checksum_line(sum, name))
+  } else {
+    @damaged.add("{path_on(drive, name)}\n")
+  }
+}
+
+fn checksum_line(checksum: Str, path: Str) -> Text { "{checksum}  {path}\n" }
+
+fn path_on(drive: Drive, name: Str) -> Text { "{drive.serial}/{name}" }
 
 // Also returns the positions of the files that were damaged.
 fn Archive.write_drive(self, edit to: BodyWriter) -> (Lists, Set<Size>) {
@@ -121,10 +144,10 @@ fn Archive.write_drive(self, edit to: BodyWriter) -> (Lists, Set<Size>) {
     first = run.pieces[0]
     if not first.is_whole() and not explained.has(first.file) {
       explained.add(first.file)
-      path = "{@serial}/{on_drive.instructions_name(first.file)}"
+      name = on_drive.instructions_name(first.file)
       text = on_drive.instructions(run.file)
-      @write_text(edit to, path, text)
-      lists.add(path, codec.hex(sha256.sha256(text)))
+      checksum = @write_text_on_drive(edit to, name, text)
+      lists.add(@drive, name, text.size, checksum)
     }
 
     checksums = if first.is_whole() {
@@ -133,7 +156,10 @@ fn Archive.write_drive(self, edit to: BodyWriter) -> (Lists, Set<Size>) {
       @write_parts(edit to, run)
     }
 
-    for at, piece in run.pieces { lists.add(@path_of(piece, run.file), checksums[at]) }
+    for at, piece in run.pieces {
+      lists.add(@drive, on_drive.piece_name(piece, run.file.path), piece.length(), checksums[at])
+    }
+
     if checksums.has(none) { damaged_files.add(first.file) }
     _ = tasks.yield_now()  // A missing file sends nothing, so it gives no other request a turn.
   }
@@ -141,14 +167,24 @@ fn Archive.write_drive(self, edit to: BodyWriter) -> (Lists, Set<Size>) {
   (lists, damaged_files)
 }
 
-fn Archive.write_lists(self, edit to: BodyWriter, lists: Lists) {
-  if not lists.damaged.is_empty() { @write_text(edit to, "{@serial}.damaged", lists.damaged) }
-  @write_text(edit to, "{@serial}.sha256", lists.checksums)
+// A plan sets no room aside for the customer's list, so it's left off a drive that it would
+// overfill. Part of a list would be worse than none, since it could pass a spoiled drive.
+fn Archive.write_lists(self, edit to: BodyWriter, take lists: Lists) {
+  Lists { for_technician, for_customer, damaged, sizes } = take lists
+  var checksums = for_technician
+  if @drive.can_add(for_customer.size, beside: sizes) {
+    name = on_drive.checksums_name(@number)
+    checksum = @write_text_on_drive(edit to, name, for_customer)
+    checksums.add(checksum_line(checksum, path_on(@drive, name)))
+  }
+
+  if not damaged.is_empty() { @write_text(edit to, "{@drive.serial}.damaged", damaged) }
+  @write_text(edit to, "{@drive.serial}.sha256", checksums)
   to.add(tar_format.end_marker)
 }
 
 fn Archive.path_of(self, piece: Piece, file: BackupFile) -> Text {
-  "{@serial}/{on_drive.piece_name(piece, file.path)}"
+  path_on(@drive, on_drive.piece_name(piece, file.path))
 }
 
 // Returns the file's SHA-256, or none if it's damaged.
@@ -179,9 +215,24 @@ fn Archive.write_parts(self, edit to: BodyWriter, run: Run) -> List<Text?> {
   sent.map(((part, checksum)) => if damaged.touch(part.start, part.end) { none } else { checksum })
 }
 
+const text_chunk_bytes = 1 << 16
+
+// Returns the text's SHA-256. It's hashed as it's sent, so a long one holds up no other request.
+fn Archive.write_text_on_drive(self, edit to: BodyWriter, name: Str, text: Str) -> Text {
+  var hash = Sha256.new()
+  @write_file(edit to, path_on(@drive, name), text.size, body => {
+    for chunk in text.bytes.chunks(text_chunk_bytes) {
+      hash.add(chunk)
+      body.add(chunk)
+    }
+  })
+
+  codec.hex(hash.digest())
+}
+
 fn Archive.write_text(self, edit to: BodyWriter, path: Str, text: Str) {
   @write_file(edit to, path, text.size, body => {
-    for chunk in text.bytes.chunks(1 << 16) { body.add(chunk) }
+    for chunk in text.bytes.chunks(text_chunk_bytes) { body.add(chunk) }
   })
 }
 

@@ -2,7 +2,7 @@
 import json
 import server/scenarios { TestClient }
 import ./clients { add_drive, backup_of, log_in, request_restore, sample_bytes, sign_up, verify }
-import ./copying { CopiedDrive, copy_drive }
+import ./copying { copy_drive, fits }
 import ./drive { Drive }
 import ./main { damage_stored_byte, with_server }
 import ./samples { SampleDrive, SampleSize, stock_of }
@@ -24,11 +24,6 @@ fn shown_on_drive(client: TestClient, id: Str, number: Int) -> List<(Text, Int)>
   shown.sorted()
 }
 
-fn fits(sizes: [Int], drive: Drive) -> Bool {
-  sizes.all(size => size <= drive.max_file_size)
-    and sizes.sum(size => size.round_up(drive.block_size)) <= drive.capacity
-}
-
 // Copies the active drives into one folder, as the customer would.
 fn merge_drives(technician: TestClient, id: Str, stock: [Drive]) -> Map<Text, List<u8>> {
   restore = technician.get("/restores/{id}")
@@ -40,14 +35,14 @@ fn merge_drives(technician: TestClient, id: Str, stock: [Drive]) -> Map<Text, Li
       continue
     }
 
-    CopiedDrive { files, damaged, .. } = copy_drive(technician, id, at + 1)
-    expect damaged.is_empty()
+    copied = copy_drive(technician, id, at + 1)
+    files = copied.files
+    expect copied.damaged.is_empty()
     sizes: List<(Text, Int)> = files.map((name, bytes) => (name, bytes.size))
     expect shown == sizes.filter(((name, _)) => not name.ends_with("REJOIN.txt")).sorted()
     serial = restore.text_at("drives.{at}.serial")
-    expect stock.any(
-      drive => drive.serial == serial and fits(files.map((_, bytes) => Int(bytes.size)), drive)
-    )
+    drive = stock.first_where(drive => drive.serial == serial) else panic("it's from the stock")
+    copied.expect_to_fit(drive, copied.sizes())
     for name, bytes in files {
       expect not merged.has(name) or (name.ends_with("REJOIN.txt") and merged.get(name) == bytes)
       if name.ends_with(".part") { expect files.has("{name.cut_last('/').0}/REJOIN.txt") }
@@ -160,5 +155,40 @@ test "a part that has been damaged on the server isn't sent as if it were good" 
     (at, number) = each((0, 1), (8999, 1), (9000, 2), (15_000, 2))
     damage_stored_byte(at)
     expect copy_drive(admin, id, number).files.keys() == ["parts/0/REJOIN.txt"]
+  })
+}
+
+// Returns the id of a restore of these files onto D1, whose blocks are 512 bytes.
+fn restore_onto(files: [(Str, Int)], capacity: Int, max_file_size: Int = 1 << 40) -> Text {
+  ann = sign_up("ann")
+  _ = add_drive(log_in("admin"), "D1", capacity, 512, max_file_size)
+  request_restore(ann, backup_of(ann, files)).text_at("id")
+}
+
+test "a drive gets its own list just if there's a block for it" {
+  (capacity, has_list) = each((6144, false), (6655, false), (6656, true))
+  with_server(() => {
+    id = restore_onto([("tax", 6000)], capacity)
+    drive = copy_drive(log_in("admin"), id, 1)
+    expect drive.files.keys() == ["files/tax"] and (drive.own_list is not none) == has_list
+  })
+}
+
+test "a drive gets its own list just if that's within its file limit" {
+  (limit, has_list) = each((2249, false), (2250, true))
+  with_server(() => {
+    paths = List.filled_by(30, at => at.zero_pad(2))  // Each has a line of 75 bytes.
+    id = restore_onto(paths.map(path => (path[..], 1)), 100_000, limit)
+    drive = copy_drive(log_in("admin"), id, 1)
+    expect drive.files.size == 30 and (drive.own_list is not none) == has_list
+  })
+}
+
+test "a drive's own list may take the room that the instructions didn't need" {
+  with_server(() => {
+    id = restore_onto([("film", 8192)], 12_288, max_file_size: 4096)
+    admin = log_in("admin")
+    expect admin.get("/restores/{id}").int_at("drives.0.used") == 12_288
+    expect copy_drive(admin, id, 1).own_list is not none
   })
 }

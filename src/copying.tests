@@ -2,21 +2,28 @@
 import codec
 import sha256
 import server/scenarios { Reply, TestClient }
+import ./drive { Drive }
 
-// Both go by names on the drive. `files` is what's left once the damaged names have been deleted,
-// and `deleted` has the size of each of those that the archive had.
-pub data CopiedDrive { files: Map<Text, List<u8>>, damaged: List<Text>, deleted: Map<Text, Size> }
+// These go by names on the drive. `files` is what's left once the damaged names have been deleted,
+// and `deleted` has the size of each of those that the archive had. `own_list` is the text of the
+// drive's own checksum list, which isn't among `files`.
+pub data CopiedDrive {
+  files: Map<Text, List<u8>> = Map(),
+  damaged: List<Text>,
+  deleted: Map<Text, Size> = Map(),
+  own_list: Text? = none,
+}
 
 pub fn download(technician: TestClient, id: Str, number: Int) -> Reply {
   technician.get("/restores/{id}/drives/{number}/archive")
 }
 
 pub fn copy_drive(technician: TestClient, id: Str, number: Int) -> CopiedDrive {
-  copy_from(download(technician, id, number))
+  copy_from(download(technician, id, number), number)
 }
 
 // Also checks that the archive ends properly, and that its checksums are those of the files left.
-pub fn copy_from(archive: Reply) -> CopiedDrive {
+pub fn copy_from(archive: Reply, number: Int) -> CopiedDrive {
   expect archive.status() == 200
   var members = unpack(archive.bytes())
   (list_name, listed) = members.pop() else panic("the archive is empty")
@@ -29,20 +36,47 @@ pub fn copy_from(archive: Reply) -> CopiedDrive {
     _ = members.pop()
   }
 
-  var drive = CopiedDrive { files: Map(), damaged, deleted: Map() }, checksums = ""
+  var drive = CopiedDrive { damaged }, checksums = ""
   for (path, bytes) in members {
     name = inside(on_drive, path)
-    expect not drive.files.has(name) and not drive.deleted.has(name)
+    expect not drive.files.has(name) and not drive.deleted.has(name) and drive.own_list is none
     if drive.damaged.has(name) {
       drive.deleted[name] = bytes.size
+      continue
+    }
+
+    checksums.add(checksum_line(path, bytes))
+    if name == "drive-{number}.sha256" {
+      expect bytes.utf8_lossy() == drive.checksums()
+      drive.own_list = bytes.utf8_lossy()
     } else {
       drive.files[name] = bytes
-      checksums.add("{codec.hex(sha256.sha256(bytes))}  {path}\n")
     }
   }
 
   expect listed.utf8_lossy() == checksums
   drive
+}
+
+fn checksum_line(name: Str, bytes: [u8]) -> Text { "{codec.hex(sha256.sha256(bytes))}  {name}\n" }
+
+// What the drive's own list should say, whether or not it has one.
+pub fn CopiedDrive.checksums(self) -> Text {
+  @files.map((name, bytes) => checksum_line(name, bytes)).join("")
+}
+
+pub fn CopiedDrive.sizes(self) -> List<Int> { @files.map((_, bytes) => Int(bytes.size)) }
+
+pub fn fits(sizes: [Int], drive: Drive) -> Bool {
+  sizes.all(size => size <= drive.max_file_size)
+    and sizes.sum(size => size.round_up(drive.block_size)) <= drive.capacity
+}
+
+// Checks that the drive isn't overfilled, and lacks its own list only if that would overfill it.
+// `planned` has the sizes of all that the drive gets when nothing is damaged.
+pub fn CopiedDrive.expect_to_fit(self, drive: Drive, planned: [Int]) {
+  expect fits(planned, drive)
+  expect (@own_list is not none) == fits(planned + [@checksums().size], drive)
 }
 
 fn inside(folder: Str, path: Str) -> Text {

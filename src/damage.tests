@@ -198,7 +198,7 @@ test "whatever fails, an archive that ends has saved its marks, and no status ch
     // A read that fails makes another file damaged too.
     for reply in replies {
       if reply.end is :status(200) {
-        expect copy_from(reply).damaged.has("files/b") and marks_on(ann, id, 1) >= 1
+        expect copy_from(reply, 1).damaged.has("files/b") and marks_on(ann, id, 1) >= 1
       }
     }
 
@@ -353,7 +353,8 @@ test "whatever is damaged, a drive gets exactly the rest, and names what it lack
   set_time_limit(5m)
   with_server(() => {
     (admin, ann) = (log_in("admin"), sign_up("ann"))
-    for drive in stock_of(drives) {
+    var stock = stock_of(drives)
+    for drive in stock {
       _ = add_drive(admin, drive.serial, drive.capacity, drive.block_size, drive.max_file_size)
     }
 
@@ -364,6 +365,7 @@ test "whatever is damaged, a drive gets exactly the rest, and names what it lack
     for limit in [5000, 1_000_000] {  // The first makes parts, unless rule 3 keeps the files whole.
       if restore.status() != 409 { break }
       _ = add_drive(admin, "large{limit}", 1_000_000, max_file_size: limit)
+      stock.push(samples.drive("large{limit}", 1_000_000, max_file_size: limit))
       restore = request_restore(ann, backup)
     }
 
@@ -386,6 +388,10 @@ test "whatever is damaged, a drive gets exactly the rest, and names what it lack
       expect drive.deleted.all(
         (name, size) => planned.files.get(name) is some(good) and size <= good.size
       )
+
+      serial = restore.text_at("drives.{at}.serial")
+      listed_drive = stock.first_where(one => one.serial == serial) else panic("it's in the stock")
+      drive.expect_to_fit(listed_drive, planned.sizes())
     }
 
     var good = List<Text>(), bad = List<Text>()

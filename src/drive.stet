@@ -38,6 +38,15 @@ pub fn Drive.can_hold(self, size: Size) -> Bool {
   size <= @max_file_size and @rounded(size) <= @capacity
 }
 
+// Whether one more file would fit, on a drive that has files of the sizes in `beside`.
+pub fn Drive.can_add(self, size: Size, beside: [Size]) -> Bool {
+  spec taken = beside.sum(other => other.ceil_div(@block_size) * @block_size)
+  claim result
+    == (size <= @max_file_size and size.ceil_div(@block_size) * @block_size + taken <= @capacity)
+
+  size <= @max_file_size and @rounded(size) + beside.sum(other => @rounded(other)) <= @capacity
+}
+
 // Files cost the same on drives that have the same format.
 pub fn Drive.format(self) -> (Int, Int) { (@block_size, @max_file_size) }
 

@@ -18,6 +18,9 @@ pub fn piece_name(piece: Piece, path: Str) -> Text {
 
 pub fn instructions_name(file: Size) -> Text { "parts/{file}/REJOIN.txt" }
 
+// The number keeps the lists apart when drives are copied into one folder.
+pub fn checksums_name(drive_number: Int) -> Text { "drive-{drive_number}.sha256" }
+
 const template: Str = embed "rejoin.txt"
 
 // They have to fit in the room that the plan set aside.

@@ -40,7 +40,7 @@ leaves() {
 
 damage 'a b' '*' " it's \"Zoë\" "
 leaves -n/a/
-test "$(wc -l < D1.sha256)" = 2
+test "$(wc -l < D1.sha256)" = 3  # The last is for the drive's own list.
 
 damage a -n
 leaves ''
