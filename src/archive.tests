@@ -1,7 +1,10 @@
 // These check the rules on the bytes that leave the server, with none of its own arithmetic.
 import json
 import server/scenarios { TestClient }
-import ./clients { add_drive, backup_of, log_in, request_restore, sample_bytes, sign_up, verify }
+import ./clients {
+  add_drive, backup_of, log_in, new_backup, put_file, request_restore, sample_bytes, sign_up,
+  verify,
+}
 import ./copying { copy_drive, fits }
 import ./drive { Drive }
 import ./main { damage_stored_byte, with_server }
@@ -190,5 +193,56 @@ test "a drive's own list may take the room that the instructions didn't need" {
     admin = log_in("admin")
     expect admin.get("/restores/{id}").int_at("drives.0.used") == 12_288
     expect copy_drive(admin, id, 1).own_list is not none
+  })
+}
+
+// Returns the id of a restore that has work/tax on D1, music/b on D2 and photos/a on D3.
+fn restore_three(technician: TestClient, customer: TestClient) -> Text {
+  backup = new_backup(customer)
+  for (path, letter) in [("work/tax", "t"), ("music/b", "b"), ("photos/a", "a")] {
+    _ = put_file(customer, backup, path, letter.repeat(6000))
+  }
+
+  for serial in ["D1", "D2", "D3"] { _ = add_drive(technician, serial, 8000, 512) }
+  request_restore(customer, backup, first: ["work"]).text_at("id")
+}
+
+test "a drive lists its files, and the list isn't one of its pieces" {
+  with_server(() => {
+    (admin, ann) = (log_in("admin"), sign_up("ann"))
+    id = restore_three(admin, ann)
+    drive = copy_drive(admin, id, 1)
+    expect drive.files.keys() == ["files/work/tax"] and drive.damaged.is_empty()
+    expect drive.own_list
+      == "dc86903a9192771d246adf3d8f39f59423f8ee965494cd4c7477125f99357422  files/work/tax\n"
+    expect ann.get("/restores/{id}").int_at("drives.0.pieces") == 1
+    expect ann.get("/restores/{id}/files").int_at("items.size") == 3
+  })
+}
+
+test "a replacement's list has its own number, and the other drives don't change" {
+  with_server(() => {
+    (admin, ann) = (log_in("admin"), sign_up("ann"))
+    id = restore_three(admin, ann)
+    before = copying.download(admin, id, 1)
+    _ = add_drive(admin, "D4", 8000, 512)
+    _ = verify(admin, id, 2, "failed")
+    drive = copy_drive(admin, id, 4)
+    expect drive.files.keys() == ["files/music/b"]
+    expect drive.own_list
+      == "16f8f9da50187ede57dc842a76735f995003ba214a75973ce0834bb5c4855ecc  files/music/b\n"
+    expect before.status() == 200 and copying.download(admin, id, 1).bytes() == before.bytes()
+  })
+}
+
+test "a drive's own list has a split file's instructions, and then its parts" {
+  with_server(() => {
+    id = restore_onto([("vm/disk", 10_000)], 100_000, max_file_size: 4096)
+    expect copy_drive(log_in("admin"), id, 1).own_names() == [
+      "parts/0/REJOIN.txt",
+      "parts/0/0000000000000000.part",
+      "parts/0/0000000000004096.part",
+      "parts/0/0000000000008192.part",
+    ]
   })
 }

@@ -65,6 +65,10 @@ pub fn CopiedDrive.checksums(self) -> Text {
   @files.map((name, bytes) => checksum_line(name, bytes)).join("")
 }
 
+pub fn CopiedDrive.own_names(self) -> List<Text> {
+  (@own_list else panic("the drive has no list")).lines().map(line => copy line[66..])
+}
+
 pub fn CopiedDrive.sizes(self) -> List<Int> { @files.map((_, bytes) => Int(bytes.size)) }
 
 pub fn fits(sizes: [Int], drive: Drive) -> Bool {

@@ -342,6 +342,54 @@ test "damage spoils just the parts that touch its 16 MiB" {
   })
 }
 
+// Returns the id of a restore onto D1 of "a" and "b", which hold "abc" and "def".
+fn restore_two(technician: TestClient, customer: TestClient, capacity: Int = 100_000) -> Text {
+  backup = new_backup(customer)
+  for (path, text) in [("a", "abc"), ("b", "def")] { _ = put_file(customer, backup, path, text) }
+  _ = add_drive(technician, "D1", capacity, 512)
+  request_restore(customer, backup).text_at("id")
+}
+
+test "a drive's own list leaves a file out until it's mended" {
+  with_server(() => {
+    (admin, ann) = (log_in("admin"), sign_up("ann"))
+    id = restore_two(admin, ann)
+    damage(stored_name(0), :changed(0))
+    drive = copy_drive(admin, id, 1)
+    expect drive.own_names() == ["files/b"] and drive.damaged == ["files/a"]
+    expect marks_on(ann, id, 1) == 1
+
+    mend(stored_name(0), "abc")
+    expect copy_drive(admin, id, 1).own_names() == ["files/a", "files/b"]
+  })
+}
+
+test "if everything is damaged, a drive's own list is empty, and fits even on a full drive" {
+  capacity = each(100_000, 1024)
+  with_server(() => {
+    (admin, ann) = (log_in("admin"), sign_up("ann"))
+    id = restore_two(admin, ann, capacity)
+    for upload in [0, 1] { damage(stored_name(upload), :changed(0)) }
+    archive = download(admin, id, 1)
+    drive = copy_from(archive, 1)
+    expect drive.own_list == "" and drive.files.is_empty()
+    expect archive.bytes().contains(
+      "e3b0c44298fc1c149afbf4c8996fb92427ae41e4649b934ca495991b7852b855  D1/drive-1.sha256\n"
+    )
+  })
+}
+
+test "a drive's own list doesn't take a damaged file's room" {
+  how = each(Damage.changed(0), Damage.missing)
+  with_server(() => {
+    (admin, ann) = (log_in("admin"), sign_up("ann"))
+    id = restore_two(admin, ann, capacity: 1024)
+    damage(stored_name(0), how)
+    drive = copy_drive(admin, id, 1)
+    expect drive.files.keys() == ["files/b"] and drive.own_list is none
+  })
+}
+
 data SampleFile { size: SampleSize, damage: Damage? }
 type Few<T> = List<T> where 1 <= it.size <= 6
 
