@@ -13,6 +13,7 @@ url=$URL
 eval "$(sed -n '/^ann=/,/^```/p' "$(dirname "$0")/../README.md" | sed '$d')" > replies
 
 grep -qF '"tracking":"T1","address":"Ann\n1 Elm St"' replies
+grep -qxF 'files/work/tax.txt: OK' replies
 grep -qF '"status":"delivered"' replies
 grep -qF '"out_with":"ann"' replies
 test "$(technician "$url/drives" | jq -c '.items | map([.serial, .restore, .out_with])')" \
