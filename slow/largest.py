@@ -5,6 +5,7 @@ Usage: slow/largest.py PROGRAM. It takes a few minutes and 10 GB of temporary di
 """
 import hashlib
 import http.client
+import io
 import json
 import os
 import subprocess
@@ -87,6 +88,21 @@ def damaged_drive(admin, ann, restore, data):
     download("every file back", FILES)
 
 
+def roomy_drive(admin, ann, request):
+    """Downloads every file onto a drive that has room for its own list, under the longest serial."""
+    serial = "S" * 64
+    call(admin, "POST", "/drives", {"serial": serial, "capacity": 10**9, "block_size": 4096})
+    restore = "/restores/" + call(ann, "POST", "/restores", request)["id"]
+    with timed("download a drive that has room for its own list"):
+        archive = send(admin, "GET", f"{restore}/drives/1/archive").read()
+    members = tarfile.open(fileobj=io.BytesIO(archive))
+    own = members.extractfile(f"{serial}/drive-1.sha256").read()
+    *lines, last = members.extractfile(f"{serial}.sha256").read().decode().splitlines(True)
+    assert len(lines) == FILES and own.decode() == "".join(lines).replace(f"{serial}/", "")
+    assert last == f"{hashlib.sha256(own).hexdigest()}  {serial}/drive-1.sha256\n"
+    call(admin, "DELETE", restore)
+
+
 def ship_drives(admin, ann, restore):
     """Ships each working drive by itself with the longest label, and has it received."""
     address = "\x01" * 500
@@ -159,6 +175,7 @@ def many_files(admin, ann, data):
         assert len(send(admin, "GET", f"{restore}/drives/1/archive").read()) > FILES * 3000
     damaged_drive(admin, ann, restore, data)
     call(admin, "DELETE", restore)
+    roomy_drive(admin, ann, request)
 
     call(ann, "PUT", f"/backups/{backup}/files/{path_of(FILES - 2)}", MEBIBYTE)
     call(admin, "POST", "/drives", {"serial": "only", "capacity": len(MEBIBYTE), "block_size": 1})
