@@ -19,3 +19,32 @@
 - 100,000 files with paths of 972 bytes, through 15 replacements and a restart, and one file in 100,000 parts. About 440 drawn stocks of up to 1,000 drives for a tree of 100,000 files, none of which took over 1.4 s.
 
 Not tried: real FAT or exFAT drives, a full disk, and data from an earlier release.
+
+## 2027-01-08, second review, at 665efac
+**One bug found.** This review looked where the first didn't, and that one's six gaps still stand.
+
+### Bug: with two restores, following REJOIN.txt drops a file with no warning
+- **Input.** The stock is D1 and D2, each of 100,000 bytes in blocks of 512, with a `max_file_size` of 4,096. Ann has two backups. One holds `laptop.img`, which is 10,000 bytes of `l`, and the other `desktop.img`, which is 10,000 bytes of `d`. She restores both, and both drives pass both checks and are delivered. Each drive's REJOIN.txt says "copy all of your drives into one folder", so she runs:
+
+      mkdir all; cp -R D1/. all; cp -R D2/. all; cd all
+      for script in parts/*/REJOIN.txt; do sh "$script"; done
+      sha256sum -c drive-*.sha256
+
+- **Right answer.** She has both `files/laptop.img` and `files/desktop.img`, or has been told to keep the restores apart. NOTES.md's rule 5 says that each of her files comes off the drives, once rejoined, or is named as damaged. She may have ten restores open, the two files have different paths, and neither the drives, README.md nor NOTES.md says that each restore needs its own folder.
+- **What happened.** Every command succeeds, and every line of the check says `OK`, but `files/` has only `desktop.img`. Nothing in the folder mentions `laptop.img`, since D2's `parts/0/` and `drive-1.sha256` have overwritten D1's. Both restores are `delivered`, with nothing damaged. The drives themselves are sound, and each rejoins in a folder of its own, so she can still get the file until she sends D1 back.
+
+### For the owner to decide, worst first
+1. **A copy of the data folder, taken while the server runs, can lack files.** README.md says to "back up the whole folder", and doesn't say to stop the server. Three copies were made by `cp -a` while a backup of 3,000 files was being uploaded again without a pause. Each one started, but 397 to 1,209 of the files got 503, though all had been backed up before the copying began. Should README.md say how to take a safe copy?
+2. **A replacement's files have the same times as the failed drive's.** NOTES.md lets Ann copy one over the other, but `cp -au` skips the good files and keeps the spoiled ones. The replacement's own list does catch that, if she runs it in that folder.
+3. **One stored copy that can't be removed keeps others of a deleted backup on the disk.** With the first of 21 copies replaced by a folder that isn't empty, the deletion got 204, and the other 20 stayed through each retry that was watched. Only the log says so. Another backup was erased as usual.
+
+### What was tried, and held
+- Data from six earlier releases, back to the first, each after a clean stop and after a kill during an upload. Each had a restore with verified, replaced and failed drives, which was then replanned, rejoined, shipped and closed. No reply lost anything, and no stray bytes were left.
+- A simulated full disk followed by a power loss, a limit on file size, 128 file handles for 150 callers, and 256 MB of memory for 27 archives at once. Requests were refused, but no file was lost or wrongly marked. On the full disk, deleting a backup also got 507.
+- A changed byte on either side of a 16 MiB boundary, in 117 archives of split files. Each named just the parts that it should. A damaged file's own download never completed, at nine sizes, in HTTP/1.0 or 1.1.
+- Slow and stalled transfers, and a stop or a kill during an archive.
+- Repeated and odd upload headers, encoded slashes, idempotency keys, another customer's cursor, extreme drive numbers, a stranger who takes the admin's name first, and contents/ behind a link.
+- 100,000 files uploaded twice, with the old bytes gone 7 s later. Paging through their restore took 5 s, and 64 callers at once were all answered.
+- Drawn plans and replacements at real sizes, with files of up to 3 TB, FAT32's file limit and blocks of up to 128 KiB. With room to spare, none was refused or took an empty drive.
+
+Not tried: real FAT or exFAT drives, a real full disk, and unpacking or rejoining on Windows or macOS.
