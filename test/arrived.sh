@@ -1,41 +1,6 @@
 #!/bin/sh
 # Checks drives as a customer does: by README.md's own steps, and in a folder that has them all.
-set -e
-
-ADMIN_NAME=admin ADMIN_PASSWORD='admin password' "$PROGRAM" > server.log 2>&1 &
-server=$!
-trap 'kill "$server"' EXIT
-curl -fs --retry 30 --retry-all-errors --retry-delay 1 -o /dev/null "$URL/healthz"
-
-url=$URL
-enter() { curl -fsS "$url/$1" -d "name=$2&password=$2+password" | jq -r .token; }
-admin=$(enter login admin)
-ann=$(enter join ann)
-customer() { curl -fsS -H "Authorization: Bearer $ann" "$@"; }
-technician() { curl -fsS -H "Authorization: Bearer $admin" "$@"; }
-
-# Starts again, with an empty backup and no drives.
-begin() {
-  if [ -n "$restore" ]; then technician -X DELETE "$url/restores/$restore"; fi
-  rm -rf D1 D2 D3
-  backup=$(customer "$url/backups" --json '{"name":"home"}' | jq -r .id)
-}
-upload() { customer -T - "$url/backups/$backup/files/$1" -o /dev/null; }
-letters() { head -c "$1" /dev/zero | tr '\0' "$2"; }
-add_drive() {
-  technician "$url/drives" -o /dev/null \
-    --json "{\"serial\":\"$1\",\"capacity\":$2,\"block_size\":512,\"max_file_size\":${3:-100000}}"
-}
-request_restore() {
-  restore=$(customer "$url/restores" --json "{\"backup\":\"$backup\",\"first\":[$1]}" | jq -r .id)
-}
-
-readme=$(dirname "$0")/../README.md
-fill() { eval "$(sed -n '/^# With the drive mounted/,/> drive-1.sha256$/p' "$readme")"; }
-ann_finds() {
-  eval "$(sed -n '/^# When it has come/,/result=failed/p' "$readme")"
-  test "$result" = "$1"
-}
+. "$(dirname "$0")/helpers.sh"
 
 # The drive passes as it is, but not with this file changed or lost.
 guards() {
@@ -115,5 +80,6 @@ ann_finds received
 # Once that's mended there's no room for a list, so Ann uses the one that she's sent.
 printf 'the only file' > "$stored"
 fill
+follow 'If the drive had no room'
 test ! -e D1/drive-1.sha256
 guards 'files/a  D1/b'

@@ -1,0 +1,76 @@
+# What the scripts that follow README.md's steps share. It starts the server, and signs everyone in.
+set -e
+
+tests=$(dirname "$0")
+readme=$tests/../README.md
+url=$URL
+
+start() {
+  ADMIN_NAME=admin ADMIN_PASSWORD='admin password' "$PROGRAM" >> server.log 2>&1 &
+  server=$!
+  curl -fs --retry 30 --retry-all-errors --retry-delay 1 -o /dev/null "$url/healthz"
+}
+trap 'kill "$server"' EXIT
+start
+
+enter() { curl -fsS "$url/$1" -d "name=$2&password=$2+password" | jq -r .token; }
+admin=$(enter login admin)
+ann=$(enter join ann)
+customer() { curl -fsS -H "Authorization: Bearer $ann" "$@"; }
+technician() { curl -fsS -H "Authorization: Bearer $admin" "$@"; }
+
+new_backup() { backup=$(customer "$url/backups" --json '{"name":"home"}' | jq -r .id); }
+upload() { customer -T - "$url/backups/$backup/files/$1" -o /dev/null; }
+letters() { head -c "$1" /dev/zero | tr '\0' "$2"; }
+
+# Takes a serial, a capacity, and optionally a file limit and a block size.
+add_drive() {
+  technician "$url/drives" -o /dev/null --json \
+    "{\"serial\":\"$1\",\"capacity\":$2,\"max_file_size\":${3:-100000000},\"block_size\":${4:-512}}"
+}
+request_restore() {
+  restore=$(customer "$url/restores" --json "{\"backup\":\"$backup\",\"first\":[$1]}" | jq -r .id)
+}
+
+# Starts again, with an empty backup and no drives.
+begin() {
+  if [ -n "$restore" ]; then
+    for number in $(customer "$url/restores/$restore" | jq '.drives[] | select(.status == "shipped").number'); do
+      customer "$url/restores/$restore/drives/$number/receipt" --json '{"result":"failed"}' -o /dev/null
+    done
+    technician -X DELETE "$url/restores/$restore"
+    for serial in $(technician "$url/drives" | jq -r '.items[].serial'); do
+      technician -X DELETE "$url/drives/$serial"
+    done
+  fi
+  rm -rf D1 D2 D3
+  new_backup
+}
+
+# These take a drive's number, which is 1 if it's left out.
+status() { customer "$url/restores/$restore" | jq -r ".drives[${1:-1} - 1].status"; }
+ship() {
+  customer -X PUT "$url/restores/$restore/address" --json '{"address":"Elm St"}' -o /dev/null
+  technician "$url/restores/$restore/shipments" -o /dev/null \
+    --json "{\"drives\":[${1:-1}],\"tracking\":\"T1\",\"address\":\"Elm St\"}"
+}
+
+# Runs the paragraph of README.md whose comment begins with $1, for drive $2. As in a reader's own
+# shell, a command that fails or a request that's refused doesn't stop it.
+follow() (
+  set +e
+  n=${2:-1}
+  eval "$(sed -n "/^customer()/p; /^technician()/p; /^# $1/,/^\$/p" "$readme" \
+    | sed "/^\`/d; s/D1/D$n/g; s/drive-1/drive-$n/g; s|drives/1/|drives/$n/|g")"
+  true
+)
+fill() { follow 'With the drive mounted' "$1"; }
+check() { follow 'When it has come' "$1"; }
+
+# Expects Ann's check to end with this receipt. It isn't sent, so that she can check again.
+ann_finds() (
+  : > receipt
+  curl() { case "$*" in */receipt*) echo "$*" >> receipt ;; *) command curl "$@" ;; esac; }
+  check "$2"
+  test "$(sed 's/.*"result":"\(.*\)".*/\1/' receipt)" = "$1"
+)
