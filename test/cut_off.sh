@@ -22,3 +22,26 @@ request_restore
 
 with_fault cut/1024 fill
 test "$(status)" = copying
+
+# No fault gets a drive passed, even if an earlier download has left all of its files there.
+technician "$url/restores/$restore/drives/1/archive" -o whole.tar
+size=$(wc -c < whole.tar)
+for fault in $(seq -f cut/%g 0 256 $((size - 1))) cut/$((size - 1)) refuse/302 refuse/503; do
+  tar -xf whole.tar
+  with_fault "$fault" fill
+  test "$(status)" = copying
+done
+
+# Nor is one that didn't keep all that was written to it.
+for name in files/a files/b drive-1.sha256; do
+  for spoil in rm 'truncate -s 1'; do
+    (
+      tar() { command tar "$@" && $spoil "D1/$name"; }
+      fill
+    )
+    test "$(status)" = copying
+  done
+done
+
+with_fault "cut/$size" fill
+test "$(status)" = verified
