@@ -1,18 +1,6 @@
 #!/bin/sh
 # Runs README.md's own steps for filling a drive, on awkward names whose copies are damaged.
-set -e
-
-ADMIN_NAME=admin ADMIN_PASSWORD='admin password' "$PROGRAM" > server.log 2>&1 &
-server=$!
-trap 'kill "$server"' EXIT
-curl -fs --retry 30 --retry-all-errors --retry-delay 1 -o /dev/null "$URL/healthz"
-
-url=$URL
-enter() { curl -fsS "$url/$1" -d "name=$2&password=$2+password" | jq -r .token; }
-admin=$(enter login admin)
-ann=$(enter join ann)
-customer() { curl -fsS -H "Authorization: Bearer $ann" "$@"; }
-technician() { curl -fsS -H "Authorization: Bearer $admin" "$@"; }
+. "$(dirname "$0")/helpers.sh"
 
 # Each file is its own name, padded to 100 bytes.
 backup=$(customer "$url/backups" --json '{"name":"home"}' | jq -r .id)
@@ -31,10 +19,8 @@ damage() {
   done
 }
 
-# They stop short of the report.
-steps=$(sed -n '/^# With the drive mounted/,/sha256sum -c/p' "$(dirname "$0")/../README.md")
 leaves() {
-  eval "$steps"
+  fill | grep -F '"status":"verified"'
   test "$(LC_ALL=C ls -A D1/files | tr '\n' /)" = "$1"
 }
 
