@@ -83,3 +83,37 @@ fill
 follow 'If the drive had no room'
 test ! -e D1/drive-1.sha256
 guards 'files/a  D1/b'
+
+two_files() {
+  begin
+  printf abc | upload a
+  printf def | upload b
+  add_drive D1 100000
+  request_restore
+}
+
+# The drive arrives without b, and with its own list emptied or cut after the first line.
+two_files
+fill
+ship
+rm D1/files/b
+for lines in 1 0; do
+  head -n "$lines" D1/drive-1.sha256 > short
+  mv short D1/drive-1.sha256
+  ann_finds failed
+done
+
+# Two of the film's three drives have no room for a list.
+begin
+letters 20000000 f | upload film
+for number in 1 2 3; do add_drive "D$number" 8000000 8000000 4096; done
+request_restore
+for number in 1 2 3; do
+  fill "$number"
+  ship "$number"
+  ann_finds received "$number"
+done
+test ! -e D1/drive-1.sha256
+test ! -e D2/drive-2.sha256
+printf X | dd of=D2/parts/0/0000000007995392.part conv=notrunc status=none
+ann_finds failed 2
