@@ -63,6 +63,11 @@ A drive's own checksum list
 - It's left out, along with that line, just if it's over the drive's file limit or its blocks don't fit beside everything else. It's never cut short. Instructions count at their real size. A damaged name counts at its planned size, since an earlier download may have left it on the drive.
 - It's made at each download, so replacements and the drives of older restores get one too.
 
+The list that a customer fetches
+- A download saves it in the same change as its marks. Later damage or mending on the server doesn't change it until another download.
+- What counts is the drive's status when the download ends. If it's `copying`, the list becomes just that download's, which may be empty. If it's `verified`, the download only drops the lines that it found damaged, or sets the list if there was none. Once the drive has been shipped, the list never changes, and one that has none never gets one.
+- Another customer, an unknown number and a closed restore get 404. A `failed` or `replaced` drive gets 409 `already_failed`. Otherwise a drive with no list gets 409 `no_list`, as when it was never downloaded to the end, or only by an earlier release.
+
 Shipping
 - An address has 1 to 500 bytes, and may have line breaks. A tracking number has 1 to 100. Both are kept and compared byte for byte. A restore shows no `address` until it has one.
 - Only a restore's customer sets its address, and may change it at any time. That may be a technician, if the restore is their own. Any other technician gets 403, and another customer 404.
@@ -81,7 +86,7 @@ Damage
 - A file is damaged if the server's copy is changed, missing, unreadable or of the wrong length. A part is damaged if the damage is in a 16 MiB that it touches, or can't be narrowed down: the copy can't be opened, has the wrong length, or is an older file that the server hadn't yet read when it went bad.
 - A server that has run out of file handles fails the archive, and calls nothing damaged.
 - `SERIAL.damaged` is spelled and ordered as `SERIAL.sha256` would have had those names, and is left out if there are none. What's under such a name is never longer than planned. A REJOIN.txt is sent even if all of its parts are damaged.
-- A drive's marks are saved before either checksum list is sent. If they can't be, the archive fails. A download that's cut off before then changes none.
+- A drive's marks and the list to fetch are saved before either of the archive's checksum lists is sent. If they can't be, the archive fails. A download that's cut off before then changes neither.
 - What counts is the drive's status when the download ends. If it's `copying`, its marks become just what that download found. If it has ever been shipped, they don't change, though the archive still ends and names what it found. Otherwise the download only adds marks.
 - The archive of a `shipped` or `delivered` drive gets 409 `already_shipped`.
 - A failed drive's marks count until it's replaced. It then still shows their number, and its replacements begin with none.

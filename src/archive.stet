@@ -8,8 +8,9 @@ import tasks
 import server/http { BodyWriter, Request, Staff }
 import server/verbs { Verbs }
 import ./access
+import ./checksum_list { Findings, Line }
 import ./drive { Drive }
-import ./on_drive
+import ./on_drive { checksum_line }
 import ./piece { Piece }
 import ./restore_rules { is_valid_edit }
 import ./restores
@@ -53,29 +54,42 @@ fn download(
   )
 
   // The checksums come last, so a drive can't be verified until all of it has been sent and its
-  // marks are saved.
+  // marks and list are saved.
   out.send_with(http.download("{archive.drive.serial}.tar", []), to => {
-    (lists, damaged_files) = archive.write_drive(edit to)
-    save_marks(technician, id, number, damaged_files)
+    (lists, found) = archive.write_drive(edit to)
+    save_findings(technician, id, number - 1, found)
     archive.write_lists(edit to, lists)
   })
 }
 
-fn save_marks(technician: Staff<Text>, id: Str, number: Int, found: Set<Size>) {
-  // Most downloads change no mark, and needn't wait for other writers.
-  is_settled = database.state().restores.read(id, restore => {
-    drive = restore.layout.drives[number - 1]
-    drive.was_shipped or drive.damaged == found
-  })
-
-  if is_settled == true { return }
+fn save_findings(technician: Staff<Text>, id: Str, at: Size, found: Findings) {
+  // A download that changes nothing needn't wait for other writers.
+  if is_settled(database.state(), id, at, found) { return }
   database.change(technician, (state, tx) => {
     tx.allow_when_full()
-    mark_damaged(edit state, id, number - 1, found)
+    record_findings(edit state, id, at, found)
   })
 }
 
-// The restore may have been closed during the download, and then has no marks to keep.
+fn is_settled(state: State, id: Str, at: Size, found: Findings) -> Bool {
+  drive = state.drive_of(id, at) else return true
+  saved = state.checksums.get((id, at))
+  (drive.was_shipped or drive.damaged == found.damaged_files())
+    and found.list_after(drive.status, saved) == saved
+}
+
+// The restore may have been closed during the download, and then has nothing to keep.
+fn record_findings(edit state: State, id: Str, at: Size, found: Findings) {
+  drive = state.drive_of(id, at) else return
+  if found.list_after(drive.status, state.checksums.get((id, at))) is some(lines) {
+    state.checksums.put((id, at), lines)
+  }
+
+  // Most downloads change no mark, and a restore may be large to save.
+  marks = found.damaged_files()
+  if marks != drive.damaged { mark_damaged(edit state, id, at, marks) }
+}
+
 fn mark_damaged(edit state: State, id: Str, at: Size, found: Set<Size>) {
   claim identical(state, State { ..old state, restores: state.restores })
   claim state.restores.differs_only_at(old state.restores, id)
@@ -133,13 +147,10 @@ fn Lists.add(edit self, drive: Drive, name: Str, size: Size, checksum: Text?) {
   }
 }
 
-fn checksum_line(checksum: Str, path: Str) -> Text { "{checksum}  {path}\n" }
-
 fn path_on(drive: Drive, name: Str) -> Text { "{drive.serial}/{name}" }
 
-// Also returns the positions of the files that were damaged.
-fn Archive.write_drive(self, edit to: BodyWriter) -> (Lists, Set<Size>) {
-  var lists = Lists {}, damaged_files = Set<Size>(), explained = Set<Size>()
+fn Archive.write_drive(self, edit to: BodyWriter) -> (Lists, Findings) {
+  var lists = Lists {}, found = Findings {}, explained = Set<Size>()
   for run in @runs {
     first = run.pieces[0]
     if not first.is_whole() and not explained.has(first.file) {
@@ -148,6 +159,7 @@ fn Archive.write_drive(self, edit to: BodyWriter) -> (Lists, Set<Size>) {
       text = on_drive.instructions(run.file)
       checksum = @write_text_on_drive(edit to, name, text)
       lists.add(@drive, name, text.size, checksum)
+      found.lines.push(Line { entry: :instructions(first.file), sha256: checksum })
     }
 
     checksums = if first.is_whole() {
@@ -158,13 +170,13 @@ fn Archive.write_drive(self, edit to: BodyWriter) -> (Lists, Set<Size>) {
 
     for at, piece in run.pieces {
       lists.add(@drive, on_drive.piece_name(piece, run.file.path), piece.length(), checksums[at])
+      found.add_piece(piece, checksums[at])
     }
 
-    if checksums.has(none) { damaged_files.add(first.file) }
     _ = tasks.yield_now()  // A missing file sends nothing, so it gives no other request a turn.
   }
 
-  (lists, damaged_files)
+  (lists, found)
 }
 
 // A plan sets no room aside for the customer's list, so it's left off a drive that it would

@@ -77,6 +77,10 @@ pub fn post_parcel(
   technician.post("/restores/{restore}/shipments", body.finish())
 }
 
+pub fn fetch_list(client: TestClient, restore: Str, number: Int) -> Reply {
+  client.get("/restores/{restore}/drives/{number}/checksums")
+}
+
 // Describes a reply as "200", or as "409 wrong_address".
 pub fn outcome(reply: Reply) -> Text {
   if reply.status() == 409 { "409 {reply.text_at("error")}" } else { "{reply.status()}" }

@@ -14,10 +14,10 @@ import ./samples { SampleDrive, SampleSize, stock_of }
 
 with scenarios
 
-type Damage = changed(at: Size) | missing | unreadable | short | long
+pub type Damage = changed(at: Size) | missing | unreadable | short | long
 
 // Where the server keeps its copy of an upload. They count from 0, in the order they were made.
-fn stored_name(upload: Size) -> Text {
+pub fn stored_name(upload: Size) -> Text {
   var names = List<Text>()
   scenarios.main_host().edit_disk(disk => {
     names = disk.files.keys().filter(name => name.contains("contents/")).sorted()
@@ -26,7 +26,7 @@ fn stored_name(upload: Size) -> Text {
   names[upload]
 }
 
-fn damage(name: Str, how: Damage) {
+pub fn damage(name: Str, how: Damage) {
   scenarios.main_host().edit_disk(disk => {
     edit bytes = disk.files.get(name) else panic("it's stored")
     match how {
@@ -41,7 +41,7 @@ fn damage(name: Str, how: Damage) {
   })
 }
 
-fn mend(name: Str, bytes: [u8]) {
+pub fn mend(name: Str, bytes: [u8]) {
   scenarios.main_host().edit_disk(disk => disk.files[name] = bytes)
 }
 
@@ -206,11 +206,17 @@ test "whatever fails, an archive that ends has saved its marks, and no status ch
   })
 }
 
-test "on a failing disk, an archive ends just if it has no marks to save" {
+test "on a failing disk, an archive ends just if it has no marks or list to save" {
   (fault, status) = each((DiskFault.full, 507), (DiskFault.error, 503))
   with_server(() => {
     (admin, ann) = (log_in("admin"), sign_up("ann"))
     id = restore_letters(admin, ann)
+    set_disk_fault(fault)
+    expect download(admin, id, 1).status() == status
+    set_disk_fault(:ok)
+    wait(1m)
+    _ = copy_drive(admin, id, 1)
+
     set_disk_fault(fault)
     expect copy_drive(admin, id, 1).files.size == 3
     damage(stored_name(0), :short)
@@ -343,7 +349,7 @@ test "damage spoils just the parts that touch its 16 MiB" {
 }
 
 // Returns the id of a restore onto D1 of "a" and "b", which hold "abc" and "def".
-fn restore_two(technician: TestClient, customer: TestClient, capacity: Int = 100_000) -> Text {
+pub fn restore_two(technician: TestClient, customer: TestClient, capacity: Int = 100_000) -> Text {
   backup = new_backup(customer)
   for (path, text) in [("a", "abc"), ("b", "def")] { _ = put_file(customer, backup, path, text) }
   _ = add_drive(technician, "D1", capacity, 512)

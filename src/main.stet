@@ -13,6 +13,7 @@ import ./access
 import ./accounts
 import ./archive
 import ./backups
+import ./checksums
 import ./contents
 import ./erasure
 import ./files
@@ -32,6 +33,7 @@ fn add_routes(edit router: http.Router<Text>) {
   shipping.add_routes(edit router)
   manifest.add_routes(edit router)
   archive.add_routes(edit router)
+  checksums.add_routes(edit router)
   erasure.add_task(edit router)
   older_files.add_task(edit router)
   router.health("/healthz", () => true)

@@ -10,6 +10,7 @@ import ./clients {
   add_drive, backup_of, log_in, new_backup, post_parcel, post_receipt, put_address, put_file,
   request_restore, sign_up, verify,
 }
+import ./copying
 
 const admin_settings = ["ADMIN_NAME=admin", "ADMIN_PASSWORD=admin password"]
 
@@ -54,7 +55,11 @@ fn set_up_customer(name: Str) -> Customer {
   wanted = json.object().put("backup", lost).put("paths", paths).put("first", paths)
   restore = owner.post("/restores", wanted.finish()).text_at("id")
   _ = put_address(owner, restore, "the house of {name}")
-  for number in [1, 2] { _ = verify(admin, restore, number, "passed") }
+  for number in [1, 2] {
+    _ = copying.download(admin, restore, number)
+    _ = verify(admin, restore, number, "passed")
+  }
+
   _ = post_parcel(admin, restore, [1, 2], "the parcel of {name}", "the house of {name}")
   _ = post_receipt(owner, restore, 1, "received")
 

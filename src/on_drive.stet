@@ -21,6 +21,8 @@ pub fn instructions_name(file: Size) -> Text { "parts/{file}/REJOIN.txt" }
 // The number keeps the lists apart when drives are copied into one folder.
 pub fn checksums_name(drive_number: Int) -> Text { "drive-{drive_number}.sha256" }
 
+pub fn checksum_line(sha256: Str, name: Str) -> Text { "{sha256}  {name}\n" }
+
 const template: Str = embed "rejoin.txt"
 
 // They have to fit in the room that the plan set aside.

@@ -2,6 +2,7 @@
 import server/saved_state { Tx }
 import server/store
 import ./access
+import ./checksum_list { Line }
 import ./contents { Content }
 import ./drive { Drive }
 import ./layout { AssignedDrive, Layout }
@@ -92,6 +93,10 @@ pub type State {
 
   pub drives: Drives = store.Table(),
   pub restores: store.Table<Text, Restore, store.InMemory, RestoreIndexes> = store.Table(),
+
+  // By restore and the drive's position. They're kept apart, since a restore is saved whole at each
+  // change to it.
+  pub checksums: store.Table<(Text, Size), List<Line>> = store.Table(),
 }
 
 pub State is store.Tables
@@ -186,6 +191,10 @@ pub fn State.is_being_restored(self, customer: Str, backup: Str) -> Bool {
   @restores.count_by(it => it.backup, (customer, backup)) > 0
 }
 
+pub fn State.drive_of(self, id: Str, at: Size) -> AssignedDrive? {
+  try @restores.read(id, restore => copy restore.layout.drives.get(at))
+}
+
 pub fn State.add_restore(edit self, id: Str, take restore: Restore) {
   list_drives(edit @drives, id, restore)
   @restores.insert(id, restore)
@@ -218,6 +227,7 @@ fn release_drives(edit drives: Drives, id: Str) {
 
 pub fn State.remove_restore(edit self, id: Str) {
   release_drives(edit @drives, id)
+  _ = @checksums.remove_range(:under(id))
   @restores.remove(id)
 }
 
@@ -269,7 +279,7 @@ pub State is saved_state.Stored {
 
   // A rule with a message is one that a request may break, and gets 409. The others catch bugs.
   fn rules(before: State, after: State, edit tx: Tx) {
-    State { backups, files, spans: _, uploads: _, drives, restores } = after
+    State { backups, files, spans: _, uploads: _, drives, restores, checksums: _ } = after
 
     own_backups = backups.all_changes(before.backups, ((owner, _), _, _) => owner == tx.user_id)
       and files.all_changes(before.files, ((owner, _, _), _, _) => owner == tx.user_id)

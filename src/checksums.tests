@@ -1,0 +1,138 @@
+import server/scenarios { TestClient, power_loss, start, stored_rows }
+import ./clients {
+  add_drive, fetch_list, log_in, outcome, post_parcel, post_receipt, put_address, sign_up, verify,
+}
+import ./copying { copy_drive }
+import ./damage { damage, mend, restore_two, stored_name }
+import ./main { with_server }
+
+with scenarios
+
+const line_a = "ba7816bf8f01cfea414140de5dae2223b00361a396177a9cb410ff61f20015ad  files/a\n"
+const line_b = "cb8379ac2098aa165029e3938a51da0bcecfc008fd6795f401178647f96c5b34  files/b\n"
+
+// Ann's restore has "a" and "b" on D1. `a` and `b` are where the server keeps its copies.
+data Scene { admin: TestClient, ann: TestClient, id: Text, a: Text, b: Text }
+
+fn with_restore(play: fn(Scene)) {
+  with_server(() => {
+    (admin, ann) = (log_in("admin"), sign_up("ann"))
+    id = restore_two(admin, ann)
+    play(Scene { admin, ann, id, a: stored_name(0), b: stored_name(1) })
+  })
+}
+
+// The list itself, or else a refusal such as "409 no_list".
+fn Scene.list(self, number: Int = 1) -> Text {
+  reply = fetch_list(@ann, @id, number)
+  if reply.status() == 200 { reply.body } else { outcome(reply) }
+}
+
+fn Scene.download(self, number: Int = 1) { _ = copy_drive(@admin, @id, number) }
+fn Scene.pass(self) { expect verify(@admin, @id, 1, "passed").status() == 200 }
+
+fn Scene.ship(self) {
+  _ = put_address(@ann, @id, "1 Elm St")
+  expect post_parcel(@admin, @id, [1], "T1", "1 Elm St").status() == 201
+}
+
+test "a downloaded drive's list is kept for its customer and technicians" {
+  with_restore(scene => {
+    expect scene.list() == "409 no_list"
+    scene.download()
+    power_loss()
+    start([])
+    for client in [scene.ann, scene.admin] {
+      reply = fetch_list(client, scene.id, 1)
+      expect reply.status() == 200 and reply.body == line_a + line_b
+      expect reply.header("content-type") == "text/plain; charset=utf-8"
+      expect reply.header("content-length") == "148"
+    }
+
+    expect fetch_list(sign_up("bo"), scene.id, 1).status() == 404
+    for number in [-1, 0, 2] { expect scene.list(number) == "404" }
+  })
+}
+
+test "a failed drive has no list, and nor has its replacement until it's downloaded" {
+  with_restore(scene => {
+    scene.download()
+    scene.pass()
+    scene.ship()
+    _ = post_receipt(scene.ann, scene.id, 1, "failed")
+    expect scene.list() == "409 already_failed"
+
+    _ = add_drive(scene.admin, "D2", 100_000, 512)
+    _ = scene.admin.post("/restores/{scene.id}/replan", "")
+    expect scene.list(1) == "409 already_failed" and scene.list(2) == "409 no_list"
+    scene.download(2)
+    expect scene.list(2) == line_a + line_b
+  })
+}
+
+test "closing a restore removes its lists" {
+  with_restore(scene => {
+    scene.download()
+    expect stored_rows("checksums").size == 1
+    expect scene.admin.delete("/restores/{scene.id}").status() == 204
+    expect scene.list() == "404" and stored_rows("checksums").is_empty()
+  })
+}
+
+test "while a drive is copying, its list is its last download's" {
+  with_restore(scene => {
+    damage(scene.a, :changed(0))
+    scene.download()
+    expect scene.list() == line_b
+    mend(scene.a, "abc")
+    expect scene.list() == line_b
+    scene.download()
+    expect scene.list() == line_a + line_b
+
+    for name in [scene.a, scene.b] { damage(name, :changed(0)) }
+    expect scene.list() == line_a + line_b
+    scene.download()
+    expect scene.list() == ""
+  })
+}
+
+test "a verified drive's list only loses the lines that are found damaged" {
+  with_restore(scene => {
+    damage(scene.a, :changed(0))
+    scene.download()
+    scene.pass()
+    mend(scene.a, "abc")
+    scene.download()
+    expect scene.list() == line_b
+    damage(scene.b, :changed(0))
+    scene.download()
+    expect scene.list() == ""
+
+    // An empty list is still a list.
+    mend(scene.b, "def")
+    scene.download()
+    expect scene.list() == ""
+  })
+}
+
+test "a verified drive with no list gets its next download's" {
+  with_restore(scene => {
+    scene.pass()
+    expect scene.list() == "409 no_list"
+    damage(scene.a, :missing)
+    scene.download()
+    expect scene.list() == line_b
+  })
+}
+
+test "a shipped drive's list outlasts the server's copies" {
+  with_restore(scene => {
+    scene.download()
+    scene.pass()
+    scene.ship()
+    for name in [scene.a, scene.b] { damage(name, :missing) }
+    expect scene.list() == line_a + line_b
+    _ = post_receipt(scene.ann, scene.id, 1, "received")
+    expect scene.list() == line_a + line_b
+  })
+}
