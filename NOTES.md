@@ -1,7 +1,7 @@
 # Notes
 
 ## Open questions
-- **Should plans set aside room for `drive-N.sha256`?** The ticket puts it on every drive and leaves plans as they are, but a plan may fill a drive to its last block, and a long list may pass a drive's file limit. Rule 2 wins: such a drive gets no list, and the technician has to send it separately. That will be common in a restore of several drives, above all where a file is split. Setting room aside would mend it for new plans, but would change them, and refuse some restores that fit today.
+None.
 
 ## Rules that always hold
 1. Every byte that I asked for is on exactly one active drive, and so is every empty file. A drive is active until it has been replaced.
@@ -18,8 +18,8 @@
 12. A drive of my restore is shipped only when it's verified, only once, and only to the address that I have set at that moment.
 13. A drive that was shipped to me is never given to another restore until a technician has wiped it, or written it off and registered it again.
 14. Losing a drive changes no shipment, and no other drive that hasn't failed.
-15. If my drive passed the technician's check and hasn't changed since, it passes mine. For a drive with no list of its own, mine needs the list from the technician.
-16. If anything that's named in my drive's list has been changed or lost, my check fails.
+15. If my drive passed the technician's check and hasn't changed since, it passes mine, however full it is.
+16. If a file or part on my drive is changed or lost, and the file isn't marked as damaged, my check never says `received`, whatever became of the drive's own list.
 
 ## Other rules
 Accounts
@@ -60,7 +60,7 @@ Drives
 A drive's own checksum list
 - `SERIAL/drive-N.sha256` has the lines of `SERIAL.sha256`, in order, without the leading `SERIAL/`. N is the drive's number, with no leading zeros. It has no line for itself or for what this download found damaged, and is empty if nothing else is left.
 - `SERIAL.sha256` ends with a line for it. It isn't one of the drive's `pieces` or the restore's files.
-- It's left out, along with that line, just if it's over the drive's file limit or its blocks don't fit beside everything else. It's never cut short. Instructions count at their real size. A damaged name counts at its planned size, since an earlier download may have left it on the drive.
+- Plans set no room aside for it. It's left out, along with that line, just if it's over the drive's file limit or its blocks don't fit beside everything else. It's never cut short. Instructions count at their real size. A damaged name counts at its planned size, since an earlier download may have left it on the drive.
 - It's made at each download, so replacements and the drives of older restores get one too.
 
 The list that a customer fetches

@@ -59,12 +59,6 @@ test "$(cut -c 67- D1/drive-1.sha256 | tr '\n' ,)" = 'files/drive-1.sha256,files
 guards files/drive-1.sha256
 guards 'files/my café/empty'
 
-# A line that can't be read, or a list that's lost, mustn't pass for a sound drive.
-sed -i '1s/^./!/' D1/drive-1.sha256
-ann_finds failed
-rm D1/drive-1.sha256
-ann_finds failed
-
 # On a full drive, an empty list fits while its only file is damaged.
 begin
 printf 'the only file' | upload 'a%20%20D1/b'
@@ -72,25 +66,16 @@ add_drive D1 512
 request_restore
 stored=$(grep -lF 'the only file' "${DATA:-data}"/contents/*)
 printf 'The only file' > "$stored"
-fill
+technician "$url/restores/$restore/drives/1/archive" | tar -x  # A pass would make the mark final.
 test -f D1/drive-1.sha256
 test ! -s D1/drive-1.sha256
 ann_finds received
 
-# Once that's mended there's no room for a list, so Ann uses the one that she's sent.
+# Once that's mended there's no room for a list, which Ann's check doesn't need.
 printf 'the only file' > "$stored"
 fill
-follow 'If the drive had no room'
 test ! -e D1/drive-1.sha256
 guards 'files/a  D1/b'
-
-two_files() {
-  begin
-  printf abc | upload a
-  printf def | upload b
-  add_drive D1 100000
-  request_restore
-}
 
 # The drive arrives without b, and with its own list emptied or cut after the first line.
 two_files
@@ -102,6 +87,24 @@ for lines in 1 0; do
   mv short D1/drive-1.sha256
   ann_finds failed
 done
+check
+test "$(status)" = failed
+
+# If both files are damaged, the list is empty, and there's nothing to miss.
+two_files
+for text in abc def; do printf xyz > "$(grep -lx "$text" "${DATA:-data}"/contents/* | tail -n 1)"; done
+fill
+ship
+check
+test ! -s fetched.sha256
+test "$(status)" = delivered
+
+# A drive that was shipped with no list gets no receipt, and Ann is told why.
+two_files
+technician "$url/restores/$restore/drives/1/verification" --json '{"result":"passed"}'
+ship
+check 2>&1 | grep -F no_list
+test "$(status)" = shipped
 
 # Two of the film's three drives have no room for a list.
 begin
@@ -115,5 +118,10 @@ for number in 1 2 3; do
 done
 test ! -e D1/drive-1.sha256
 test ! -e D2/drive-2.sha256
-printf X | dd of=D2/parts/0/0000000007995392.part conv=notrunc status=none
+list_of() { customer "$url/restores/$restore/drives/$1/checksums"; }
+part=parts/0/0000000007995392.part
+test "$(list_of 2)" = "$(cd D2 && sha256sum parts/0/REJOIN.txt)
+fa91e4146e30f22f422e0155fe9fc874be4cbc080033e042ede04f23ffca03cd  $part"
+list_of 3 | cmp - D3/drive-3.sha256
+printf X | dd of="D2/$part" conv=notrunc status=none
 ann_finds failed 2

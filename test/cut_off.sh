@@ -14,12 +14,7 @@ with_fault() (
   "$2"
 )
 
-begin
-printf abc | upload a
-printf def | upload b
-add_drive D1 100000
-request_restore
-
+two_files
 with_fault cut/1024 fill
 test "$(status)" = copying
 
@@ -45,3 +40,16 @@ done
 
 with_fault "cut/$size" fill
 test "$(status)" = verified
+
+# Without the whole list Ann sends no receipt, even if she has fetched it before. Its first line ends
+# at byte 74.
+ship
+for fault in cut/0 cut/73 cut/74 cut/147 refuse/204 refuse/302 refuse/503; do
+  ann_finds received
+  with_fault "$fault" check 2>&1 | grep -F 'no receipt was sent'
+  test "$(status)" = shipped
+done
+(url=http://127.0.0.1:$((PORT + 2)) && check) 2>&1 | grep -F 'no receipt was sent'
+
+with_fault cut/148 check
+test "$(status)" = delivered

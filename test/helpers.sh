@@ -47,6 +47,15 @@ begin() {
   new_backup
 }
 
+# Starts again, with a restore onto D1 of a and b.
+two_files() {
+  begin
+  printf abc | upload a
+  printf def | upload b
+  add_drive D1 100000
+  request_restore
+}
+
 # These take a drive's number, which is 1 if it's left out.
 status() { customer "$url/restores/$restore" | jq -r ".drives[${1:-1} - 1].status"; }
 ship() {
