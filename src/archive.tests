@@ -2,8 +2,8 @@
 import json
 import server/scenarios { TestClient }
 import ./clients {
-  add_drive, backup_of, log_in, new_backup, put_file, request_restore, sample_bytes, sign_up,
-  verify,
+  add_drive, backup_of, fetch_list, log_in, new_backup, put_file, request_restore, sample_bytes,
+  sign_up, verify,
 }
 import ./copying { copy_drive, fits }
 import ./drive { Drive }
@@ -41,6 +41,7 @@ fn merge_drives(technician: TestClient, id: Str, stock: [Drive]) -> Map<Text, Li
     copied = copy_drive(technician, id, at + 1)
     files = copied.files
     expect copied.damaged.is_empty()
+    expect fetch_list(technician, id, at + 1).body == copied.checksums()
     sizes: List<(Text, Int)> = files.map((name, bytes) => (name, bytes.size))
     expect shown == sizes.filter(((name, _)) => not name.ends_with("REJOIN.txt")).sorted()
     serial = restore.text_at("drives.{at}.serial")

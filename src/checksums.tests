@@ -1,6 +1,10 @@
+import json
+import random
+import tasks
 import server/scenarios { TestClient, power_loss, start, stored_rows }
 import ./clients {
-  add_drive, fetch_list, log_in, outcome, post_parcel, post_receipt, put_address, sign_up, verify,
+  add_drive, backup_of, request_restore, sample_bytes, fetch_list, log_in, outcome, post_parcel,
+  post_receipt, put_address, sign_up, verify,
 }
 import ./copying { copy_drive }
 import ./damage { damage, mend, restore_two, stored_name }
@@ -134,5 +138,81 @@ test "a shipped drive's list outlasts the server's copies" {
     expect scene.list() == line_a + line_b
     _ = post_receipt(scene.ann, scene.id, 1, "received")
     expect scene.list() == line_a + line_b
+  })
+}
+
+// What the rules say of the list, on the lines that the archives themselves have.
+data Model { status: Text = "copying", list: List<Text>? = none }
+
+fn Model.download(edit self, lines: List<Text>) {
+  if @status == "verified" and @list is some(earlier) {
+    @list = earlier.filter(line => lines.has(line))
+  } else {
+    @list = lines
+  }
+}
+
+fn Model.shown(self) -> Text {
+  (@list else return "409 no_list").map(line => "{line}\n").join("")
+}
+
+test "a drive's list agrees with a plain model, and names all that isn't marked" (seed: u64) {
+  set_time_limit(5m)
+  with_server(() => {
+    (admin, ann) = (log_in("admin"), sign_up("ann"))
+    files: List<(Str, Int)> = [("a", 100), ("b", 5000), ("c", 0)]
+    _ = add_drive(admin, "D1", 100_000, 512, max_file_size: 2048)
+    id = request_restore(ann, backup_of(ann, files)).text_at("id")
+    stored = List.filled_by(files.size, at => stored_name(at))
+    scene = Scene { admin, ann, id, a: stored[0], b: stored[1] }
+    var rng = random.new(seed), model = Model {}
+    for step in 0..30 {
+      at = rng.below(files.size)
+      match rng.below(10) {
+        0 | 1 => damage(stored[at], :long)
+        2 | 3 | 4 => mend(stored[at], sample_bytes(files[at].0, files[at].1))
+        5 if model.status == "copying" => {
+          scene.pass()
+          model.status = "verified"
+        }
+        6 if model.status == "verified" and step > 15 => {
+          scene.ship()
+          model.status = "shipped"
+        }
+        else => if model.status != "shipped" {
+          model.download(copy_drive(admin, id, 1).checksums().lines().map(line => copy line))
+        }
+      }
+
+      list = scene.list()
+      expect list == model.shown()
+      unmarked = json.parse(ann.get("/restores/{id}/files?damaged=false").body)
+      for file in unmarked.at("items").items() {
+        for place in file.at("places").items() {
+          expect model.list is none or list.contains("  {place.at("name").text()}\n")
+        }
+      }
+    }
+  })
+}
+
+test "of downloads that race with a pass and a parcel, none changes the list once it's shipped" {
+  with_restore(scene => {
+    scene.download()
+    damage(scene.a, :changed(0))
+    lists = simulate(only: [], () => tasks.map_index(3, i => {
+      if i == 0 {
+        scene.pass()
+        scene.ship()
+      } else {
+        _ = copying.download(scene.admin, scene.id, 1)
+      }
+
+      scene.list()
+    }))
+
+    is_marked = scene.ann.get("/restores/{scene.id}").int_at("drives.0.damaged") == 1
+    expect scene.list() == if is_marked { line_b } else { line_a + line_b }
+    expect lists.all(list => list == scene.list())
   })
 }

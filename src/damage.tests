@@ -5,8 +5,8 @@ import server/scenarios {
   DiskFault, TestClient, power_loss, set_disk_fault, start, wait, write_bytes, write_bytes_until,
 }
 import ./clients {
-  add_drive, backup_of, log_in, new_backup, post_parcel, post_receipt, put_address, put_file,
-  request_restore, sample_bytes, sign_up, verify,
+  add_drive, backup_of, fetch_list, log_in, new_backup, post_parcel, post_receipt, put_address,
+  put_file, request_restore, sample_bytes, sign_up, verify,
 }
 import ./copying { copy_drive, copy_from, download }
 import ./main { with_server }
@@ -47,6 +47,11 @@ pub fn mend(name: Str, bytes: [u8]) {
 
 fn marks_on(client: TestClient, id: Str, number: Int) -> Int {
   client.get("/restores/{id}").int_at("drives.{number - 1}.damaged")
+}
+
+// The names in the list that's fetched for drive 1.
+fn fetched_names(client: TestClient, id: Str) -> List<Text> {
+  fetch_list(client, id, 1).body.lines().map(line => copy line[66..])
 }
 
 // The paths that a query lists, over all of its pages.
@@ -185,7 +190,7 @@ test "asking for an archive's headers changes no mark" {
   })
 }
 
-test "whatever fails, an archive that ends has saved its marks, and no status changes" {
+test "whatever fails, an archive that ends has saved its marks and a list, and no status changes" {
   set_time_limit(120s)
   with_server(() => {
     (admin, ann) = (log_in("admin"), sign_up("ann"))
@@ -199,6 +204,9 @@ test "whatever fails, an archive that ends has saved its marks, and no status ch
     for reply in replies {
       if reply.end is :status(200) {
         expect copy_from(reply, 1).damaged.has("files/b") and marks_on(ann, id, 1) >= 1
+        list = fetch_list(ann, id, 1)
+        expect list.status() == 200 and not list.body.contains("files/b")
+        expect list.body.lines().size + marks_on(ann, id, 1) == 3
       }
     }
 
@@ -263,6 +271,13 @@ test "a report or a closing during a download is kept, and the archive still end
       :failed => expect restore.text_at("status") == "needs_drives" and marks_on(ann, id, 1) == 3
       :closed => expect restore.status() == 404
     }
+
+    list = fetch_list(ann, id, 1)
+    match meanwhile {
+      :passed => expect list.status() == 200 and list.body == ""
+      :failed => expect list.text_at("error") == "already_failed"
+      :closed => expect list.status() == 404 and scenarios.stored_rows("checksums").is_empty()
+    }
   })
 }
 
@@ -283,7 +298,7 @@ test "a drive is shipped and delivered with its marks" {
   })
 }
 
-test "a download that's under way changes no mark of a drive that's shipped, even if it fails" {
+test "a download that's under way changes no mark or list of a drive that's shipped, even if it fails" {
   is_lost = each(false, true)
   with_server(() => {
     (admin, ann) = (log_in("admin"), sign_up("ann"))
@@ -296,16 +311,17 @@ test "a download that's under way changes no mark of a drive that's shipped, eve
     rest = write_bytes("slow", [], 10s).bytes()
     expect rest.contains("D1.damaged") and rest.ends_with("\r\n0\r\n\r\n")
     expect marks_on(ann, id, 1) == 1 and listed(ann, id, "damaged=true") == ["a"]
+    expect is_lost or fetched_names(ann, id) == ["files/b", "files/c"]
   })
 }
 
-test "a download that's given up changes no mark" {
+test "a download that's given up changes no mark or list" {
   with_server(() => {
     (admin, ann) = (log_in("admin"), sign_up("ann"))
     id = begin_slow_download(admin, ann)
     scenarios.close("slow")
     wait(5m)
-    expect marks_on(ann, id, 1) == 1
+    expect marks_on(ann, id, 1) == 1 and fetched_names(ann, id) == ["files/b", "files/c"]
   })
 }
 
@@ -340,8 +356,10 @@ test "damage spoils just the parts that touch its 16 MiB" {
     expect drive.files.keys() == ["parts/0/REJOIN.txt", parts[0], parts[2]]
 
     damage(stored_name(0), :changed(0))
+    _ = verify(admin, id, 1, "passed")
     expect copy_drive(admin, id, 1).damaged == parts[..2]
     expect marks_on(ann, id, 1) == 1
+    expect fetched_names(ann, id) == ["parts/0/REJOIN.txt", parts[2]]
 
     damage(stored_name(0), :long)
     expect copy_drive(admin, id, 1).damaged == parts
@@ -437,6 +455,7 @@ test "whatever is damaged, a drive gets exactly the rest, and names what it lack
 
       drive = copy_drive(admin, id, at + 1)
       expect drive.damaged == lost
+      expect fetch_list(ann, id, at + 1).body == drive.checksums()
       expect marks_on(ann, id, at + 1) == Set.of(lost.map(name => upload_of(name))).size
       expect drive.files == planned.files.filter((name, _) => not lost.has(name))
       expect drive.deleted.all(
