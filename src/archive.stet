@@ -8,7 +8,7 @@ import tasks
 import server/http { BodyWriter, Request, Staff }
 import server/verbs { Verbs }
 import ./access
-import ./checksum_list { Findings, Line }
+import ./checksum_list { Findings, Line, covers }
 import ./drive { Drive }
 import ./on_drive { checksum_line }
 import ./piece { Piece }
@@ -80,6 +80,17 @@ fn is_settled(state: State, id: Str, at: Size, found: Findings) -> Bool {
 
 // The restore may have been closed during the download, and then has nothing to keep.
 fn record_findings(edit state: State, id: Str, at: Size, found: Findings) {
+  spec saved = (old state).checksums.row((id, at))
+  claim state.checksums.differs_only_at(old state.checksums, (id, at))
+  claim if (old state).restores.row(id)?.layout.drives.get(at) is some(was) {
+    list = state.checksums.row((id, at))
+    list == found.list_after(was.status, saved)
+      and state.restores.row(id)?.layout.drives.get(at) is some(now)
+      and if found.accounts_for(was) and (if saved is some(lines) { covers(lines, was) }) {
+        if list is some(lines) { covers(lines, now) }
+      }
+  }
+
   drive = state.drive_of(id, at) else return
   if found.list_after(drive.status, state.checksums.get((id, at))) is some(lines) {
     state.checksums.put((id, at), lines)

@@ -1,5 +1,5 @@
 // The checksum list that the server keeps for a drive, and how a download changes it.
-import ./layout { DriveStatus }
+import ./layout { AssignedDrive, DriveStatus }
 import ./on_drive
 import ./piece { Piece }
 import ./selection { BackupFile }
@@ -39,9 +39,34 @@ fn Findings.drops(self, line: Line) -> Bool { line.entry is :piece(piece) and @d
 // A drive's list once this download has ended, or none if it still has none. A verified drive may
 // not have been copied again, so its list gains no line.
 pub fn Findings.list_after(self, status: DriveStatus, saved: List<Line>?) -> List<Line>? {
+  claim if status is :verified and saved is some(earlier) {
+    result is some(later) and every line: Line {
+      later.has(line)
+        == (earlier.has(line) and not (line.entry is :piece(piece) and @damaged.has(piece)))
+    }
+  } else if status is :copying | :verified {
+    result == @lines
+  } else {
+    result == saved
+  }
+
   match status {
     :copying => @lines
     :verified => if saved is some(lines) { lines.filter(line => not @drops(line)) } else { @lines }
     :shipped | :delivered | :failed | :replaced => saved
   }
+}
+
+pub spec fn names(lines: [Line], piece: Piece) -> Bool {
+  any line in lines { line.entry == :piece(piece) }
+}
+
+// Whether nothing could go missing from the drive unnoticed: each of its files and parts is either
+// in the list, or marked as damaged.
+pub spec fn covers(lines: [Line], drive: AssignedDrive) -> Bool {
+  every piece in drive.load.pieces { names(lines, piece) or drive.damaged.has(piece.file) }
+}
+
+pub spec fn Findings.accounts_for(self, drive: AssignedDrive) -> Bool {
+  every piece in drive.load.pieces { names(@lines, piece) or @damaged.has(piece) }
 }

@@ -279,7 +279,7 @@ pub State is saved_state.Stored {
 
   // A rule with a message is one that a request may break, and gets 409. The others catch bugs.
   fn rules(before: State, after: State, edit tx: Tx) {
-    State { backups, files, spans: _, uploads: _, drives, restores, checksums: _ } = after
+    State { backups, files, spans: _, uploads: _, drives, restores, checksums } = after
 
     own_backups = backups.all_changes(before.backups, ((owner, _), _, _) => owner == tx.user_id)
       and files.all_changes(before.files, ((owner, _, _), _, _) => owner == tx.user_id)
@@ -379,6 +379,17 @@ pub State is saved_state.Stored {
       keeps_history,
     )
     proved require kept_history
+
+    lists_in_time = checksums.all_changes(before.checksums, ((id, at), _, now) => {
+      drive = after.drive_of(id, at) else return now is none
+      tx.role >= access.technician_role and now is not none and drive.status is :copying | :verified
+    })
+
+    kept_lists_in_time = tx.keeps_rule(
+      "only a technician changes a drive's checksum list, and only until it's shipped",
+      lists_in_time,
+    )
+    proved require kept_lists_in_time
 
     stays_out = drives.all_changes(before.drives, (_, was, now) => {
       earlier = was else return true

@@ -312,3 +312,15 @@ test "a customer can't fail or mark a drive that wasn't shipped" {
     edit_restore(edit state, restore => restore.layout.mark_damaged(0, Set.of([0])))
   })
 }
+
+test "only a technician changes a drive's checksum list, and only until it's shipped" {
+  line = Line { entry: :instructions(0), sha256: "" }
+  (user, is_shipped) = (each("ann", "tess"), each(false, true))
+  var before = if is_shipped { shipped_state() } else { verified_state() }
+  before.checksums.put(("first", 0), [line])
+  expect (broken_rule(before, user, state => state.checksums.put(("first", 0), [])) is none)
+    == (user == "tess" and not is_shipped)
+  expect broken_rule(before, user, state => state.checksums.remove(("first", 0))) is not none
+  expect broken_rule(before, user, state => state.checksums.put(("first", 1), [])) is not none
+  expect broken_rule(before, "tess", state => state.remove_restore("first")) is none
+}
