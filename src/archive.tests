@@ -50,6 +50,7 @@ fn merge_drives(technician: TestClient, id: Str, stock: [Drive]) -> Map<Text, Li
     for name, bytes in files {
       expect not merged.has(name) or (name.ends_with("REJOIN.txt") and merged.get(name) == bytes)
       if name.ends_with(".part") { expect files.has("{name.cut_last('/').0}/REJOIN.txt") }
+      if name.ends_with("REJOIN.txt") { expect bytes.contains("restore {id}") }
       merged[name] = bytes
     }
   }
