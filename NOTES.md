@@ -8,7 +8,7 @@ None.
 2. No drive is given more than it holds after rounding to its blocks, or a file over its size limit. That counts its own checksum list.
 3. My file is never split if any drive in stock could hold it when empty, even if the restore is then refused. This is about whole files, and not a part whose file's other parts are on other drives.
 4. Replacing a failed drive never changes what's on any other drive, verified or not.
-5. Each of my files either comes off the drives, once rejoined, exactly as I uploaded it, or is named as damaged, both in the archive and in my restore. Wrong bytes are never in a checksum list.
+5. Each of my files either comes off the drives, once rejoined in a folder that has just that restore's drives, exactly as I uploaded it, or is named as damaged, both in the archive and in my restore. Wrong bytes are never in a checksum list.
 6. No other customer can see or change my backups and restores.
 7. Among drives that are planned together, those that hold something urgent are numbered before those that don't, however tight the stock.
 8. With drives to spare, a file that needs a particular drive doesn't scatter my other folders or my urgent files.
@@ -52,6 +52,7 @@ Drives
 - A failed drive keeps its bytes until the stock can replace it. The restore shows `needs_drives` until a technician adds drives and replans.
 - A failed drive's contents go only onto drives from the stock, under new numbers. Parts that touch are joined first, so a file can become whole again. If the rest of a file is on other drives, its part is cut again sooner than be refused, even if a drive in stock could hold the whole file. If several failed drives are waiting, all are replaced or none.
 - A verified, shipped or delivered drive can still be reported as failed. Passing one changes nothing. A failure is final, and repeating the report does no harm.
+- REJOIN.txt is made at each download, so a drive that was filled earlier keeps the wording that it was given until it's filled again.
 - A customer who has already copied a drive that then fails can copy its replacements over it. Rejoining skips the parts that are left over.
 - A drive that was never shipped leaves the list when it fails or its restore is closed, since it may hold a customer's files. A technician registers it again once it's wiped.
 - Only a technician closes a restore, and the customer then no longer sees it. A drive only lists what's on it, and not what's damaged or on the others, so it stays open until they have their files. Closing gets 409 `in_transit` while any drive is `shipped`.

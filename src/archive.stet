@@ -34,6 +34,7 @@ data Run { file: BackupFile, pieces: List<Piece> }
 
 // `spans` has those that the store keeps for the split files, by content id.
 data Archive {
+  restore_id: Text,
   drive: Drive,
   number: Int,
   modified: Moment,
@@ -50,7 +51,7 @@ fn download(
 ) {
   archive = database.read(
     request,
-    state => archive_of(state, access.any_restore(state, technician, id), number),
+    state => archive_of(state, id, access.any_restore(state, technician, id), number),
   )
 
   // The checksums come last, so a drive can't be verified until all of it has been sent and its
@@ -118,7 +119,7 @@ fn mark_damaged(edit state: State, id: Str, at: Size, found: Set<Size>) {
   state.restores.put(id, restore)
 }
 
-fn archive_of(state: State, restore: Restore, number: Int) -> Archive {
+fn archive_of(state: State, id: Str, restore: Restore, number: Int) -> Archive {
   assigned = restore.layout.drives[error.found(restore.layout.position_of(number))]
   if assigned.has_failed() { fail restores.already_failed() }
   if assigned.was_shipped {
@@ -135,7 +136,14 @@ fn archive_of(state: State, restore: Restore, number: Int) -> Archive {
     }
   }
 
-  Archive { drive: assigned.load.drive, number, modified: restore.requested_at, runs, spans }
+  Archive {
+    restore_id: id,
+    drive: assigned.load.drive,
+    number,
+    modified: restore.requested_at,
+    runs,
+    spans,
+  }
 }
 
 // Each name that's planned for the drive goes either in both lists of checksums, or in `damaged`.
@@ -167,7 +175,7 @@ fn Archive.write_drive(self, edit to: BodyWriter) -> (Lists, Findings) {
     if not first.is_whole() and not explained.has(first.file) {
       explained.add(first.file)
       name = on_drive.instructions_name(first.file)
-      text = on_drive.instructions(run.file)
+      text = on_drive.instructions(@restore_id, run.file)
       checksum = @write_text_on_drive(edit to, name, text)
       lists.add(@drive, name, text.size, checksum)
       found.lines.push(Line { entry: :instructions(first.file), sha256: checksum })

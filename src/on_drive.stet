@@ -18,7 +18,7 @@ pub fn piece_name(piece: Piece, path: Str) -> Text {
 
 pub fn instructions_name(file: Size) -> Text { "parts/{file}/REJOIN.txt" }
 
-// The number keeps the lists apart when drives are copied into one folder.
+// The number keeps the lists apart when a restore's drives are copied into one folder.
 pub fn checksums_name(drive_number: Int) -> Text { "drive-{drive_number}.sha256" }
 
 pub fn checksum_line(sha256: Str, name: Str) -> Text { "{sha256}  {name}\n" }
@@ -31,12 +31,16 @@ type Instructions = Text where it.size <= instructions_bytes
 // The instructions are also a shell script. The path stands on its own line in a quoted
 // here-document, where only a line break would be special, and a path can't have one. The
 // script skips a part that doesn't begin where the last one ended, since a failed drive left it.
-pub fn instructions(file: BackupFile) -> Instructions {
-  template.replace("<sha256>", file.content.sha256).replace("<path>", file.path)
+pub fn instructions(restore_id: Str, file: BackupFile) -> Instructions {
+  template
+    .replace("<restore>", restore_id)
+    .replace("<sha256>", file.content.sha256)
+    .replace("<path>", file.path)
 }
 
 test "the instructions for the longest path fit" {
   content = contents.Content { id: "", size: 0, sha256: "0".repeat(64) }
   path = "a".repeat(paths.max_path_bytes)
-  expect instructions(BackupFile { path, content }).contains("\nfiles/{path}\nEND\n")
+  id = "0".repeat(32)
+  expect instructions(id, BackupFile { path, content }).contains("\nfiles/{path}\nEND\n")
 }

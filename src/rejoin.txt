@@ -1,6 +1,7 @@
-# This folder has parts of a file that was too large for any of the drives.
-# To rejoin them, copy all of your drives into one folder, on a disk that
-# allows large files. Then run this file there, with:  sh REJOIN.txt
+# These are parts of a split file, from restore <restore>.
+# To rejoin it, copy just that restore's drives into a new folder, on a disk
+# that allows large files. Keep any other restore's drives out of that folder.
+# Then run this file there, with:  sh REJOIN.txt
 #
 # Or join the .part files yourself, in the order of their names. On Windows:
 #   copy /b FIRST.part + SECOND.part NAME

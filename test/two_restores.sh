@@ -26,3 +26,18 @@ bring_back D2 desktop.img d
 rejoins "$first_folder" laptop.img l
 rejoins "$folder" desktop.img d
 test "$first_folder $folder" = "restore-$first restore-$restore"
+grep -F "copy just that restore's drives into a new folder" D1/parts/0/REJOIN.txt
+grep -F "Keep any other restore's drives out" D1/parts/0/REJOIN.txt
+
+# If she mixes them all the same, the first restore's list shows it.
+customer "$url/restores/$first/drives/1/checksums" -o first.sha256
+(cd D1 && sha256sum --strict -c ../first.sha256)
+cp -R D2/. D1
+if (cd D1 && sha256sum --strict -c ../first.sha256); then exit 1; fi
+
+# The instructions still fit with the longest path.
+name=$(letters 204 n)
+longest=$name/$name/$name/$name/$name
+test "${#longest}" = 1024
+bring_back D3 "$longest" x
+rejoins "$folder" "$longest" x
