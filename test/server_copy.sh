@@ -1,0 +1,26 @@
+#!/bin/sh
+# Backs up the server by README.md's steps, while a customer is uploading her files again.
+export DATA=data
+. "$(dirname "$0")/helpers.sh"
+
+new_backup
+echo diary > diary
+files="$url/backups/$backup/files/[0000-2999]"
+upload_all() { customer --parallel --fail-early -T diary "$files" > /dev/null 2>&1; }
+upload_all
+
+(while [ ! -e copied ] && upload_all; do :; done) &
+uploads=$!
+trap 'touch copied; kill "$server"' EXIT
+
+# A real copy takes a while, so this one reads the store's own files a second after the rest.
+cp() { command cp "$@"; sleep 1; command cp data/state.* data-copy; }
+follow 'Copy the data'
+touch copied
+wait "$uploads"
+kill "$server" 2> /dev/null || true
+wait "$server" || true
+
+DATA=data-copy
+start
+test "$(customer "$files" | grep -cx diary)" = 3000
