@@ -1,6 +1,9 @@
 #!/bin/sh
 # Backs up the server by README.md's steps, while a customer is uploading her files again.
-export DATA=data
+# Her bytes are on another disk, behind a link, and the copy has to stand on its own.
+mkdir data other-disk
+ln -s "$PWD/other-disk" data/contents
+export DATA=data MORE_DATA="$PWD/other-disk"
 . "$(dirname "$0")/helpers.sh"
 
 new_backup
@@ -21,6 +24,8 @@ wait "$uploads"
 kill "$server" 2> /dev/null || true
 wait "$server" || true
 
+rm -r data other-disk
+unset MORE_DATA
 DATA=data-copy
 start
 test "$(customer "$files" | grep -cx diary)" = 3000
