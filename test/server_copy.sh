@@ -21,8 +21,7 @@ cp() { command cp "$@"; sleep 1; command cp data/state.* data-copy; }
 follow 'Copy the data'
 touch copied
 wait "$uploads"
-kill "$server" 2> /dev/null || true
-wait "$server" || true
+wait "$server"
 
 rm -r data other-disk
 unset MORE_DATA
