@@ -41,10 +41,18 @@ for id in $(cat jammed); do grep -qF "$id" server.log; done
 kill "$server"
 wait "$server"
 start
+kill -STOP "$server"  # so that it can't find a copy missing in between
 for path in $(cat paths); do
-  cp diary plain
   rm -r "$path"
-  mv plain "$path"
+  cp diary "$path"
 done
+kill -CONT "$server"
 leaves others
 test "$(customer "$url/backups/$kept/files/[0-2]" | grep -cx diary)" = 3
+
+# The server takes 1,000 at a time, and has to get past a whole batch of them.
+new_backup
+upload_all 0000-1009
+jam 4,1008p
+customer -X DELETE "$url/backups/$backup"
+leaves others jammed
