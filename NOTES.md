@@ -20,6 +20,7 @@ None.
 14. Losing a drive changes no shipment, and no other drive that hasn't failed.
 15. If my drive passed the technician's check and hasn't changed since, it passes mine, however full it is.
 16. If a file or part on my drive is changed or lost, and the file isn't marked as damaged, my check never says `received`, whatever became of the drive's own list.
+17. Deleting my backup erases every stored copy of it that can be removed.
 
 ## Other rules
 Accounts
@@ -35,6 +36,7 @@ Backups
 - If the server's copy of a file is damaged, its own download gets 500 or is cut short. If the copy is missing, the status is 503.
 - After an upgrade from a release that didn't check parts, the server reads each file of over 16 MiB once, in the background. Until then, or for as long as the file is damaged, an archive pauses to read all of it before sending a part. So an archive has no limit on its CPU time.
 - A backup can't be changed or deleted while a restore of it is open. The customer can start another.
+- Erasing goes on in the background. A stored copy that can't be removed is logged, and holds up no other. It's tried again at each start, and after waits that double from a second to ten minutes, for as long as it takes.
 - A customer may have 100 backups, each of 100,000 files and 16 TiB, and 10 open restores.
 
 Planning

@@ -213,11 +213,17 @@ pub fn DamagedSpans.touch(self, start: FileSize, end: FileSize) -> Bool {
   any span in start / @span_bytes..end.ceil_div(@span_bytes) { @positions.has(span) }
 }
 
-pub fn remove(ids: [Text]) {
-  {
-    for id in ids { io.remove(path_of(id), durable: false) }
-    io.sync(settings.Given<Folder>.get().path)
-  } catch e {
-    fail e.error()
+// Removes all that it can. Logs the rest, and returns their ids.
+pub fn remove(ids: [Text]) -> Set<Text> {
+  var stuck = Set<Text>()
+  for id in ids {
+    io.remove(path_of(id), durable: false) catch e {
+      if tasks.is_canceled() { fail e.error() }
+      Log.line("the stored content {id} can't be removed: {e}")
+      stuck.add(id)
+    }
   }
+
+  io.sync(settings.Given<Folder>.get().path) catch e { fail e.error() }
+  stuck
 }

@@ -1,5 +1,6 @@
 // Removes the stored bytes that no backup needs any more. Only what the store names is removed, so
 // starting the server on the wrong store can't destroy anyone's files.
+import error
 import json { Json }
 import server/http
 import server/jobs
@@ -21,13 +22,33 @@ Erasures is jobs.Queue {
 
 const files_per_change = 1000
 
+// A copy that can't be removed is tried until it can be.
+const options = jobs.Options { give_up: :not_ever, max_concurrent: 8, max_concurrent_per_owner: 8 }
+
 pub fn add_task(edit router: http.Router<Text>) {
   database.background(edit router, operator => {
-    Erasures {}.run_calls(database, :one_peer, job => match job.value {
-      :content(id) => contents.remove([id])
-      :backup(customer, id) => erase_files(operator, customer, id)
-    })
+    // At any other pace, jobs that keep failing would slow the rest.
+    Erasures {}.run_calls(database, :exact, job => erase(operator, job.value), options)
   })
+}
+
+fn erase(operator: Operator, unwanted: Unwanted) {
+  stuck = match unwanted {
+    :content(id) => contents.remove([id]).size
+    :backup(customer, id) => erase_files(operator, customer, id)
+  }
+
+  if stuck > 0 {
+    fail error.other("{stuck} of the stored copies couldn't be removed")
+  }
+}
+
+// An operator who has freed a copy needn't wait for its next try. This also revives the jobs that
+// an earlier release gave up.
+pub fn retry_all() {
+  database.change(rules.no_caller(), (_, tx) => Erasures {}.retry_all_now(edit tx)) catch e {
+    Log.line("couldn't retry the erasures now: {e}")
+  }
 }
 
 pub fn erase_content(edit state: State, edit tx: Tx, id: Str) {
@@ -41,18 +62,29 @@ pub fn erase_backup(edit state: State, edit tx: Tx, backup: access.OwnBackup) {
   Erasures {}.add(edit tx, backup.customer, :backup(backup.customer, backup.id))
 }
 
-fn erase_files(operator: Operator, customer: Str, backup: Str) {
+// Returns how many copies are stuck. Their files stay listed, for the next try.
+fn erase_files(operator: Operator, customer: Str, backup: Str) -> Int {
+  var stuck_so_far = 0, last_path = ""
   loop {
-    rows = database.state().files.all().under((customer, backup)).limit(files_per_change).to_list()
-    if rows.is_empty() { return }
-    contents.remove(rows.map(((_, content)) => content.id))
+    rows = database.state().files
+      .all()
+      .under((customer, backup))
+      .after((customer, backup, last_path))
+      .limit(files_per_change)
+      .to_list()
+    (last_key, _) = rows.last() else return stuck_so_far
+    stuck = contents.remove(rows.map(((_, content)) => content.id))
     database.change(rules.no_caller(), (state, tx) => {
       tx.act_for(operator, customer)
       for ((_, _, path), content) in rows {
+        if stuck.has(content.id) { continue }
         state.files.remove((customer, backup, path))
         state.spans.remove(content.id)
       }
     })
+
+    stuck_so_far += stuck.size
+    last_path = last_key.2
   }
 }
 

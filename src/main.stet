@@ -59,6 +59,7 @@ fn main() {
   with saved_state.Store = database.open(), settings.Given = settings.give(contents.open_folder()) {
     members.add_admin_from_env("ADMIN_NAME", "ADMIN_PASSWORD", database, access.admin_role)
     erasure.abandon_all_uploads()
+    erasure.retry_all()
     cores.each(config.core_count(port), _ => {
       http.serve(
         host,
