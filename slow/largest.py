@@ -100,7 +100,52 @@ def roomy_drive(admin, ann, request):
     *lines, last = members.extractfile(f"{serial}.sha256").read().decode().splitlines(True)
     assert len(lines) == FILES and own.decode() == "".join(lines).replace(f"{serial}/", "")
     assert last == f"{hashlib.sha256(own).hexdigest()}  {serial}/drive-1.sha256\n"
+    with timed("fetch its list"):
+        assert send(ann, "GET", f"{restore}/drives/1/checksums").read() == own
     call(admin, "DELETE", restore)
+
+
+def split_drive(admin, ann, request, data):
+    """Cuts every file in two on one drive, whose list then has the most lines."""
+    drive = {"serial": "split", "capacity": 10**10, "block_size": 512, "max_file_size": 2048}
+    call(admin, "POST", "/drives", drive)
+    restore = "/restores/" + call(ann, "POST", "/restores", request)["id"]
+
+    def download(label, lines):
+        with timed(f"download {label}"):
+            send(admin, "GET", f"{restore}/drives/1/archive").read()
+        with timed("fetch its list"):
+            assert send(ann, "GET", f"{restore}/drives/1/checksums").read().count(b"\n") == lines
+
+    download("a drive that has every file in two parts", 3 * FILES)
+    call(admin, "POST", f"{restore}/drives/1/verification", {"result": "passed"})
+    for path in stored_files(data)[::2]:
+        flip_first_byte(path)
+    download("it once it's verified, with half of the files changed", 2 * FILES)
+    with timed("close the restore"):
+        call(admin, "DELETE", restore)
+
+
+def erase_backup(ann, backup, data):
+    """Deletes a backup of which only the last 1,000 copies can be removed, and then frees the rest."""
+    def wait_until(left):
+        deadline = time.time() + 300
+        while len(stored_files(data)) > left:
+            assert time.time() < deadline, "the backup wasn't erased"
+            time.sleep(1)
+
+    wait_until(FILES)
+    stuck = sorted(stored_files(data))[:-1000]
+    for path in stuck:
+        os.remove(path)
+        os.makedirs(f"{path}/inside")
+    with timed(f"erase the backup, but for {len(stuck)} copies that are stuck"):
+        call(ann, "DELETE", f"/backups/{backup}")
+        wait_until(len(stuck))
+    with timed("free those, and erase them"):
+        for path in stuck:
+            os.rmdir(f"{path}/inside")
+        wait_until(0)
 
 
 def ship_drives(admin, ann, restore):
@@ -128,7 +173,7 @@ def many_files(admin, ann, data):
     backup = call(ann, "POST", "/backups", {"name": "many"})["id"]
 
     def upload(number):
-        call(ann, "PUT", f"/backups/{backup}/files/{path_of(number)}", b"x" * 100)
+        call(ann, "PUT", f"/backups/{backup}/files/{path_of(number)}", b"x" * 2049)
 
     def add_drive(number, blocks, formats=32):
         call(admin, "POST", "/drives", {
@@ -176,6 +221,7 @@ def many_files(admin, ann, data):
     damaged_drive(admin, ann, restore, data)
     call(admin, "DELETE", restore)
     roomy_drive(admin, ann, request)
+    split_drive(admin, ann, request, data)
 
     call(ann, "PUT", f"/backups/{backup}/files/{path_of(FILES - 2)}", MEBIBYTE)
     call(admin, "POST", "/drives", {"serial": "only", "capacity": len(MEBIBYTE), "block_size": 1})
@@ -189,7 +235,7 @@ def many_files(admin, ann, data):
         reply = call(ann, "POST", "/restores", request)
         assert [drive["number"] for drive in reply["drives"] if drive["needed_first"]] == [1]
     call(admin, "DELETE", "/restores/" + reply["id"])
-    call(ann, "DELETE", f"/backups/{backup}")
+    erase_backup(ann, backup, data)
 
 
 def huge_file(admin, ann, data):
@@ -241,11 +287,6 @@ def main():
                 call(None, "POST", route, {"name": name, "password": f"{name} password"})["token"]
                 for route, name in [("/login", "admin"), ("/join", "ann")])
             many_files(admin, ann, data)
-            with timed("erase the backup"):
-                deadline = time.time() + 300
-                while os.listdir(f"{data}/contents"):
-                    assert time.time() < deadline, "the backup wasn't erased"
-                    time.sleep(1)
             huge_file(admin, ann, data)
             with open(f"/proc/{server.pid}/status") as status:
                 print(*(line for line in status if line.startswith("VmHWM")), end="")
