@@ -1,7 +1,7 @@
 # Notes
 
 ## Open questions
-None.
+- **Should a drive with no list to fetch be refused for shipping?** It can be passed and shipped without a download by this release, and then never gets a list. Rule 15 can't hold for it, since the customer's check has nothing to go by and sends no receipt. The ticket leaves other replies as they are, so it still ships, and README.md says what to do.
 
 ## Rules that always hold
 1. Every byte that I asked for is on exactly one active drive, and so is every empty file. A drive is active until it has been replaced.
