@@ -7,8 +7,9 @@ import ./clients {
 }
 import ./copying { copy_drive, fits }
 import ./drive { Drive }
-import ./main { damage_stored_byte, with_server }
+import ./main { with_server }
 import ./samples { SampleDrive, SampleSize, stock_of }
+import ./stored_copies { Damage, damage, stored_name }
 
 with scenarios
 
@@ -140,13 +141,7 @@ test "a file that's been damaged on the server isn't sent as if it were good" {
     _ = add_drive(admin, "A", 10_000)
     backup = backup_of(ann, [("letter", 6)])
     id = request_restore(ann, backup).text_at("id")
-    damaged = each("latter", "let")
-    scenarios.main_host().edit_disk(disk => {
-      for name in disk.files.keys() {
-        if name.contains("contents/") { disk.files[name] = copy damaged.bytes }
-      }
-    })
-
+    damage(stored_name(0), each(Damage.changed(1), Damage.short))
     expect copy_drive(admin, id, 1).damaged == ["files/letter"]
     expect ann.get("/backups/{backup}/files/letter").status() == 500
   })
@@ -158,7 +153,7 @@ test "a part that has been damaged on the server isn't sent as if it were good" 
     for serial in ["A", "B"] { _ = add_drive(admin, serial, 12_000) }
     id = request_restore(ann, backup_of(ann, [("film", 15_001)])).text_at("id")
     (at, number) = each((0, 1), (8999, 1), (9000, 2), (15_000, 2))
-    damage_stored_byte(at)
+    damage(stored_name(0), :changed(at))
     expect copy_drive(admin, id, number).files.keys() == ["parts/0/REJOIN.txt"]
   })
 }

@@ -2,6 +2,7 @@ import tasks
 import server/scenarios { checkpoint, day, count_files_containing, kill, start, stored_rows, wait }
 import ./clients { new_backup, put_file, sign_up }
 import ./main { with_server }
+import ./stored_copies { stored_names }
 
 with scenarios
 
@@ -44,15 +45,6 @@ test "deleting a backup erases its files and no others, even during an upload" {
 data Upload { is_stuck: Bool, replaces: Bool }
 type Uploads = List<Upload> where 1 <= it.size <= 8
 
-fn last_stored_name() -> Text {
-  var names = List<Text>()
-  scenarios.main_host().edit_disk(disk => {
-    names = disk.files.keys().filter(name => name.contains("contents/"))
-  })
-
-  names.max() else panic("something is stored")
-}
-
 // Puts a folder that isn't empty in place of a stored copy.
 fn jam(name: Str) {
   scenarios.main_host().edit_disk(disk => {
@@ -83,7 +75,7 @@ test "deleting a backup erases each copy that can be removed, however long that 
       if not upload.replaces { path += 1 }
       _ = put_file(ann, deleted, "{path}", "unwanted bytes")
       if upload.is_stuck {
-        stuck.push(last_stored_name())
+        stuck.push(stored_names().last() else panic("something is stored"))
         jam(stuck[stuck.size - 1])
       }
     }

@@ -7,8 +7,9 @@ import ./clients {
   post_receipt, put_address, sign_up, verify,
 }
 import ./copying { copy_drive }
-import ./damage { damage, mend, restore_two, stored_name }
+import ./damage as damage_tests { restore_two }
 import ./main { with_server }
+import ./stored_copies { damage, mend, stored_name }
 
 with scenarios
 

@@ -11,39 +11,9 @@ import ./clients {
 import ./copying { copy_drive, copy_from, download }
 import ./main { with_server }
 import ./samples { SampleDrive, SampleSize, stock_of }
+import ./stored_copies { Damage, damage, mend, stored_name }
 
 with scenarios
-
-pub type Damage = changed(at: Size) | missing | unreadable | short | long
-
-// Where the server keeps its copy of an upload. They count from 0, in the order they were made.
-pub fn stored_name(upload: Size) -> Text {
-  var names = List<Text>()
-  scenarios.main_host().edit_disk(disk => {
-    names = disk.files.keys().filter(name => name.contains("contents/")).sorted()
-  })
-
-  names[upload]
-}
-
-pub fn damage(name: Str, how: Damage) {
-  scenarios.main_host().edit_disk(disk => {
-    edit bytes = disk.files.get(name) else panic("it's stored")
-    match how {
-      // An empty file has no byte to change or lose, so it gains one.
-      :changed(_) | :short if bytes.is_empty() => bytes.push(0)
-      :changed(at) => bytes[at % bytes.size] ^= 1
-      :missing => _ = disk.files.swap_remove(name)
-      :unreadable => disk.denied.push(name)
-      :short => _ = bytes.pop()
-      :long => bytes.push(0)
-    }
-  })
-}
-
-pub fn mend(name: Str, bytes: [u8]) {
-  scenarios.main_host().edit_disk(disk => disk.files[name] = bytes)
-}
 
 fn marks_on(client: TestClient, id: Str, number: Int) -> Int {
   client.get("/restores/{id}").int_at("drives.{number - 1}.damaged")

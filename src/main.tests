@@ -16,15 +16,6 @@ const admin_settings = ["ADMIN_NAME=admin", "ADMIN_PASSWORD=admin password"]
 
 pub fn with_server(scene: fn()) { scenarios.run(main, settings: admin_settings, scene) }
 
-// Changes the byte at this offset in the server's copy of each uploaded file.
-pub fn damage_stored_byte(at: Size) {
-  scenarios.main_host().edit_disk(disk => {
-    for name in disk.files.keys() {
-      if name.contains("contents/") and edit disk.files.get(name) is some(bytes) { bytes[at] ^= 1 }
-    }
-  })
-}
-
 // At each start, this server's store is like one from before spans were kept.
 pub fn with_upgraded_server(scene: fn()) {
   scenarios.run(main_without_spans, settings: admin_settings, scene)

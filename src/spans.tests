@@ -1,7 +1,8 @@
 import server/scenarios { start, stored_rows, wait }
 import ./clients { add_drive, log_in, new_backup, put_file, request_restore, sign_up }
 import ./copying { copy_drive }
-import ./main { damage_stored_byte, with_server, with_upgraded_server }
+import ./main { with_server, with_upgraded_server }
+import ./stored_copies { damage, stored_name }
 
 with scenarios
 
@@ -22,9 +23,9 @@ test "a large file's part is checked against just its own spans, even after an u
       wait(1m)
     }
 
-    damage_stored_byte(usual_span_bytes - 1)
+    damage(stored_name(0), :changed(usual_span_bytes - 1))
     expect copy_drive(admin, id, 2).damaged.is_empty()
-    damage_stored_byte(usual_span_bytes + 4999)
+    damage(stored_name(0), :changed(usual_span_bytes + 4999))
     expect copy_drive(admin, id, 2).damaged.size == 1
   })
 }
