@@ -2,13 +2,13 @@
 import json
 import server/scenarios { TestClient }
 import ./clients {
-  add_drive, backup_of, fetch_list, log_in, new_backup, put_file, request_restore, sample_bytes,
-  sign_up, verify,
+  add_drive, backup_of, fetch_list, log_in, request_restore, sample_bytes, sign_up, verify,
 }
 import ./copying { copy_drive, fits }
 import ./drive { Drive }
 import ./main { with_server }
 import ./samples { SampleDrive, SampleSize, stock_of }
+import ./scenes { Scene, with_three_drives }
 import ./stored_copies { Damage, damage, stored_name }
 
 with scenarios
@@ -193,21 +193,9 @@ test "a drive's own list may take the room that the instructions didn't need" {
   })
 }
 
-// Returns the id of a restore that has work/tax on D1, music/b on D2 and photos/a on D3.
-fn restore_three(technician: TestClient, customer: TestClient) -> Text {
-  backup = new_backup(customer)
-  for (path, letter) in [("work/tax", "t"), ("music/b", "b"), ("photos/a", "a")] {
-    _ = put_file(customer, backup, path, letter.repeat(6000))
-  }
-
-  for serial in ["D1", "D2", "D3"] { _ = add_drive(technician, serial, 8000, 512) }
-  request_restore(customer, backup, first: ["work"]).text_at("id")
-}
-
 test "a drive lists its files, and the list isn't one of its pieces" {
-  with_server(() => {
-    (admin, ann) = (log_in("admin"), sign_up("ann"))
-    id = restore_three(admin, ann)
+  with_three_drives(scene => {
+    Scene { admin, ann, id, .. } = scene
     drive = copy_drive(admin, id, 1)
     expect drive.files.keys() == ["files/work/tax"] and drive.damaged.is_empty()
     expect drive.own_list
@@ -218,9 +206,8 @@ test "a drive lists its files, and the list isn't one of its pieces" {
 }
 
 test "a replacement's list has its own number, and the other drives don't change" {
-  with_server(() => {
-    (admin, ann) = (log_in("admin"), sign_up("ann"))
-    id = restore_three(admin, ann)
+  with_three_drives(scene => {
+    Scene { admin, id, .. } = scene
     before = copying.download(admin, id, 1)
     _ = add_drive(admin, "D4", 8000, 512)
     _ = verify(admin, id, 2, "failed")

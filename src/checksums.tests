@@ -7,25 +7,14 @@ import ./clients {
   post_receipt, put_address, sign_up, verify,
 }
 import ./copying { copy_drive }
-import ./damage as damage_tests { restore_two }
 import ./main { with_server }
-import ./stored_copies { damage, mend, stored_name }
+import ./scenes { Scene, with_two_files }
+import ./stored_copies { damage, mend, stored_name, stored_names }
 
 with scenarios
 
 const line_a = "ba7816bf8f01cfea414140de5dae2223b00361a396177a9cb410ff61f20015ad  files/a\n"
 const line_b = "cb8379ac2098aa165029e3938a51da0bcecfc008fd6795f401178647f96c5b34  files/b\n"
-
-// Ann's restore has "a" and "b" on D1. `a` and `b` are where the server keeps its copies.
-data Scene { admin: TestClient, ann: TestClient, id: Text, a: Text, b: Text }
-
-fn with_restore(play: fn(Scene)) {
-  with_server(() => {
-    (admin, ann) = (log_in("admin"), sign_up("ann"))
-    id = restore_two(admin, ann)
-    play(Scene { admin, ann, id, a: stored_name(0), b: stored_name(1) })
-  })
-}
 
 // The list itself, or else a refusal such as "409 no_list".
 fn Scene.list(self, number: Int = 1) -> Text {
@@ -34,15 +23,9 @@ fn Scene.list(self, number: Int = 1) -> Text {
 }
 
 fn Scene.download(self, number: Int = 1) { _ = copy_drive(@admin, @id, number) }
-fn Scene.pass(self) { expect verify(@admin, @id, 1, "passed").status() == 200 }
-
-fn Scene.ship(self) {
-  _ = put_address(@ann, @id, "1 Elm St")
-  expect post_parcel(@admin, @id, [1], "T1", "1 Elm St").status() == 201
-}
 
 test "a downloaded drive's list is kept for its customer and technicians" {
-  with_restore(scene => {
+  with_two_files(scene => {
     expect scene.list() == "409 no_list"
     scene.download()
     power_loss()
@@ -60,10 +43,10 @@ test "a downloaded drive's list is kept for its customer and technicians" {
 }
 
 test "a failed drive has no list, and nor has its replacement until it's downloaded" {
-  with_restore(scene => {
+  with_two_files(scene => {
     scene.download()
-    scene.pass()
-    scene.ship()
+    scene.pass(1)
+    scene.ship(1)
     _ = post_receipt(scene.ann, scene.id, 1, "failed")
     expect scene.list() == "409 already_failed"
 
@@ -76,7 +59,7 @@ test "a failed drive has no list, and nor has its replacement until it's downloa
 }
 
 test "closing a restore removes its lists" {
-  with_restore(scene => {
+  with_two_files(scene => {
     scene.download()
     expect stored_rows("checksums").size == 1
     expect scene.admin.delete("/restores/{scene.id}").status() == 204
@@ -85,16 +68,16 @@ test "closing a restore removes its lists" {
 }
 
 test "while a drive is copying, its list is its last download's" {
-  with_restore(scene => {
-    damage(scene.a, :changed(0))
+  with_two_files(scene => {
+    damage(stored_name(0), :changed(0))
     scene.download()
     expect scene.list() == line_b
-    mend(scene.a, "abc")
+    mend(stored_name(0), "abc")
     expect scene.list() == line_b
     scene.download()
     expect scene.list() == line_a + line_b
 
-    for name in [scene.a, scene.b] { damage(name, :changed(0)) }
+    for name in stored_names() { damage(name, :changed(0)) }
     expect scene.list() == line_a + line_b
     scene.download()
     expect scene.list() == ""
@@ -102,40 +85,40 @@ test "while a drive is copying, its list is its last download's" {
 }
 
 test "a verified drive's list only loses the lines that are found damaged" {
-  with_restore(scene => {
-    damage(scene.a, :changed(0))
+  with_two_files(scene => {
+    damage(stored_name(0), :changed(0))
     scene.download()
-    scene.pass()
-    mend(scene.a, "abc")
+    scene.pass(1)
+    mend(stored_name(0), "abc")
     scene.download()
     expect scene.list() == line_b
-    damage(scene.b, :changed(0))
+    damage(stored_name(1), :changed(0))
     scene.download()
     expect scene.list() == ""
 
     // An empty list is still a list.
-    mend(scene.b, "def")
+    mend(stored_name(1), "def")
     scene.download()
     expect scene.list() == ""
   })
 }
 
 test "a verified drive with no list gets its next download's" {
-  with_restore(scene => {
-    scene.pass()
+  with_two_files(scene => {
+    scene.pass(1)
     expect scene.list() == "409 no_list"
-    damage(scene.a, :missing)
+    damage(stored_name(0), :missing)
     scene.download()
     expect scene.list() == line_b
   })
 }
 
 test "a shipped drive's list outlasts the server's copies" {
-  with_restore(scene => {
+  with_two_files(scene => {
     scene.download()
-    scene.pass()
-    scene.ship()
-    for name in [scene.a, scene.b] { damage(name, :missing) }
+    scene.pass(1)
+    scene.ship(1)
+    for name in stored_names() { damage(name, :missing) }
     expect scene.list() == line_a + line_b
     _ = post_receipt(scene.ann, scene.id, 1, "received")
     expect scene.list() == line_a + line_b
@@ -163,9 +146,9 @@ test "a drive's list agrees with a plain model, and names all that isn't marked"
     (admin, ann) = (log_in("admin"), sign_up("ann"))
     files: List<(Str, Int)> = [("a", 100), ("b", 5000), ("c", 0)]
     _ = add_drive(admin, "D1", 100_000, 512, max_file_size: 2048)
-    id = request_restore(ann, backup_of(ann, files)).text_at("id")
-    stored = List.filled_by(files.size, at => stored_name(at))
-    scene = Scene { admin, ann, id, a: stored[0], b: stored[1] }
+    backup = backup_of(ann, files)
+    id = request_restore(ann, backup).text_at("id")
+    (scene, stored) = (Scene { admin, ann, backup, id }, stored_names())
     var rng = random.new(seed), model = Model {}
     for step in 0..30 {
       at = rng.below(files.size)
@@ -173,11 +156,11 @@ test "a drive's list agrees with a plain model, and names all that isn't marked"
         0 | 1 => damage(stored[at], :long)
         2 | 3 | 4 => mend(stored[at], sample_bytes(files[at].0, files[at].1))
         5 if model.status == "copying" => {
-          scene.pass()
+          scene.pass(1)
           model.status = "verified"
         }
         6 if model.status == "verified" and step > 15 => {
-          scene.ship()
+          scene.ship(1)
           model.status = "shipped"
         }
         else => if model.status != "shipped" {
@@ -198,13 +181,13 @@ test "a drive's list agrees with a plain model, and names all that isn't marked"
 }
 
 test "of downloads that race with a pass and a parcel, none changes the list once it's shipped" {
-  with_restore(scene => {
+  with_two_files(scene => {
     scene.download()
-    damage(scene.a, :changed(0))
+    damage(stored_name(0), :changed(0))
     lists = simulate(only: [], () => tasks.map_index(3, i => {
       if i == 0 {
-        scene.pass()
-        scene.ship()
+        scene.pass(1)
+        scene.ship(1)
       } else {
         _ = copying.download(scene.admin, scene.id, 1)
       }

@@ -33,6 +33,24 @@ pub fn add_drive(
   technician.post("/drives", body.finish())
 }
 
+// Where each drive in the inventory is: "stock", "used", "used ann" or "ann". A used one shows a
+// `restore`, and the name is who it's `out_with`.
+pub fn drive_places(technician: TestClient) -> Map<Text, Text> {
+  page = json.parse(technician.get("/drives").body)
+  var places = Map<Text, Text>()
+  for drive in page.at("items").items() {
+    serial = drive.at("serial").text()
+    places[serial] = match (drive.at("restore").opt_text(), drive.at("out_with").opt_text()) {
+      (none, none) => "stock"
+      (some(_), none) => "used"
+      (some(_), some(name)) => "used {name}"
+      (none, some(name)) => name
+    }
+  }
+
+  places
+}
+
 // Bytes that differ from file to file, and don't repeat within one.
 pub fn sample_bytes(path: Str, size: Int) -> List<u8> {
   var bytes = List<u8>()

@@ -11,7 +11,8 @@ import ./clients {
 import ./copying { copy_drive, copy_from, download }
 import ./main { with_server }
 import ./samples { SampleDrive, SampleSize, stock_of }
-import ./stored_copies { Damage, damage, mend, stored_name }
+import ./scenes { Scene, with_three_drives, with_two_files }
+import ./stored_copies { Damage, damage, mend, stored_name, stored_names }
 
 with scenarios
 
@@ -25,7 +26,7 @@ fn fetched_names(client: TestClient, id: Str) -> List<Text> {
 }
 
 // The paths that a query lists, over all of its pages.
-fn listed(client: TestClient, id: Str, query: Str) -> List<Text> {
+fn paths_found(client: TestClient, id: Str, query: Str) -> List<Text> {
   var paths = List<Text>(), from = ""
   loop {
     page = json.parse(client.get("/restores/{id}/files?{query}&from={from}").body)
@@ -55,8 +56,8 @@ test "one damaged photo doesn't keep the others off the drive" {
     expect drive.files.size == 199 and drive.damaged == ["files/photos/010.jpg"]
     expect marks_on(ann, id, 1) == 1
     expect ann.get("/restores/{id}").text_at("drives.0.status") == "copying"
-    expect listed(ann, id, "damaged=true") == [photo(10)]
-    others = listed(ann, id, "damaged=false")
+    expect paths_found(ann, id, "damaged=true") == [photo(10)]
+    others = paths_found(ann, id, "damaged=false")
     expect others.size == 199 and not others.has(photo(10))
 
     mend(stored_name(9), sample_bytes(photo(10), 20_000))
@@ -85,7 +86,7 @@ test "a verified drive keeps its marks, and its replacement begins with none" {
 
     _ = add_drive(admin, "D2", 8_000_000, 512)
     expect verify(admin, id, 1, "failed").text_at("drives.0.status") == "replaced"
-    expect marks_on(ann, id, 2) == 0 and listed(ann, id, "damaged=true").is_empty()
+    expect marks_on(ann, id, 2) == 0 and paths_found(ann, id, "damaged=true").is_empty()
     expect copy_drive(admin, id, 2).files.size == 200
   })
 }
@@ -119,15 +120,15 @@ test "the customer alone can list their damaged files, by path and in pages" {
     _ = copy_drive(admin, id, 1)
     page = ann.get("/restores/{id}/files")
     expect [0, 1, 2].map(at => page.json_at("items.{at}.damaged")) == ["true", "false", "true"]
-    expect listed(ann, id, "damaged=true&limit=1") == ["a", "c"]
-    expect listed(ann, id, "damaged=true&path=c") == ["c"]
-    expect listed(ann, id, "damaged=false&path=c").is_empty()
+    expect paths_found(ann, id, "damaged=true&limit=1") == ["a", "c"]
+    expect paths_found(ann, id, "damaged=true&path=c") == ["c"]
+    expect paths_found(ann, id, "damaged=false&path=c").is_empty()
     expect ann.get("/restores/{id}/files?damaged=maybe").status() == 400
     expect sign_up("bo").get("/restores/{id}/files?damaged=true").status() == 404
 
     // A drive is active until it's replaced.
     expect verify(admin, id, 1, "failed").text_at("status") == "needs_drives"
-    expect listed(ann, id, "damaged=true") == ["a", "c"]
+    expect paths_found(ann, id, "damaged=true") == ["a", "c"]
   })
 }
 
@@ -139,8 +140,8 @@ test "a split file is damaged if it has a mark on any of its drives" {
     damage(stored_name(0), :changed(0))
     _ = copy_drive(admin, id, 1)
     expect marks_on(ann, id, 1) == 1 and marks_on(ann, id, 2) == 0
-    expect listed(ann, id, "drive=2&damaged=true") == ["film"]
-    expect listed(ann, id, "drive=2&damaged=false") == ["tax"]
+    expect paths_found(ann, id, "drive=2&damaged=true") == ["film"]
+    expect paths_found(ann, id, "drive=2&damaged=false") == ["tax"]
 
     second = copy_drive(admin, id, 2)
     expect second.damaged == ["parts/0/0000000000009728.part"]
@@ -252,19 +253,15 @@ test "a report or a closing during a download is kept, and the archive still end
 }
 
 test "a drive is shipped and delivered with its marks" {
-  with_server(() => {
-    (admin, ann) = (log_in("admin"), sign_up("ann"))
-    backup = backup_of(ann, [("work/tax", 6000), ("music/b", 6000), ("photos/a", 6000)])
-    for serial in ["D1", "D2", "D3"] { _ = add_drive(admin, serial, 8000, 512) }
-    id = request_restore(ann, backup, first: ["work"]).text_at("id")
+  with_three_drives(scene => {
+    Scene { admin, ann, id, .. } = scene
     damage(stored_name(0), :changed(0))
     _ = copy_drive(admin, id, 1)
-    _ = verify(admin, id, 1, "passed")
-    _ = put_address(ann, id, "1 Elm St")
-    expect post_parcel(admin, id, [1], "T1", "1 Elm St").status() == 201
-    expect marks_on(ann, id, 1) == 1 and listed(ann, id, "damaged=true") == ["work/tax"]
+    scene.pass(1)
+    scene.ship(1)
+    expect marks_on(ann, id, 1) == 1 and paths_found(ann, id, "damaged=true") == ["work/tax"]
     expect post_receipt(ann, id, 1, "received").text_at("drives.0.status") == "delivered"
-    expect marks_on(ann, id, 1) == 1 and listed(ann, id, "damaged=true") == ["work/tax"]
+    expect marks_on(ann, id, 1) == 1 and paths_found(ann, id, "damaged=true") == ["work/tax"]
   })
 }
 
@@ -280,7 +277,7 @@ test "a download that's under way changes no mark or list of a drive that's ship
 
     rest = write_bytes("slow", [], 10s).bytes()
     expect rest.contains("D1.damaged") and rest.ends_with("\r\n0\r\n\r\n")
-    expect marks_on(ann, id, 1) == 1 and listed(ann, id, "damaged=true") == ["a"]
+    expect marks_on(ann, id, 1) == 1 and paths_found(ann, id, "damaged=true") == ["a"]
     expect is_lost or fetched_names(ann, id) == ["files/b", "files/c"]
   })
 }
@@ -336,18 +333,9 @@ test "damage spoils just the parts that touch its 16 MiB" {
   })
 }
 
-// Returns the id of a restore onto D1 of "a" and "b", which hold "abc" and "def".
-pub fn restore_two(technician: TestClient, customer: TestClient, capacity: Int = 100_000) -> Text {
-  backup = new_backup(customer)
-  for (path, text) in [("a", "abc"), ("b", "def")] { _ = put_file(customer, backup, path, text) }
-  _ = add_drive(technician, "D1", capacity, 512)
-  request_restore(customer, backup).text_at("id")
-}
-
 test "a drive's own list leaves a file out until it's mended" {
-  with_server(() => {
-    (admin, ann) = (log_in("admin"), sign_up("ann"))
-    id = restore_two(admin, ann)
+  with_two_files(scene => {
+    Scene { admin, ann, id, .. } = scene
     damage(stored_name(0), :changed(0))
     drive = copy_drive(admin, id, 1)
     expect drive.own_names() == ["files/b"] and drive.damaged == ["files/a"]
@@ -360,11 +348,9 @@ test "a drive's own list leaves a file out until it's mended" {
 
 test "if everything is damaged, a drive's own list is empty, and fits even on a full drive" {
   capacity = each(100_000, 1024)
-  with_server(() => {
-    (admin, ann) = (log_in("admin"), sign_up("ann"))
-    id = restore_two(admin, ann, capacity)
+  with_two_files(capacity, scene => {
     for upload in [0, 1] { damage(stored_name(upload), :changed(0)) }
-    archive = download(admin, id, 1)
+    archive = download(scene.admin, scene.id, 1)
     drive = copy_from(archive, 1)
     expect drive.own_list == "" and drive.files.is_empty()
     expect archive.bytes().contains(
@@ -375,11 +361,9 @@ test "if everything is damaged, a drive's own list is empty, and fits even on a 
 
 test "a drive's own list doesn't take a damaged file's room" {
   how = each(Damage.changed(0), Damage.missing)
-  with_server(() => {
-    (admin, ann) = (log_in("admin"), sign_up("ann"))
-    id = restore_two(admin, ann, capacity: 1024)
+  with_two_files(capacity: 1024, scene => {
     damage(stored_name(0), how)
-    drive = copy_drive(admin, id, 1)
+    drive = copy_drive(scene.admin, scene.id, 1)
     expect drive.files.keys() == ["files/b"] and drive.own_list is none
   })
 }
@@ -413,7 +397,7 @@ test "whatever is damaged, a drive gets exactly the rest, and names what it lack
 
     (id, count) = (restore.text_at("id"), restore.int_at("drives.size"))
     sound = List.filled_by(count, at => copy_drive(admin, id, at + 1))
-    names = List.filled_by(files.size, at => stored_name(at))
+    names = stored_names()
     for at, file in files {
       if file.damage is some(how) { damage(names[at], how) }
     }
@@ -442,7 +426,8 @@ test "whatever is damaged, a drive gets exactly the rest, and names what it lack
       if file.damage is none { good.push(paths[at]) } else { bad.push(paths[at]) }
     }
 
-    expect listed(ann, id, "damaged=true") == bad and listed(ann, id, "damaged=false") == good
+    expect paths_found(ann, id, "damaged=true") == bad
+      and paths_found(ann, id, "damaged=false") == good
   })
 }
 

@@ -1,12 +1,11 @@
 // Follows drives from the stock to a customer and back: against a plain model of the rules, and
 // with several people acting at once.
-import json
 import random { Rng }
 import tasks
 import server/scenarios { Reply, TestClient, power_loss, start }
 import ./clients {
-  add_drive, backup_of, log_in, outcome, post_parcel, post_receipt, put_address, request_restore,
-  sign_up, verify,
+  add_drive, backup_of, drive_places, log_in, outcome, post_parcel, post_receipt, put_address,
+  request_restore, sign_up, verify,
 }
 import ./main { with_server }
 
@@ -22,7 +21,7 @@ fn begin_restore(ann: TestClient) -> Reply {
 data ModelDrive { serial: Text, status: Text = "copying" }
 data ModelParcel { drives: List<Int>, tracking: Text, address: Text }
 
-// `places` says where each listed drive is: "stock", "used", "used ann" or "ann".
+// `places` is what `drive_places` should give.
 data Model {
   drives: List<ModelDrive> = [],
   address: Text = "",
@@ -128,22 +127,6 @@ fn Model.close(edit self) -> Text {
   "204"
 }
 
-fn places_listed(admin: TestClient) -> Map<Text, Text> {
-  page = json.parse(admin.get("/drives").body)
-  var places = Map<Text, Text>()
-  for drive in page.at("items").items() {
-    serial = drive.at("serial").text()
-    places[serial] = match (drive.at("restore").opt_text(), drive.at("out_with").opt_text()) {
-      (none, none) => "stock"
-      (some(_), none) => "used"
-      (some(_), some(name)) => "used {name}"
-      (none, some(name)) => name
-    }
-  }
-
-  places
-}
-
 fn Model.expect_shown(self, restore: Reply) {
   expect restore.text_at("status") == @status() and restore.int_at("drives.size") == @drives.size
   for at, drive in @drives {
@@ -213,11 +196,11 @@ test "restores, shipments and the list of drives agree with a plain model" (seed
     for _ in 0..80 {
       model.step(edit rng, admin, ann, id)
       model.expect_shown(ann.get("/restores/{id}"))
-      expect places_listed(admin) == model.places
+      expect drive_places(admin) == model.places
     }
 
     expect outcome(admin.delete("/restores/{id}")) == model.close()
-    expect places_listed(admin) == model.places
+    expect drive_places(admin) == model.places
   })
 }
 
@@ -266,7 +249,7 @@ test "a parcel that races with closing either keeps the restore open, or isn't s
       outcome(post_parcel(admin, id, [1], "T1", "1 Elm St"))
     }))
 
-    is_shipped = places_listed(admin).get("A") == "used ann"
+    is_shipped = drive_places(admin).get("A") == "used ann"
     expect outcomes == if is_shipped { ["409 in_transit", "201"] } else { ["204", "404"] }
   })
 }
@@ -297,7 +280,7 @@ test "whatever fails, a drive is shipped once, and its loss uses one replacement
 
     restore = ann.get("/restores/{id}")
     expect restore.int_at("shipments.size") == 1 and restore.int_at("drives.size") == 3
-    expect places_listed(admin)
+    expect drive_places(admin)
       == Map.of_pairs([("A", "ann"), ("B", "used ann"), ("C", "used"), ("D", "stock")])
   })
 }

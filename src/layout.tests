@@ -70,7 +70,7 @@ test "a failed drive's part is replaced by drives that could only just hold its 
   expect layout.statuses() == "A replaced, B verified, N0 copying, N1 copying"
 }
 
-fn backup_of(files: [(Str, Int)], top: Str = "") -> List<BackupFile> {
+fn named_files(files: [(Str, Int)], top: Str = "") -> List<BackupFile> {
   files.sorted().map(((path, size)) => {
     BackupFile { path: top + path, content: Content { id: "", size, sha256: "" } }
   })
@@ -104,26 +104,26 @@ fn Layout.folders(self, files: [BackupFile]) -> Text {
 
 test "a file that needs the one large drive scatters no folder, and delays nothing urgent" {
   top = each("", "home/")
-  files = backup_of(laptop + [("vm/disk", 90_000)], top)
+  files = named_files(laptop + [("vm/disk", 90_000)], top)
   expect layout_of(files, small_drives_and_big(), first: ["{top}work"]).folders(files)
     == "1 S1!: {top}music/ {top}work/, 2 S2: {top}photos/, 3 BIG: {top}vm/"
 }
 
 test "a file that needs the one large drive scatters no folder when nothing is urgent" {
-  files = backup_of(laptop + [("vm/disk", 90_000)])
+  files = named_files(laptop + [("vm/disk", 90_000)])
   expect layout_of(files, small_drives_and_big()).folders(files)
     == "1 S1: music/ work/, 2 S2: photos/, 3 BIG: vm/"
 }
 
 test "a file that needs the one drive with no file limit scatters no folder" {
-  files = backup_of(laptop + [("vm/disk", 50_000)])
+  files = named_files(laptop + [("vm/disk", 50_000)])
   limited = List.filled_by(6, at => drive("F{at + 1}", 60_000, max_file_size: 40_000))
   expect layout_of(files, limited + [drive("EX", 61_000)], first: ["work"]).folders(files)
     == "1 F1!: music/ work/, 2 F2: photos/, 3 EX: vm/"
 }
 
 test "a failed drive's replacements keep folders together, with what's urgent first" {
-  files = backup_of(laptop + [("vm/disk", 90_000)])
+  files = named_files(laptop + [("vm/disk", 90_000)])
   var layout = layout_of(files, [drive("ALL", 200_000)], first: ["work"])
   layout.report(0, :failed)
   layout.replace_failed(files, needed_first(files, ["work"]), small_drives_and_big())
@@ -131,42 +131,42 @@ test "a failed drive's replacements keep folders together, with what's urgent fi
 }
 
 test "the urgent drive is first when there's none to spare" {
-  files = backup_of([("vm/disk", 90_000), ("work/tax", 20_000)])
+  files = named_files([("vm/disk", 90_000), ("work/tax", 20_000)])
   stock = [drive("BIG", 100_000), drive("S1", 60_000)]
   expect layout_of(files, stock, first: ["work"]).folders(files) == "1 S1!: work/, 2 BIG: vm/"
 }
 
 test "a folder that needs the large drive gets it, though there are more folders than drives" {
   small = ["a/1", "b/1", "c/1", "d/1", "e/1", "f/1", "g/1"].map(path => (path, 5000))
-  files = backup_of(small + [("photos/1", 49_000), ("photos/2", 49_000)])
+  files = named_files(small + [("photos/1", 49_000), ("photos/2", 49_000)])
   expect layout_of(files, small_drives_and_big()).folders(files)
     == "1 S1: a/ b/ c/ d/ e/ f/ g/, 2 BIG: photos/"
 }
 
 test "a folder gives up the large drive to a file, and is divided between its subfolders" {
   films = ["films/x/1", "films/x/2", "films/y/1", "films/y/2"].map(path => (path, 24_000))
-  files = backup_of(laptop + films + [("vm/disk", 90_000)])
+  files = named_files(laptop + films + [("vm/disk", 90_000)])
   expect layout_of(files, small_drives_and_big(), first: ["work"]).folders(files)
     == "1 S1!: music/ work/, 2 S2: films/x/, 3 S3: films/y/, 4 S4: photos/, 5 BIG: vm/"
 }
 
 test "files that have to share the one drive that takes them divide only their own folders" {
   videos = [("u/raw", 45_000), ("u/notes", 30_000), ("v/raw", 45_000), ("v/notes", 30_000)]
-  files = backup_of(laptop + videos)
+  files = named_files(laptop + videos)
   limited = List.filled_by(4, at => drive("F{at + 1}", 60_000, max_file_size: 40_000))
   expect layout_of(files, limited + [drive("EX", 100_000)], first: ["work"]).folders(files)
     == "1 F1!: music/ work/, 2 F2: photos/, 3 F3: u/ v/, 4 EX: u/ v/"
 }
 
 test "an urgent file that's split goes on as few drives as it can" {
-  files = backup_of([("iso/all", 110_000), ("vm/disk", 90_000)])
+  files = named_files([("iso/all", 110_000), ("vm/disk", 90_000)])
   expect layout_of(files, small_drives_and_big(), first: ["iso"]).folders(files)
     == "1 S1!: iso/, 2 S2!: iso/, 3 BIG: vm/"
 }
 
 test "a folder takes a larger drive, to leave another the only one whose blocks suit it" {
   odd_sizes = ["c/1", "c/2", "c/3"].map(path => (path, 4100))
-  files = backup_of(odd_sizes + [("a/1", 5000), ("b/1", 8000), ("b/2", 8000)])
+  files = named_files(odd_sizes + [("a/1", 5000), ("b/1", 8000), ("b/2", 8000)])
   stock = [drive("COARSE", 16_384, block_size: 4096), drive("FINE", 16_000), drive("S", 5000)]
   expect layout_of(files, stock).folders(files) == "1 S: a/, 2 COARSE: b/, 3 FINE: c/"
 }
@@ -186,7 +186,7 @@ fn Sample.draw(edit rng: Rng, most_files: Int, top_folders: Int, largest: Int) -
     sizes.push(("{folder}f{file}", rng.below(if rng.below(8) == 0 { largest } else { 15_000 })))
   }
 
-  files = backup_of(sizes.map(((path, size)) => (path[..], size)))
+  files = named_files(sizes.map(((path, size)) => (path[..], size)))
   urgent_tenths = rng.below(4)
   Sample { files, is_first: files.map(_ => rng.below(10) < urgent_tenths) }
 }
@@ -265,7 +265,7 @@ test "with drives to spare, nothing is divided that one of them could hold" (see
 // These fill two drives exactly when they're taken in order, but not when the largest go first.
 fn tight_backup(names: [Str; 6]) -> List<BackupFile> {
   sizes = [5000, 3000, 2000, 4000, 3000, 3000]
-  backup_of(List.filled_by(6, at => (names[at], sizes[at])))
+  named_files(List.filled_by(6, at => (names[at], sizes[at])))
 }
 
 test "a restore that just fits isn't refused for its urgent files or its folders" {
@@ -281,7 +281,7 @@ test "a restore that just fits isn't refused for its urgent files or its folders
 test "files that only just fit the large drives scatter no other folder" {
   large = [("a/big", 34_000), ("c/b/big", 28_000), ("c/urgent", 38_000), ("top", 23_000)]
   small = [("a/b/1", 5000), ("b/1", 1000), ("b/2", 1000), ("c/a/1", 13_000), ("note", 6000)]
-  files = backup_of(large[..] + small)
+  files = named_files(large[..] + small)
   limited = List.filled_by(8, at => drive("F{at + 1}", 41_000, max_file_size: 20_000))
   stock = limited + [drive("M", 47_000), drive("L", 94_000, block_size: 4000)]
   layout = layout_of(files, stock, first: ["c/urgent"])
@@ -333,7 +333,7 @@ test "however tight the large drives, what a spare small one could hold isn't di
   for round in 0..30 {
     var sample = Sample.draw(edit rng, most_files: 60, top_folders: 12, largest: 100_000)
     if round % 2 == 0 {
-      sample.files.append(backup_of([("too large for any drive", 420_000)]))
+      sample.files.append(named_files([("too large for any drive", 420_000)]))
       sample.is_first.push(rng.below(4) == 0)
     }
 

@@ -19,14 +19,9 @@ pub fn SampleSize.bytes(self) -> Int { max(@steps * 512 + @offset - 1, 0) }
 
 pub data SampleDrive { size: SampleSize, block: Choice, limit: Choice }
 
-pub fn stock_of(samples: [SampleDrive], prefix: Str = "D") -> List<Drive> {
+pub fn stock_of(samples: [SampleDrive]) -> List<Drive> {
   List.filled_by(samples.size, at => {
     SampleDrive { size, block, limit } = samples[at]
-    drive(
-      "{prefix}{at}",
-      4000 + 3 * size.bytes(),
-      [1, 512, 4096][block],
-      [1 << 40, 9000, 2048][limit],
-    )
+    drive("D{at}", 4000 + 3 * size.bytes(), [1, 512, 4096][block], [1 << 40, 9000, 2048][limit])
   })
 }

@@ -1,29 +1,16 @@
 import json
 import server/scenarios { Reply, TestClient, power_loss, start }
 import ./clients {
-  add_drive, backup_of, log_in, outcome, post_parcel, post_receipt, put_address, request_restore,
-  sign_up, verify,
+  add_drive, backup_of, drive_places, outcome, post_parcel, post_receipt, put_address,
+  request_restore, sign_up, verify,
 }
 import ./copying { download }
-import ./main { with_server }
+import ./scenes { Scene, with_three_drives }
 
 with scenarios
 
 const elm = "1 Elm St"
 const oak = "2 Oak Rd"
-
-// Ann's restore has work/tax on D1, music/b on D2 and photos/a on D3.
-data Scene { admin: TestClient, ann: TestClient, backup: Text, id: Text }
-
-fn with_restore(play: fn(Scene)) {
-  with_server(() => {
-    (admin, ann) = (log_in("admin"), sign_up("ann"))
-    backup = backup_of(ann, [("work/tax", 6000), ("music/b", 6000), ("photos/a", 6000)])
-    for serial in ["D1", "D2", "D3"] { _ = add_drive(admin, serial, 8000, 512) }
-    id = request_restore(ann, backup, first: ["work"]).text_at("id")
-    play(Scene { admin, ann, backup, id })
-  })
-}
 
 fn Scene.shown(self) -> Reply { @ann.get("/restores/{@id}") }
 
@@ -34,26 +21,17 @@ fn Scene.statuses(self) -> Text {
   "{shown.text_at("status")}: {drives.join(" ")}"
 }
 
-// Describes the list of drives as in "D1 used ann, D2 ann, D3". A used one shows a `restore`.
-fn Scene.listed(self) -> Text {
-  page = json.parse(@admin.get("/drives").body)
-  var lines = List<Text>()
-  for drive in page.at("items").items() {
-    var line = copy drive.at("serial").text()
-    if drive.at("restore").opt_text() is not none { line.add(" used") }
-    if drive.at("out_with").opt_text() is some(name) { line.add(" {name}") }
-    lines.push(line)
-  }
-
-  lines.join(", ")
+// Describes the inventory as in "D1 used ann, D2 ann, D3".
+fn Scene.inventory(self) -> Text {
+  drive_places(@admin)
+    .map((serial, place) => if place == "stock" { copy serial } else { "{serial} {place}" })
+    .join(", ")
 }
 
 fn Scene.stock_up(self, serial: Str) -> Text { outcome(add_drive(@admin, serial, 8000, 512)) }
 fn Scene.wipe(self, serial: Str) -> Text { outcome(@admin.post("/drives/{serial}/wiped", "")) }
 fn Scene.write_off(self, serial: Str) -> Text { outcome(@admin.delete("/drives/{serial}")) }
 fn Scene.replan(self) -> Text { outcome(@admin.post("/restores/{@id}/replan", "")) }
-
-fn Scene.pass(self, number: Int) { expect verify(@admin, @id, number, "passed").status() == 200 }
 
 fn Scene.send(self, drives: List<Int>, tracking: Str, address: Str) -> Text {
   outcome(post_parcel(@admin, @id, drives, tracking, address))
@@ -72,8 +50,7 @@ fn Scene.close(self) -> Text { outcome(@admin.delete("/restores/{@id}")) }
 
 fn Scene.ship_first(self) {
   @pass(1)
-  _ = put_address(@ann, @id, elm)
-  expect @send([1], "T1", elm) == "201"
+  @ship(1)
 }
 
 fn Scene.ship_all(self) {
@@ -84,7 +61,7 @@ fn Scene.ship_all(self) {
 }
 
 test "only a restore's customer sets its address" {
-  with_restore(scene => {
+  with_three_drives(scene => {
     Scene { admin, ann, id, .. } = scene
     expect not scene.shown().body.contains("address")
     expect put_address(ann, id, elm).text_at("address") == elm
@@ -100,7 +77,7 @@ test "only a restore's customer sets its address" {
 }
 
 test "an address has 1 to 500 bytes, and is kept as it's written" {
-  with_restore(scene => {
+  with_three_drives(scene => {
     for address in ["x", "é".repeat(250), " Ann\r\n1 Elm St\n"] {
       expect put_address(scene.ann, scene.id, address).status() == 200
       expect scene.shown().text_at("address") == address
@@ -113,7 +90,7 @@ test "an address has 1 to 500 bytes, and is kept as it's written" {
 }
 
 test "a verified drive is shipped once, without waiting for the others" {
-  with_restore(scene => {
+  with_three_drives(scene => {
     expect scene.shown().json_at("shipments") == "[]"
     scene.pass(1)
     expect scene.send([1], "T1", elm) == "409 wrong_address"
@@ -125,7 +102,7 @@ test "a verified drive is shipped once, without waiting for the others" {
     expect reply.status() == 201 and reply.body == scene.shown().body
     expect scene.statuses() == "in_progress: shipped copying copying"
     expect reply.int_at("shipments.size") == 1
-    expect scene.listed() == "D1 used ann, D2 used, D3 used"
+    expect scene.inventory() == "D1 used ann, D2 used, D3 used"
     expect reply.text_at("shipments.0.shipped_at").starts_with("2027-03-01T09:0")
 
     scenarios.wait(1h)
@@ -138,7 +115,7 @@ test "a verified drive is shipped once, without waiting for the others" {
 }
 
 test "a parcel goes to the current address, and an earlier one keeps its own" {
-  with_restore(scene => {
+  with_three_drives(scene => {
     scene.ship_first()
     for number in [2, 3] { scene.pass(number) }
     expect scene.statuses() == "ready: shipped verified verified"
@@ -161,7 +138,7 @@ test "a parcel goes to the current address, and an earlier one keeps its own" {
       expect scene.statuses() == "shipped: shipped shipped shipped"
       expect scene.close() == "409 in_transit"
       expect scene.shown().body == shown.body
-      expect scene.listed() == "D1 used ann, D2 used ann, D3 used ann"
+      expect scene.inventory() == "D1 used ann, D2 used ann, D3 used ann"
       power_loss()
       start([])
     }
@@ -169,7 +146,7 @@ test "a parcel goes to the current address, and an earlier one keeps its own" {
 }
 
 test "a parcel is refused for its list, then an unknown number, its address and its drives" {
-  with_restore(scene => {
+  with_three_drives(scene => {
     scene.ship_first()
     before = scene.shown().body
     expect post_parcel(scene.ann, scene.id, [1], "T1", elm).status() == 403
@@ -185,7 +162,7 @@ test "a parcel is refused for its list, then an unknown number, its address and 
 }
 
 test "a shipped drive can fail its verification, and its shipment stays" {
-  with_restore(scene => {
+  with_three_drives(scene => {
     scene.ship_all()
     shipments = scene.shown().json_at("shipments")
     _ = verify(scene.admin, scene.id, 1, "failed")
@@ -197,26 +174,26 @@ test "a shipped drive can fail its verification, and its shipment stays" {
 }
 
 test "a shipped drive that fails isn't used again until it's wiped" {
-  with_restore(scene => {
+  with_three_drives(scene => {
     scene.ship_first()
     expect scene.wipe("D1") == "409 drive_in_use" and scene.write_off("D1") == "409 drive_in_use"
     _ = verify(scene.admin, scene.id, 1, "failed")
-    expect scene.listed() == "D1 ann, D2 used, D3 used"
+    expect scene.inventory() == "D1 ann, D2 used, D3 used"
     expect scene.replan() == "409 not_enough_drives" and scene.stock_up("D1") == "409 serial_taken"
     expect scene.ann.post("/drives/D1/wiped", "").status() == 403
     expect scene.admin.post("/drives/D1/wiped", "").body
       == `{"serial":"D1","capacity":8000,"block_size":512,"max_file_size":1099511627776}`
 
     // It comes back as drive 4, which has never been shipped.
-    expect scene.replan() == "200" and scene.listed() == "D1 used, D2 used, D3 used"
+    expect scene.replan() == "200" and scene.inventory() == "D1 used, D2 used, D3 used"
     _ = verify(scene.admin, scene.id, 4, "failed")
-    expect scene.listed() == "D2 used, D3 used"
+    expect scene.inventory() == "D2 used, D3 used"
   })
 }
 
 test "a restore leaves its lost drive alone once that's back in stock, or someone else's" {
   (is_written_off, is_reused) = (each(false, true), each(false, true))
-  with_restore(scene => {
+  with_three_drives(scene => {
     scene.ship_first()
     _ = scene.stock_up("D4")
     _ = verify(scene.admin, scene.id, 1, "failed")
@@ -232,38 +209,38 @@ test "a restore leaves its lost drive alone once that's back in stock, or someon
     }
 
     expect verify(scene.admin, scene.id, 1, "failed").status() == 200 and scene.close() == "204"
-    expect scene.listed() == if is_reused { "D1 used" } else { "D1" }
+    expect scene.inventory() == if is_reused { "D1 used" } else { "D1" }
   })
 }
 
 test "delivered drives stay out after their restore closes, until they're wiped or written off" {
-  with_restore(scene => {
+  with_three_drives(scene => {
     scene.ship_all()
     for number in [1, 2, 3, 3] { expect scene.report(number, "received") == "200" }
     scene.pass(1)
     expect scene.statuses() == "delivered: delivered delivered delivered"
     expect outcome(download(scene.admin, scene.id, 1)) == "409 already_shipped"
     expect scene.wipe("D1") == "409 drive_in_use"
-    expect scene.close() == "204" and scene.listed() == "D1 ann, D2 ann, D3 ann"
+    expect scene.close() == "204" and scene.inventory() == "D1 ann, D2 ann, D3 ann"
 
     work = json.object().put("backup", scene.backup).put("paths", ["work"]).finish()
     expect outcome(scene.ann.post("/restores", work)) == "409 not_enough_drives"
     expect scene.stock_up("D1") == "409 serial_taken"
     expect scene.wipe("D1") == "200" and scene.wipe("D1") == "200"
-    expect scene.listed() == "D1, D2 ann, D3 ann"
+    expect scene.inventory() == "D1, D2 ann, D3 ann"
     expect scene.ann.post("/restores", work).text_at("drives.0.serial") == "D1"
     expect scene.write_off("D2") == "204" and scene.wipe("D2") == "404"
-    expect scene.listed() == "D1 used, D3 ann"
+    expect scene.inventory() == "D1 used, D3 ann"
   })
 }
 
 test "a lost drive's replacement is verified, shipped and received like any other" {
-  with_restore(scene => {
+  with_three_drives(scene => {
     scene.ship_all()
     for number in [1, 3] { expect scene.report(number, "received") == "200" }
     expect scene.report(2, "failed") == "200"
     expect scene.statuses() == "needs_drives: delivered failed delivered"
-    expect scene.listed() == "D1 used ann, D2 ann, D3 used ann"
+    expect scene.inventory() == "D1 used ann, D2 ann, D3 used ann"
     expect scene.report(2, "received") == "409 already_failed"
 
     expect scene.stock_up("D4") == "201" and scene.replan() == "200"
@@ -281,22 +258,22 @@ test "a lost drive's replacement is verified, shipped and received like any othe
 }
 
 test "a delivered drive that turns out unreadable is replaced at once, and only once" {
-  with_restore(scene => {
+  with_three_drives(scene => {
     scene.ship_all()
     for serial in ["D4", "D5"] { _ = scene.stock_up(serial) }
     for result in ["received", "failed", "failed"] { expect scene.report(1, result) == "200" }
     expect scene.statuses() == "in_progress: replaced shipped shipped copying"
     expect scene.paths_on(4) == ["work/tax"]
     expect scene.shown().json_at("drives.3.needed_first") == "true"
-    expect scene.listed() == "D1 ann, D2 used ann, D3 used ann, D4 used, D5"
+    expect scene.inventory() == "D1 ann, D2 used ann, D3 used ann, D4 used, D5"
     expect scene.wipe("D1") == "200"
     expect scene.wipe("D2") == "409 drive_in_use" and scene.write_off("D2") == "409 drive_in_use"
-    expect scene.listed() == "D1, D2 used ann, D3 used ann, D4 used, D5"
+    expect scene.inventory() == "D1, D2 used ann, D3 used ann, D4 used, D5"
   })
 }
 
 test "a customer reports only on their own drives that were shipped" {
-  with_restore(scene => {
+  with_three_drives(scene => {
     scene.ship_first()
     expect scene.report(2, "failed") == "409 not_shipped"
     expect scene.report(4, "failed") == "404" and scene.report(1, "passed") == "400"
@@ -321,12 +298,12 @@ test "a customer reports only on their own drives that were shipped" {
 
 test "closing keeps just the shipped drives listed, and a full stock can't take one back" {
   set_time_limit(120s)
-  with_restore(scene => {
+  with_three_drives(scene => {
     scene.ship_first()
     expect post_receipt(scene.admin, scene.id, 1, "received").status() == 200
-    expect scene.close() == "204" and scene.listed() == "D1 ann"
+    expect scene.close() == "204" and scene.inventory() == "D1 ann"
     for at in 0..1000 { expect scene.stock_up("S{at}") == "201" }
     expect scene.admin.post("/drives/D1/wiped", "").status() == 409
-    expect scene.wipe("S0") == "200" and scene.listed().starts_with("D1 ann, S0, ")
+    expect scene.wipe("S0") == "200" and scene.inventory().starts_with("D1 ann, S0, ")
   })
 }
