@@ -1,5 +1,6 @@
 // These check the rules on the bytes that leave the server, with none of its own arithmetic.
 import json
+import time
 import server/scenarios { TestClient }
 import ./clients {
   add_drive, backup_of, fetch_list, log_in, request_restore, sample_bytes, sign_up, verify,
@@ -8,7 +9,7 @@ import ./copying { copy_drive, fits }
 import ./drive { Drive }
 import ./main { with_server }
 import ./samples { SampleDrive, SampleSize, stock_of }
-import ./scenes { Scene, with_three_drives }
+import ./scenes { Scene, with_three_drives, with_two_files }
 import ./stored_copies { Damage, damage, stored_name }
 
 with scenarios
@@ -228,5 +229,24 @@ test "a drive's own list has a split file's instructions, and then its parts" {
       "parts/0/0000000000004096.part",
       "parts/0/0000000000008192.part",
     ]
+  })
+}
+
+test "an archive has a fixed order, mode and time, and is the same after a restart" {
+  with_two_files(scene => {
+    Scene { admin, ann, id, .. } = scene
+    requested = ann.get("/restores/{id}").text_at("requested_at")
+    whole_second = time.parse("{requested[..19]}Z") else panic("it's a time")
+    scenarios.wait(1h)
+    archive = copying.download(admin, id, 1).bytes()
+    members = copying.unpack(archive)
+    expect members.map(member => member.path)
+      == ["D1/files/a", "D1/files/b", "D1/drive-1.sha256", "D1.sha256"]
+    for member in members {
+      expect member.mode == 0o644 and member.modified_seconds == whole_second.seconds()
+    }
+
+    scenarios.start([])
+    expect copying.download(admin, id, 1).bytes() == archive
   })
 }

@@ -113,6 +113,16 @@ test "a verified drive with no list gets its next download's" {
   })
 }
 
+test "a drive that was never downloaded can be shipped and delivered, and never gets a list" {
+  with_two_files(scene => {
+    scene.pass(1)
+    scene.ship(1)
+    receipt = post_receipt(scene.ann, scene.id, 1, "received")
+    expect receipt.status() == 200 and receipt.text_at("status") == "delivered"
+    expect scene.list() == "409 no_list"
+  })
+}
+
 test "a shipped drive's list outlasts the server's copies" {
   with_two_files(scene => {
     scene.download()

@@ -26,18 +26,19 @@ pub fn copy_drive(technician: TestClient, id: Str, number: Int) -> CopiedDrive {
 pub fn copy_from(archive: Reply, number: Int) -> CopiedDrive {
   expect archive.status() == 200
   var members = unpack(archive.bytes())
-  (list_name, listed) = members.pop() else panic("the archive is empty")
-  serial = list_name.strip_suffix(".sha256") else panic("the checksums aren't last")
+  list = members.pop() else panic("the archive is empty")
+  serial = list.path.strip_suffix(".sha256") else panic("the checksums aren't last")
   on_drive = "{serial}/"
   var damaged = List<Text>()
-  if members.last() is some((name, lines)) and name == "{serial}.damaged" {
-    expect lines.ends_with("\n")
-    for line in lines.utf8_lossy().lines() { damaged.push(inside(on_drive, line)) }
+  if members.last() is some(last) and last.path == "{serial}.damaged" {
+    expect last.bytes.ends_with("\n")
+    for line in last.bytes.utf8_lossy().lines() { damaged.push(inside(on_drive, line)) }
     _ = members.pop()
   }
 
   var drive = CopiedDrive { damaged }, checksums = ""
-  for (path, bytes) in members {
+  for member in members {
+    Member { path, bytes, .. } = member
     name = inside(on_drive, path)
     expect not drive.files.has(name) and not drive.deleted.has(name) and drive.own_list is none
     if drive.damaged.has(name) {
@@ -54,7 +55,7 @@ pub fn copy_from(archive: Reply, number: Int) -> CopiedDrive {
     }
   }
 
-  expect listed.utf8_lossy() == checksums
+  expect list.bytes.utf8_lossy() == checksums
   drive
 }
 
@@ -87,15 +88,27 @@ fn inside(folder: Str, path: Str) -> Text {
   path.strip_prefix(folder) else panic("it's outside the drive's folder")
 }
 
+pub data Member { path: Text, mode: Int, modified_seconds: Int, bytes: List<u8> }
+
 // It doesn't read pax headers.
-fn unpack(tar: [u8]) -> List<(Text, List<u8>)> {
-  var members = List<(Text, List<u8>)>(), at = 0
+pub fn unpack(tar: [u8]) -> List<Member> {
+  var members = List<Member>(), at = 0
   while tar[at] != 0 {
-    size = Int(tar[at + 124..at + 135].parse_digits(8) else panic("the size isn't octal"))
-    members.push((tar[at..].cut(0).0.utf8_lossy(), tar[at + 512..at + 512 + size]))
+    size = octal(tar[at + 124..at + 135])
+    members.push(Member {
+      path: tar[at..].cut(0).0.utf8_lossy(),
+      mode: octal(tar[at + 100..at + 107]),
+      modified_seconds: octal(tar[at + 136..at + 147]),
+      bytes: tar[at + 512..at + 512 + size],
+    })
+
     at += 512 + size.round_up(512)
   }
 
   expect tar[at..] == [u8(0); 1024]
   members
+}
+
+fn octal(field: [u8]) -> Int {
+  Int(field.parse_digits(8) else panic("the field isn't octal"))
 }

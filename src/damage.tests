@@ -5,8 +5,8 @@ import server/scenarios {
   DiskFault, TestClient, power_loss, set_disk_fault, start, wait, write_bytes, write_bytes_until,
 }
 import ./clients {
-  add_drive, backup_of, fetch_list, log_in, new_backup, post_parcel, post_receipt, put_address,
-  put_file, request_restore, sample_bytes, sign_up, verify,
+  add_drive, backup_of, drive_places, fetch_list, log_in, new_backup, post_parcel, post_receipt,
+  put_address, put_file, request_restore, sample_bytes, sign_up, verify,
 }
 import ./copying { copy_drive, copy_from, download }
 import ./main { with_server }
@@ -330,6 +330,26 @@ test "damage spoils just the parts that touch its 16 MiB" {
 
     damage(stored_name(0), :long)
     expect copy_drive(admin, id, 1).damaged == parts
+  })
+}
+
+test "a replaced drive still shows its mark for a missing copy, and a replan then changes nothing" {
+  with_two_files(scene => {
+    Scene { admin, ann, backup, id } = scene
+    damage(stored_name(1), :missing)
+    expect ann.get("/backups/{backup}/files/b").status() == 503
+    _ = copy_drive(admin, id, 1)
+    expect fetched_names(ann, id) == ["files/a"]
+
+    _ = add_drive(admin, "D2", 100_000, 512)
+    replaced = verify(admin, id, 1, "failed")
+    expect replaced.text_at("drives.0.status") == "replaced" and marks_on(ann, id, 1) == 1
+    expect replaced.text_at("drives.1.status") == "copying" and marks_on(ann, id, 2) == 0
+
+    _ = add_drive(admin, "D3", 100_000, 512)
+    replanned = admin.post("/restores/{id}/replan", "")
+    expect replanned.status() == 200 and replanned.body == replaced.body
+    expect drive_places(admin).get("D3") == "stock"
   })
 }
 

@@ -17,6 +17,14 @@ test "a drive is registered once, listed and removed" {
   })
 }
 
+test "a drive's file limit is at least 2,048 bytes" {
+  with_server(() => {
+    admin = log_in("admin")
+    expect add_drive(admin, "A", 10_000, max_file_size: 2047).status() == 400
+    expect add_drive(admin, "A", 10_000, max_file_size: 2048).status() == 201
+  })
+}
+
 test "only the admin appoints and dismisses technicians" {
   with_server(() => {
     (admin, tess, _) = (log_in("admin"), sign_up("tess"), sign_up("ann"))

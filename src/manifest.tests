@@ -1,6 +1,7 @@
 import server/scenarios { Reply }
 import ./clients { add_drive, backup_of, log_in, request_restore, sign_up, verify }
 import ./main { with_server }
+import ./scenes { with_two_files }
 
 with scenarios
 
@@ -44,5 +45,15 @@ test "a split file shows its parts in order, and where its instructions are" {
     expect page.text_at("items.0.rejoin") == "parts/0/REJOIN.txt"
     expect page.json_at("items.0.places.1")
       == `{"drive":2,"serial":"B","name":"parts/0/0000000000007000.part","offset":7000,"length":5000}`
+  })
+}
+
+test "an unknown drive has no files, and a page has room for 1 to 1,000" {
+  with_two_files(scene => {
+    files = "/restores/{scene.id}/files"
+    page = scene.ann.get("{files}?drive=9")
+    expect page.status() == 200 and page.body == `{"items":[],"next":null}`
+    expect [0, 1000, 1001].map(limit => scene.ann.get("{files}?limit={limit}").status())
+      == [400, 200, 400]
   })
 }

@@ -1,6 +1,8 @@
 import tasks
 import server/scenarios { TestClient }
-import ./clients { add_drive, backup_of, log_in, put_file, request_restore, sign_up, verify }
+import ./clients {
+  add_drive, backup_of, drive_places, log_in, put_file, request_restore, sign_up, verify,
+}
 import ./main { with_server }
 
 with scenarios
@@ -49,6 +51,16 @@ test "a restore that can't be made takes nothing" {
     expect request_restore(sign_up("bo"), backup).status() == 404
     expect ann.get("/restores").int_at("items.size") == 0
     expect not admin.get("/drives").contains("restore")
+  })
+}
+
+test "a restore's request holds 64 KiB" {
+  with_server(() => {
+    (admin, ann) = (stock_up(["A"]), sign_up("ann"))
+    request = `{"backup":"ID"}`.replace("ID", backup_of(ann, [("a", 3)]))
+    expect ann.post("/restores", request.pad_end(65_537)).status() == 413
+    expect drive_places(admin).get("A") == "stock"
+    expect ann.post("/restores", request.pad_end(65_536)).status() == 201
   })
 }
 
