@@ -1,131 +1,36 @@
-// The route by which a technician downloads a drive's contents, as a tar archive. It has a folder
-// that's named after the drive, and beside that the lists of checksums and of damaged names, which
-// don't go on the drive. The folder has the customer's copy of the checksums, if there's room.
+// Writes a drive's contents as a tar archive. It has a folder that's named after the drive, and
+// beside that the lists of checksums and of damaged names, which don't go on the drive. The folder
+// has the customer's copy of the checksums, if there's room.
 import codec
-import error
 import sha256 { Sha256 }
 import tasks
-import server/http { BodyWriter, Request, Staff }
-import server/verbs { Verbs }
-import ./access
-import ./checksum_list { Findings, Line, covers }
+import server/http { BodyWriter }
+import ./checksum_list { Line }
 import ./drive { Drive }
+import ./findings { Findings }
 import ./on_drive { checksum_line }
 import ./piece { Piece }
-import ./restore_rules { is_valid_edit }
-import ./restores
 import ./selection { BackupFile }
 import ./spans { Spans }
-import ./state { database, Restore, State }
+import ./state { Restore, State }
 import ./tar_format
-
-pub fn add_routes(edit router: http.Router<Text>) {
-  // An older file with no spans is read in full before a part is sent, and a damaged one never gets
-  // any. A limit on CPU time would stop its archive for good. The reading gives others their turns.
-  router.any_cpu(unlimited => {
-    unlimited.with(http.Options { memory: restores.whole_backup.memory }, group => {
-      group.write_stream("GET /restores/:id/drives/:number/archive", download)
-    })
-  })
-}
 
 // Pieces of one file that come together on the drive: either the whole file, or some parts.
 data Run { file: BackupFile, pieces: List<Piece> }
 
 // `spans` has those that the store keeps for the split files, by content id.
-data Archive {
+pub type Archive {
   restore_id: Text,
-  drive: Drive,
+  pub readonly drive: Drive,
   number: Int,
   modified: Moment,
   runs: List<Run>,
   spans: Map<Text, Spans>,
 }
 
-fn download(
-  technician: Staff<Text>,
-  edit out: http.Stream,
-  request: Request,
-  id: Str,
-  number: Int,
-) {
-  archive = database.read(
-    request,
-    state => archive_of(state, id, access.any_restore(state, technician, id), number),
-  )
-
-  // The checksums come last, so a drive can't be verified until all of it has been sent and its
-  // marks and list are saved.
-  out.send_with(http.download("{archive.drive.serial}.tar", []), to => {
-    (lists, found) = archive.write_drive(edit to)
-    save_findings(technician, id, number - 1, found)
-    archive.write_lists(edit to, lists)
-  })
-}
-
-fn save_findings(technician: Staff<Text>, id: Str, at: Size, found: Findings) {
-  // A download that changes nothing needn't wait for other writers.
-  if is_settled(database.state(), id, at, found) { return }
-  database.change(technician, (state, tx) => {
-    tx.allow_when_full()
-    record_findings(edit state, id, at, found)
-  })
-}
-
-fn is_settled(state: State, id: Str, at: Size, found: Findings) -> Bool {
-  drive = state.drive_of(id, at) else return true
-  saved = state.checksums.get((id, at))
-  (drive.was_shipped or drive.damaged == found.damaged_files())
-    and found.list_after(drive.status, saved) == saved
-}
-
-// The restore may have been closed during the download, and then has nothing to keep.
-fn record_findings(edit state: State, id: Str, at: Size, found: Findings) {
-  spec saved = (old state).checksums.row((id, at))
-  claim state.checksums.differs_only_at(old state.checksums, (id, at))
-  claim if (old state).restores.row(id)?.layout.drives.get(at) is some(was) {
-    list = state.checksums.row((id, at))
-    list == found.list_after(was.status, saved)
-      and state.restores.row(id)?.layout.drives.get(at) is some(now)
-      and if found.accounts_for(was) and (if saved is some(lines) { covers(lines, was) }) {
-        if list is some(lines) { covers(lines, now) }
-      }
-  }
-
-  drive = state.drive_of(id, at) else return
-  if found.list_after(drive.status, state.checksums.get((id, at))) is some(lines) {
-    state.checksums.put((id, at), lines)
-  }
-
-  // Most downloads change no mark, and a restore may be large to save.
-  marks = found.damaged_files()
-  if marks != drive.damaged { mark_damaged(edit state, id, at, marks) }
-}
-
-fn mark_damaged(edit state: State, id: Str, at: Size, found: Set<Size>) {
-  claim identical(state, State { ..old state, restores: state.restores })
-  claim state.restores.differs_only_at(old state.restores, id)
-  claim if (old state).restores.row(id) is some(was) {
-    state.restores.row(id) is some(now)
-      and now == Restore { ..was, layout: now.layout }
-      and now.layout.has_marked(was.layout, at, found)
-      and is_valid_edit(was, now, old state)
-  } else {
-    not state.restores.has(id)
-  }
-
-  var restore = state.restores.get(id) else return
-  restore.layout.mark_damaged(at, found)
-  state.restores.put(id, restore)
-}
-
-fn archive_of(state: State, id: Str, restore: Restore, number: Int) -> Archive {
-  assigned = restore.layout.drives[error.found(restore.layout.position_of(number))]
-  if assigned.has_failed() { fail restores.already_failed() }
-  if assigned.was_shipped {
-    fail error.conflict("That drive has already been shipped.", code: "already_shipped")
-  }
-
+// `at` is the drive's position in the restore.
+pub fn Archive.new(state: State, id: Str, restore: Restore, at: Size) -> Archive {
+  assigned = restore.layout.drives[at]
   files = state.files_in(restore.customer, restore.backup)
   var runs = List<Run>(), spans = Map<Text, Spans>()
   for pieces in assigned.load.pieces.chunks_by(piece => piece.file) {
@@ -139,7 +44,7 @@ fn archive_of(state: State, id: Str, restore: Restore, number: Int) -> Archive {
   Archive {
     restore_id: id,
     drive: assigned.load.drive,
-    number,
+    number: at + 1,
     modified: restore.requested_at,
     runs,
     spans,
@@ -148,7 +53,7 @@ fn archive_of(state: State, id: Str, restore: Restore, number: Int) -> Archive {
 
 // Each name that's planned for the drive goes either in both lists of checksums, or in `damaged`.
 // `sizes` has them all, since even a copy that's missing now may be there from an earlier download.
-data Lists {
+pub data Lists {
   for_technician: Text = "",
   for_customer: Text = "",
   damaged: Text = "",
@@ -168,7 +73,7 @@ fn Lists.add(edit self, drive: Drive, name: Str, size: Size, checksum: Text?) {
 
 fn path_on(drive: Drive, name: Str) -> Text { "{drive.serial}/{name}" }
 
-fn Archive.write_drive(self, edit to: BodyWriter) -> (Lists, Findings) {
+pub fn Archive.write_drive(self, edit to: BodyWriter) -> (Lists, Findings) {
   var lists = Lists {}, found = Findings {}, explained = Set<Size>()
   for run in @runs {
     first = run.pieces[0]
@@ -200,7 +105,7 @@ fn Archive.write_drive(self, edit to: BodyWriter) -> (Lists, Findings) {
 
 // A plan sets no room aside for the customer's list, so it's left off a drive that it would
 // overfill. Part of a list would be worse than none, since it could pass a spoiled drive.
-fn Archive.write_lists(self, edit to: BodyWriter, take lists: Lists) {
+pub fn Archive.write_lists(self, edit to: BodyWriter, take lists: Lists) {
   Lists { for_technician, for_customer, damaged, sizes } = take lists
   var checksums = for_technician
   if @drive.can_add(for_customer.size, beside: sizes) {

@@ -11,9 +11,9 @@ import server/members
 import server/saved_state
 import ./access
 import ./accounts
-import ./archive
+import ./archive_route
 import ./backups
-import ./checksums
+import ./checksums_route
 import ./contents
 import ./erasure
 import ./files
@@ -32,8 +32,8 @@ fn add_routes(edit router: http.Router<Text>) {
   restores.add_routes(edit router)
   shipping.add_routes(edit router)
   manifest.add_routes(edit router)
-  archive.add_routes(edit router)
-  checksums.add_routes(edit router)
+  archive_route.add_routes(edit router)
+  checksums_route.add_routes(edit router)
   erasure.add_task(edit router)
   older_files.add_task(edit router)
   router.health("/healthz", () => true)

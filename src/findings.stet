@@ -1,0 +1,104 @@
+// What a download of a drive found, and how that changes the drive's marks and its checksum list.
+import server/http { Staff }
+import ./checksum_list { Line, covers, names }
+import ./layout { AssignedDrive, DriveStatus }
+import ./piece { Piece }
+import ./restore_rules { is_valid_edit }
+import ./state { database, Restore, State }
+
+// What a download found: a line for each thing that it sent intact, and the pieces that it didn't.
+pub data Findings { lines: List<Line> = [], damaged: Set<Piece> = Set() }
+
+// `sha256` is none if the piece is damaged.
+pub fn Findings.add_piece(edit self, piece: Piece, sha256: Text?) {
+  if sha256 is some(sum) {
+    @lines.push(Line { entry: :piece(piece), sha256: sum })
+  } else {
+    @damaged.add(piece)
+  }
+}
+
+fn Findings.damaged_files(self) -> Set<Size> { Set.of(@damaged.map(piece => piece.file)) }
+
+fn Findings.drops(self, line: Line) -> Bool { line.entry is :piece(piece) and @damaged.has(piece) }
+
+// A drive's list once this download has ended, or none if it still has none. A verified drive may
+// not have been copied again, so its list gains no line.
+fn Findings.list_after(self, status: DriveStatus, saved: List<Line>?) -> List<Line>? {
+  claim if status is :verified and saved is some(earlier) {
+    result is some(later) and every line: Line {
+      later.has(line)
+        == (earlier.has(line) and not (line.entry is :piece(piece) and @damaged.has(piece)))
+    }
+  } else if status is :copying | :verified {
+    result == @lines
+  } else {
+    result == saved
+  }
+
+  match status {
+    :copying => @lines
+    :verified => if saved is some(lines) { lines.filter(line => not @drops(line)) } else { @lines }
+    :shipped | :delivered | :failed | :replaced => saved
+  }
+}
+
+spec fn Findings.accounts_for(self, drive: AssignedDrive) -> Bool {
+  every piece in drive.load.pieces { names(@lines, piece) or @damaged.has(piece) }
+}
+
+pub fn Findings.save(self, technician: Staff<Text>, id: Str, at: Size) {
+  // A download that changes nothing needn't wait for other writers.
+  if is_settled(database.state(), id, at, self) { return }
+  database.change(technician, (state, tx) => {
+    tx.allow_when_full()
+    record_findings(edit state, id, at, self)
+  })
+}
+
+fn is_settled(state: State, id: Str, at: Size, found: Findings) -> Bool {
+  drive = state.drive_of(id, at) else return true
+  saved = state.checksums.get((id, at))
+  (drive.was_shipped or drive.damaged == found.damaged_files())
+    and found.list_after(drive.status, saved) == saved
+}
+
+// The restore may have been closed during the download, and then has nothing to keep.
+fn record_findings(edit state: State, id: Str, at: Size, found: Findings) {
+  spec saved = (old state).checksums.row((id, at))
+  claim state.checksums.differs_only_at(old state.checksums, (id, at))
+  claim if (old state).restores.row(id)?.layout.drives.get(at) is some(was) {
+    list = state.checksums.row((id, at))
+    list == found.list_after(was.status, saved)
+      and state.restores.row(id)?.layout.drives.get(at) is some(now)
+      and if found.accounts_for(was) and (if saved is some(lines) { covers(lines, was) }) {
+        if list is some(lines) { covers(lines, now) }
+      }
+  }
+
+  drive = state.drive_of(id, at) else return
+  if found.list_after(drive.status, state.checksums.get((id, at))) is some(lines) {
+    state.checksums.put((id, at), lines)
+  }
+
+  // Most downloads change no mark, and a restore may be large to save.
+  marks = found.damaged_files()
+  if marks != drive.damaged { mark_damaged(edit state, id, at, marks) }
+}
+
+fn mark_damaged(edit state: State, id: Str, at: Size, found: Set<Size>) {
+  claim identical(state, State { ..old state, restores: state.restores })
+  claim state.restores.differs_only_at(old state.restores, id)
+  claim if (old state).restores.row(id) is some(was) {
+    state.restores.row(id) is some(now)
+      and now == Restore { ..was, layout: now.layout }
+      and now.layout.has_marked(was.layout, at, found)
+      and is_valid_edit(was, now, old state)
+  } else {
+    not state.restores.has(id)
+  }
+
+  var restore = state.restores.get(id) else return
+  restore.layout.mark_damaged(at, found)
+  state.restores.put(id, restore)
+}
