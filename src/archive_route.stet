@@ -38,8 +38,8 @@ fn download(
   // The checksums come last, so a drive can't be verified until all of it has been sent and its
   // marks and list are saved.
   out.send_with(http.download("{archive.drive.serial}.tar", []), to => {
-    (lists, found) = archive.write_drive(edit to)
+    found = archive.write_drive(edit to)
     found.save(technician, id, number - 1)
-    archive.write_lists(edit to, lists)
+    archive.write_lists(edit to, found)
   })
 }

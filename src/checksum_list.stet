@@ -2,7 +2,6 @@
 import ./layout { AssignedDrive }
 import ./on_drive
 import ./piece { Piece }
-import ./selection { BackupFile }
 
 // What a line is about. A line doesn't hold its name, since the longest list would then be more
 // than one change can save.
@@ -10,14 +9,23 @@ pub type Entry = piece(Piece) | instructions(file: Size)
 
 pub data Line { entry: Entry, sha256: Text }
 
-// `files` is all of the backup's.
-pub fn Line.text(self, files: [BackupFile]) -> Text {
+// The position in the backup of the file that the line is about.
+pub fn Line.file(self) -> Size {
+  match @entry {
+    :piece(piece) => piece.file
+    :instructions(file) => file
+  }
+}
+
+// `path` is that file's. The customer's lists have no `folder`, and the technician's has the
+// drive's.
+pub fn Line.text(self, path: Str, folder: Str = "") -> Text {
   name = match @entry {
-    :piece(piece) => on_drive.piece_name(piece, files[piece.file].path)
+    :piece(piece) => on_drive.piece_name(piece, path)
     :instructions(file) => on_drive.instructions_name(file)
   }
 
-  on_drive.checksum_line(@sha256, name)
+  on_drive.checksum_line(@sha256, folder, name)
 }
 
 pub spec fn names(lines: [Line], piece: Piece) -> Bool {

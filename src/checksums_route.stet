@@ -22,7 +22,7 @@ fn show(caller: SignedIn<Text>, request: Request, id: Str, number: Int) -> Respo
       else fail error.conflict("No checksum list has been saved for that drive.", code: "no_list")
     files = state.files_in(restore.customer, restore.backup)
     var text = ""
-    for line in lines { text.add(line.text(files)) }
+    for line in lines { text.add(line.text(files[line.file()].path)) }
     http.text(200, text)
   })
 }

@@ -6,11 +6,19 @@ import ./piece { Piece }
 import ./restore_rules { is_valid_edit }
 import ./state { database, Restore, State }
 
-// What a download found: a line for each thing that it sent intact, and the pieces that it didn't.
-pub data Findings { lines: List<Line> = [], damaged: Set<Piece> = Set() }
+// There's a line for each thing that was sent intact, and `damaged` has the pieces that weren't,
+// both in the archive's order. `sizes` has them all, since even a copy that's missing now may be on
+// the drive from an earlier download.
+pub data Findings { lines: List<Line> = [], damaged: Set<Piece> = Set(), sizes: List<Size> = [] }
+
+pub fn Findings.add_instructions(edit self, file: Size, size: Size, take sha256: Text) {
+  @sizes.push(size)
+  @lines.push(Line { entry: :instructions(file), sha256 })
+}
 
 // `sha256` is none if the piece is damaged.
 pub fn Findings.add_piece(edit self, piece: Piece, sha256: Text?) {
+  @sizes.push(piece.length())
   if sha256 is some(sum) {
     @lines.push(Line { entry: :piece(piece), sha256: sum })
   } else {

@@ -21,7 +21,8 @@ pub fn instructions_name(file: Size) -> Text { "parts/{file}/REJOIN.txt" }
 // The number keeps the lists apart when a restore's drives are copied into one folder.
 pub fn checksums_name(drive_number: Int) -> Text { "drive-{drive_number}.sha256" }
 
-pub fn checksum_line(sha256: Str, name: Str) -> Text { "{sha256}  {name}\n" }
+// `folder` leads to the drive from where the list is checked. It's "" or ends in a slash.
+pub fn checksum_line(sha256: Str, folder: Str, name: Str) -> Text { "{sha256}  {folder}{name}\n" }
 
 const template: Str = embed "rejoin.txt"
 
