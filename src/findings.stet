@@ -55,23 +55,29 @@ spec fn Findings.accounts_for(self, drive: AssignedDrive) -> Bool {
   every piece in drive.load.pieces { names(@lines, piece) or @damaged.has(piece) }
 }
 
+// What there is to save for a drive. Each is none if it's to be left as it is.
+data Changes { list: List<Line>? = none, marks: Set<Size>? = none }
+
+// The restore may have been closed during the download, and then has nothing to keep.
+fn Findings.changes_to(self, state: State, id: Str, at: Size) -> Changes {
+  drive = state.drive_of(id, at) else return Changes {}
+  saved = state.checksums.get((id, at))
+  (list, marks) = (@list_after(drive.status, saved), @damaged_files())
+  Changes {
+    list: if list == saved { none } else { list },
+    marks: if drive.was_shipped or marks == drive.damaged { none } else { marks },
+  }
+}
+
 pub fn Findings.save(self, technician: Staff<Text>, id: Str, at: Size) {
   // A download that changes nothing needn't wait for other writers.
-  if is_settled(database.state(), id, at, self) { return }
+  if @changes_to(database.state(), id, at) == Changes {} { return }
   database.change(technician, (state, tx) => {
     tx.allow_when_full()
     record_findings(edit state, id, at, self)
   })
 }
 
-fn is_settled(state: State, id: Str, at: Size, found: Findings) -> Bool {
-  drive = state.drive_of(id, at) else return true
-  saved = state.checksums.get((id, at))
-  (drive.was_shipped or drive.damaged == found.damaged_files())
-    and found.list_after(drive.status, saved) == saved
-}
-
-// The restore may have been closed during the download, and then has nothing to keep.
 fn record_findings(edit state: State, id: Str, at: Size, found: Findings) {
   spec saved = (old state).checksums.row((id, at))
   claim state.checksums.differs_only_at(old state.checksums, (id, at))
@@ -84,14 +90,9 @@ fn record_findings(edit state: State, id: Str, at: Size, found: Findings) {
       }
   }
 
-  drive = state.drive_of(id, at) else return
-  if found.list_after(drive.status, state.checksums.get((id, at))) is some(lines) {
-    state.checksums.put((id, at), lines)
-  }
-
-  // Most downloads change no mark, and a restore may be large to save.
-  marks = found.damaged_files()
-  if marks != drive.damaged { mark_damaged(edit state, id, at, marks) }
+  Changes { list, marks } = found.changes_to(state, id, at)
+  if list is some(lines) { state.checksums.put((id, at), lines) }
+  if marks is some(files) { mark_damaged(edit state, id, at, files) }
 }
 
 fn mark_damaged(edit state: State, id: Str, at: Size, found: Set<Size>) {
