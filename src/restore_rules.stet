@@ -1,5 +1,5 @@
-// What a change has to prove of each restore that it saves. `State.rules` asks for these. They
-// never run, so they add nothing to the time for which other writers wait.
+// What `State.rules` asks of restores, and of the drives that are planned for them.
+import ./access
 import ./drive { Drive }
 import ./layout {
   AssignedDrive, active_copies, is_urgent_first, loads_of, marks_urgent, splits_only_oversized,
@@ -8,6 +8,57 @@ import ./piece { FileId }
 import ./planner { is_from_stock }
 import ./selection { BackupFile, Selection, is_named }
 import ./state { Restore, State }
+
+pub fn restores_only_own(before: State, after: State, user_id: Str) -> Bool {
+  after.restores.all_changes(before.restores, (_, was, now) => {
+    if was is none and now is some(new) {
+      new.customer == user_id and after.backups.has((new.customer, new.backup))
+    } else {
+      true
+    }
+  })
+}
+
+pub fn leaves_work_to_technicians(before: State, after: State, user_id: Str, role: Int) -> Bool {
+  after.restores.all_changes(before.restores, (_, was, now) => {
+    earlier = was else return true
+    if role >= access.technician_role { return true }
+    earlier.customer == user_id and now is some(later) and later.is_customers_edit(earlier)
+  })
+}
+
+pub fn sets_only_own_address(before: State, after: State, user_id: Str) -> Bool {
+  after.restores.all_changes(before.restores, (_, was, now) => {
+    later = now else return true
+    later.address == was?.address or later.customer == user_id
+  })
+}
+
+pub fn keeps_history(before: State, after: State) -> Bool {
+  after.restores.all_changes(before.restores, (_, was, now) => {
+    if was is some(earlier) and now is some(later) { later.continues(earlier) } else { true }
+  })
+}
+
+const max_restores_per_customer = 10
+
+pub fn is_within_count(after: State, user_id: Str) -> Bool {
+  after.restores.all_by(it => it.backup).under(user_id).count() <= max_restores_per_customer
+}
+
+// This and the spec functions below never run, so they add nothing to the time for which other
+// writers wait.
+pub spec fn saves_valid_restores(before: State, after: State) -> Bool {
+  every id: Text {
+    if after.restores.row(id) is some(now) and before.restores.row(id) != now {
+      if before.restores.row(id) is some(was) {
+        is_valid_edit(was, now, before)
+      } else {
+        is_valid_new(now, before)
+      }
+    }
+  }
+}
 
 // A new restore has each byte that was asked for on one active drive, and no other byte. It has
 // shipped nothing.

@@ -1,13 +1,14 @@
-// The stored data, and the rules that every change to it has to follow.
+// The stored data. Every change to it has to follow `State.rules`, at the end of this file.
 import server/saved_state { Tx }
 import server/store
-import ./access
+import ./backup_rules
 import ./checksum_list { Line }
 import ./contents { Content }
 import ./drive { Drive }
+import ./drive_rules
 import ./layout { AssignedDrive, Layout }
 import ./paths { TreePath }
-import ./restore_rules { is_valid_edit, is_valid_new }
+import ./restore_rules
 import ./selection { BackupFile, is_in_path_order }
 import ./shipment { Address, Shipment }
 import ./spans { Spans }
@@ -17,7 +18,8 @@ pub type BackupName = Text where 1 <= it.size <= 200
 // One folder tree that a customer has uploaded.
 pub data Backup { name: BackupName, bytes: Size = 0 }
 
-// `out_with` is the name of the customer that it was shipped to, until it has been wiped.
+// A row of the inventory. `out_with` is the name of the customer that the drive was shipped to,
+// until it has been wiped.
 pub data ListedDrive { drive: Drive, restore: Text? = none, out_with: Text? = none }
 
 pub fn ListedDrive.is_in_stock(self) -> Bool { @restore is none and @out_with is none }
@@ -66,8 +68,8 @@ pub fn Restore.is_customers_edit(self, earlier: Restore) -> Bool {
   }
 }
 
-// How one of its drives that hasn't failed is listed.
-fn Restore.listing(self, id: Str, assigned: AssignedDrive) -> ListedDrive {
+// What the inventory should say of one of its drives that hasn't failed.
+pub fn Restore.inventory_row(self, id: Str, assigned: AssignedDrive) -> ListedDrive {
   out_with: Text? = if assigned.was_shipped { @customer_name } else { none }
   ListedDrive { drive: assigned.load.drive, restore: id, out_with }
 }
@@ -91,7 +93,7 @@ pub type State {
   // that a crash can't leave bytes that nothing knows of.
   pub uploads: store.Table<Text, Moment> = store.Table(),
 
-  pub drives: Drives = store.Table(),
+  pub drives: Drives = store.Table(),  // the inventory, by serial
   pub restores: store.Table<Text, Restore, store.InMemory, RestoreIndexes> = store.Table(),
 
   // By restore and the drive's position. They're kept apart, since a restore is saved whole at each
@@ -129,7 +131,7 @@ pub fn State.put_file(
   replaced
 }
 
-// Whether these are the drives that are listed, and that no restore or customer has.
+// Whether these are the drives in the inventory that no restore or customer has.
 pub spec fn State.has_stock(self, stock: [Drive]) -> Bool {
   opaque
   (every drive in stock {
@@ -196,27 +198,28 @@ pub fn State.drive_of(self, id: Str, at: Size) -> AssignedDrive? {
 }
 
 pub fn State.add_restore(edit self, id: Str, take restore: Restore) {
-  list_drives(edit @drives, id, restore)
+  update_inventory(edit @drives, id, restore)
   @restores.insert(id, restore)
 }
 
 pub fn State.put_restore(edit self, id: Str, take restore: Restore) {
-  list_drives(edit @drives, id, restore)
+  update_inventory(edit @drives, id, restore)
   @restores.put(id, restore)
 }
 
 // Takes a restore's drives out of the stock, and releases those that have failed. One that failed
 // earlier is left alone, since it may have been wiped and given out again.
-fn list_drives(edit drives: Drives, id: Str, restore: Restore) {
+fn update_inventory(edit drives: Drives, id: Str, restore: Restore) {
   release_drives(edit drives, id)
   for assigned in restore.layout.drives {
     if assigned.has_failed() { continue }
-    drives.put(assigned.load.drive.serial, restore.listing(id, assigned))
+    drives.put(assigned.load.drive.serial, restore.inventory_row(id, assigned))
   }
 }
 
 // A restore's drives may hold the customer's files, so none goes back into the stock. Those that
-// were shipped stay listed. The others don't, so that they can be registered again once wiped.
+// were shipped stay in the inventory. The others don't, so that they can be registered again once
+// wiped.
 fn release_drives(edit drives: Drives, id: Str) {
   for (serial, listed) in drives.remove_range_by(it => it.restore, :exactly(id)) {
     if listed.out_with is not none {
@@ -231,191 +234,99 @@ pub fn State.remove_restore(edit self, id: Str) {
   @restores.remove(id)
 }
 
-// Whether the list gives the restore each of its drives that hasn't failed, once, and no others.
-fn State.lists_drives_of(self, id: Str) -> Bool {
-  listed = @drives.count_by(it => it.restore, id)
-  restore = @restores.get(id) else return listed == 0
-  var serials = Set<Text>()
-  for assigned in restore.layout.drives {
-    if assigned.has_failed() { continue }
-    drive = assigned.load.drive
-    is_listed = @drives.get(drive.serial) == restore.listing(id, assigned)
-    if not is_listed or serials.has(drive.serial) { return false }
-    serials.add(drive.serial)
-  }
-
-  serials.size == listed
-}
-
-// The ids of the restores that a change edits, or whose listed drives it does.
-fn touched_restores(before: State, after: State) -> Set<Text> {
-  var ids = Set<Text>()
-  _ = after.restores.all_changes(before.restores, (id, _, _) => {
-    ids.add(id)
-    true
-  })
-
-  _ = after.drives.all_changes(before.drives, (_, was, now) => {
-    if was?.restore is some(id) { ids.add(id) }
-    if now?.restore is some(id) { ids.add(id) }
-    true
-  })
-
-  ids
-}
-
-const max_restores_per_customer = 10
-const max_backups_per_customer = 100
-const max_bytes_per_backup = 1 << 44
-
-// A restore is planned in one change, which other writers wait for. These keep it short.
-const max_files_per_backup = 100_000
-const max_drives_in_stock = 1000
-const max_formats_in_stock = 32
-
 pub State is saved_state.Stored {
   keeps_members = true
   keeps_jobs = true
 
-  // A rule with a message is one that a request may break, and gets 409. The others catch bugs.
+  // A rule with a message is one that a request may break, and gets 409. The others catch bugs. If
+  // a change breaks several, the first is reported. A `proved require` only reaches the routes from
+  // this function, so each rule is named here, and spelled out in its subject's module.
   fn rules(before: State, after: State, edit tx: Tx) {
-    State { backups, files, spans: _, uploads: _, drives, restores, checksums } = after
+    // Backups
+    own_backups = tx.keeps_rule(
+      "customers change only their own backups",
+      backup_rules.changes_only_own(before, after, tx.user_id),
+    )
+    proved require own_backups
 
-    own_backups = backups.all_changes(before.backups, ((owner, _), _, _) => owner == tx.user_id)
-      and files.all_changes(before.files, ((owner, _, _), _, _) => owner == tx.user_id)
-    kept_own_backups = tx.keeps_rule("customers change only their own backups", own_backups)
-    proved require kept_own_backups
+    tx.guard_rule(
+      "a backup doesn't change while it's being restored",
+      backup_rules.holds_still(before, after),
+    )
 
     tx.guard_rule(
       "a customer's backups are limited",
-      backups.count_under(tx.user_id) <= max_backups_per_customer,
+      backup_rules.is_within_count(after, tx.user_id),
       message: "You have too many backups.",
     )
 
-    within_quota = backups.all_new_values(
-      before.backups,
-      row => row.bytes,
-      bytes => bytes <= max_bytes_per_backup,
-    )
-      and files.all_changes(before.files, ((owner, backup, _), _, _) => {
-        files.count_under((owner, backup)) <= max_files_per_backup
-      })
-
     tx.guard_rule(
       "a backup's size is limited",
-      within_quota,
+      backup_rules.is_within_size(before, after),
       message: "A backup holds at most 100,000 files and 16 TiB.",
     )
 
-    adds_no_stock = drives.all_changes(before.drives, (_, _, now) => now?.is_in_stock() != true)
-    if not adds_no_stock {
-      stock = after.stock()
-      formats = Set.of(stock.map(drive => drive.format()))
-      tx.guard_rule(
-        "the stock is limited",
-        stock.size <= max_drives_in_stock and formats.size <= max_formats_in_stock,
-        message: "The stock holds at most 1,000 drives, in 32 formats.",
-      )
-    }
-
-    // Pieces name files by position, so even a new file would spoil them.
-    holds_still = files.all_changes(
-      before.files,
-      ((owner, backup, _), _, _) => not after.is_being_restored(owner, backup),
+    // Restores
+    own_restores = tx.keeps_rule(
+      "customers restore only their own backups",
+      restore_rules.restores_only_own(before, after, tx.user_id),
     )
-      and backups.all_changes(
-        before.backups,
-        ((owner, id), _, _) => not after.is_being_restored(owner, id),
-      )
-    tx.guard_rule("a backup doesn't change while it's being restored", holds_still)
+    proved require own_restores
 
-    one_restore = drives.all_changes(before.drives, (_, was, now) => {
-      listed = now else return true
-      was?.restore is none
-        or listed.restore == was?.restore
-        or (listed.restore is none and listed.out_with is not none)
-    })
+    by_technician = tx.keeps_rule(
+      "only a technician closes a restore, or does its work",
+      restore_rules.leaves_work_to_technicians(before, after, tx.user_id, tx.role),
+    )
+    proved require by_technician
 
-    tx.guard_rule("a restore's drive can't pass to another, or into the stock", one_restore)
-
-    lists_agree = touched_restores(before, after).all(id => after.lists_drives_of(id))
-    tx.guard_rule("a restore's working drives are just those listed as its own", lists_agree)
-
-    own_restores = restores.all_changes(before.restores, (_, was, now) => {
-      if was is none and now is some(new) {
-        new.customer == tx.user_id and backups.has((new.customer, new.backup))
-      } else {
-        true
-      }
-    })
-
-    kept_own_restores = tx.keeps_rule("customers restore only their own backups", own_restores)
-    proved require kept_own_restores
-
-    by_technician = restores.all_changes(before.restores, (_, was, now) => {
-      earlier = was else return true
-      if tx.role >= access.technician_role { return true }
-      earlier.customer == tx.user_id and now is some(later) and later.is_customers_edit(earlier)
-    })
-
-    kept_by_technician =
-      tx.keeps_rule("only a technician closes a restore, or does its work", by_technician)
-    proved require kept_by_technician
-
-    own_address = restores.all_changes(before.restores, (_, was, now) => {
-      later = now else return true
-      later.address == was?.address or later.customer == tx.user_id
-    })
-
-    kept_own_address = tx.keeps_rule("only its customer sets a restore's address", own_address)
-    proved require kept_own_address
-
-    keeps_history = restores.all_changes(before.restores, (_, was, now) => {
-      if was is some(earlier) and now is some(later) { later.continues(earlier) } else { true }
-    })
+    own_address = tx.keeps_rule(
+      "only its customer sets a restore's address",
+      restore_rules.sets_only_own_address(before, after, tx.user_id),
+    )
+    proved require own_address
 
     kept_history = tx.keeps_rule(
       "a restore keeps its request, its shipments, and its drives' loads and verdicts",
-      keeps_history,
+      restore_rules.keeps_history(before, after),
     )
     proved require kept_history
 
-    lists_in_time = checksums.all_changes(before.checksums, ((id, at), _, now) => {
-      drive = after.drive_of(id, at) else return now is none
-      tx.role >= access.technician_role and now is not none and drive.status is :copying | :verified
-    })
-
-    kept_lists_in_time = tx.keeps_rule(
-      "only a technician changes a drive's checksum list, and only until it's shipped",
-      lists_in_time,
-    )
-    proved require kept_lists_in_time
-
-    stays_out = drives.all_changes(before.drives, (_, was, now) => {
-      earlier = was else return true
-      if earlier.out_with is none or now == ListedDrive { ..earlier, restore: none } { return true }
-      is_back = now is none or now == ListedDrive { ..earlier, out_with: none }
-      is_back and earlier.restore is none and tx.role >= access.technician_role
-    })
-
-    tx.guard_rule("a shipped drive stays out until it's wiped or written off", stays_out)
-
     if not tx.skips_proof {
-      proved require every id: Text {
-        if restores.row(id) is some(now) and before.restores.row(id) != now {
-          if before.restores.row(id) is some(was) {
-            is_valid_edit(was, now, before)
-          } else {
-            is_valid_new(now, before)
-          }
-        }
-      }
+      proved require restore_rules.saves_valid_restores(before, after)
     }
 
     tx.guard_rule(
       "a customer's open restores are limited",
-      restores.all_by(it => it.backup).under(tx.user_id).count() <= max_restores_per_customer,
+      restore_rules.is_within_count(after, tx.user_id),
       message: "You have too many open restores.",
+    )
+
+    // Drives
+    tx.guard_rule(
+      "a restore's drive can't pass to another, or into the stock",
+      drive_rules.stays_with_restore(before, after),
+    )
+
+    tx.guard_rule(
+      "a restore's working drives are just those listed as its own",
+      drive_rules.inventory_agrees(before, after),
+    )
+
+    tx.guard_rule(
+      "a shipped drive stays out until it's wiped or written off",
+      drive_rules.stays_out(before, after, tx.role),
+    )
+
+    checksums_in_time = tx.keeps_rule(
+      "only a technician changes a drive's checksum list, and only until it's shipped",
+      drive_rules.saves_checksums_in_time(before, after, tx.role),
+    )
+    proved require checksums_in_time
+
+    tx.guard_rule(
+      "the stock is limited",
+      drive_rules.is_within_stock_limits(before, after),
+      message: "The stock holds at most 1,000 drives, in 32 formats.",
     )
   }
 }

@@ -1,5 +1,6 @@
 // These tests break each rule in `State.rules` on purpose. The routes seldom do, so nothing else
 // would notice if a rule were weakened or removed.
+import ./access
 import ./piece
 import ./planner
 import ./samples
@@ -119,20 +120,20 @@ test "a drive can't pass to another restore, or straight back into the stock" {
   expect is_allowed("tess", state => state.remove_restore("first"))
 }
 
-fn lists_disagree(make_edit: fn(edit State)) -> Bool {
-  broken_rule(sample_state(), "tess", make_edit)
+fn inventory_disagrees(user_id: Str = "tess", make_edit: fn(edit State)) -> Bool {
+  broken_rule(sample_state(), user_id, make_edit)
     == "a restore's working drives are just those listed as its own"
 }
 
-test "the list of drives agrees with the restores" {
-  expect lists_disagree(state => state.drives.remove("A"))
-  expect lists_disagree(state => state.restores.remove("first"))
-  expect lists_disagree(state => {
+test "the inventory agrees with the restores" {
+  expect inventory_disagrees(state => state.drives.remove("A"))
+  expect inventory_disagrees(state => state.restores.remove("first"))
+  expect inventory_disagrees(state => {
     state.drives.put("B", ListedDrive { drive: samples.drive("B", 9000), restore: "first" })
   })
 
-  // A second restore takes drive A without touching the list.
-  expect lists_disagree(state => {
+  // A second restore takes drive A without touching the inventory.
+  expect inventory_disagrees("ann", state => {
     state.restores.put("second", state.restores.get("first") else panic("the sample has it"))
   })
 
@@ -279,7 +280,7 @@ test "a shipped drive stays out until its restore lets it go, and a technician t
 }
 
 test "a drive is listed as out just when it's shipped" {
-  expect lists_disagree(state => _ = state.drives.update("A", row => { row.out_with = "Ann" }))
+  expect inventory_disagrees(state => _ = state.drives.update("A", row => { row.out_with = "Ann" }))
   expect "a restore's working drives are just those listed as its own"
     == broken_rule(verified_state(), "tess", state => {
       ship(edit state)
