@@ -24,26 +24,22 @@ pub fn Branch.is_divisible(self) -> Bool { @end - @start > 1 }
 // `bonds` joins each entry to the next. `shelves` has the positions in the stock of each format's
 // drives, largest first. `groups` are the widest branches that some drive could hold.
 pub type FolderTree {
-  pub readonly guide: read Guide,
+  pub readonly guide: Guide,
   bonds: List<Bond>,
   pub readonly shelves: List<List<Size>>,
   pub readonly groups: List<Branch> = [],
 }
 
 // The guide's entries have to be in folder order, and its stock largest first.
-pub fn FolderTree.new(guide: Guide) -> FolderTree {
+pub fn FolderTree.new(take guide: Guide) -> FolderTree {
   (entries, stock) = (guide.entries, guide.stock)
   var bonds = List<Bond>()
   for at in 1..entries.size { bonds.push(bond_between(entries[at - 1], entries[at])) }
 
   positions: List<Size> = List.filled_by(stock.size, at => at)
-  var tree = FolderTree {
-    guide,
-    bonds,
-    shelves: positions.group_by(at => stock[at].format()).values(),
-  }
-
-  var waiting = tree.divide(Branch { start: 0, end: entries.size, bond: 0 }).reversed()
+  shelves = positions.group_by(at => stock[at].format()).values()
+  top = Branch { start: 0, end: entries.size, bond: 0 }
+  var tree = FolderTree { guide, bonds, shelves }, waiting = tree.divide(top).reversed()
   while waiting.pop() is some(branch) {
     if tree.fits_any(branch) {
       tree.groups.push(branch)

@@ -17,13 +17,13 @@ pub data Group { end: Size, target: Target }
 // `totals` has, for each format of drive, the room that the entries before each position take.
 // `least` counts each entry at its cheapest format, to rule out a full drive quickly.
 pub type Guide {
-  pub readonly entries: [Entry],
+  pub readonly entries: List<Entry>,
   pub readonly stock: [Drive],
   totals: Map<(Int, Int), List<i128>>,
   least: List<i128>,
 }
 
-pub fn Guide.new(entries: [Entry], stock: [Drive]) -> Guide {
+pub fn Guide.new(take entries: List<Entry>, stock: [Drive]) -> Guide {
   var totals = Map<(Int, Int), List<i128>>()
   var cheapest = List.filled(entries.size, too_large)
   for drive in stock {

@@ -9,9 +9,8 @@ import ./piece { FileId, Piece, copies }
 import ./reservations { Reservation }
 import ./reserving { Policy }
 
-// A piece to place, with its file's path and whether the customer needs that first. `may_recut`
-// lets a part be cut again, even if some drive in stock could hold its whole file.
-pub data Item { piece: Piece, path: Str, is_first: Bool, may_recut: Bool = false }
+// A piece to place, with its file's path and whether the customer needs that first.
+pub data Item { piece: Piece, path: Str, is_first: Bool }
 
 // Whether one of these drives, when empty, could hold a file of this size whole.
 pub spec fn fits_on_any(stock: [Drive], size: Int) -> Bool {
@@ -66,11 +65,17 @@ table Aims | heeds_urgency: Bool | heeds_folders: Bool {
 // Returns the item as a plan with these aims sees it.
 fn Aims.view(self, item: Item) -> Item {
   Item {
-    ..item,
+    piece: item.piece,
     path: if @heeds_folders { item.path } else { "" },
     is_first: @heeds_urgency and item.is_first,
   }
 }
+
+// What one search for a plan is given. The stock is largest first. `may_recut` lets a part be cut
+// again, even if some drive in stock could hold its whole file.
+data Job { items: [Item], stock: [Drive], may_recut: Bool = false }
+
+spec fn Job.pieces(self) -> [Piece] { @items.map(item => item.piece) }
 
 // If a drive in stock could hold a file, its parts are only cut again to avoid a refusal.
 pub fn plan(items: [Item], stock: [Drive]) -> List<Load> {
@@ -78,15 +83,17 @@ pub fn plan(items: [Item], stock: [Drive]) -> List<Load> {
   claim if plan_for_any_aims returned _ { succeeds }
   claim if fails { plan_for_any_aims failed _ }
 
-  plan_for_any_aims(items, stock) catch refusal {
+  largest_first = stock.sorted_by(drive => -drive.capacity)
+  job = Job { items, stock: largest_first }
+  plan_for_any_aims(job) catch refusal {
     if items.all(item => item.piece.is_whole() or is_oversized(item.piece, stock)) { fail refusal }
-    plan_for_any_aims(items.map(item => Item { ..item, may_recut: true }), stock)
+    plan_for_any_aims(Job { ..job, may_recut: true })
   }
 }
 
 // Packing is greedy, so the order that urgency or folders give the pieces can miss a tight fit.
-fn plan_for_any_aims(items: [Item], stock: [Drive]) -> List<Load> {
-  claim if succeeds { is_plan_for(result, items.map(item => item.piece), stock) }
+fn plan_for_any_aims(job: Job) -> List<Load> {
+  claim if succeeds { is_plan_for(result, job.pieces(), job.stock) }
 
   // Unless the stock is too small in total, it only refuses once it has given up both aims.
   claim if plan_for returned _ { succeeds }
@@ -94,24 +101,22 @@ fn plan_for_any_aims(items: [Item], stock: [Drive]) -> List<Load> {
     has_room_in_total returned false or plan_for(aims: :neither) failed _
   }
 
-  plan_for(:both, items, stock) catch refusal {
-    if not has_room_in_total(items, stock) { fail refusal }
+  plan_for(:both, job) catch refusal {
+    if not has_room_in_total(job.items, job.stock) { fail refusal }
     for aims in [Aims.urgency, :folders] {
-      if not items.any(item => item.is_first) { break }  // They'd repeat `neither` and `both`.
-      return tidied(plan_for(aims, items, stock) catch _ { continue }, items, stock)
+      if not job.items.any(item => item.is_first) { break }  // They'd repeat `neither` and `both`.
+      return tidied(plan_for(aims, job) catch _ { continue }, job)
     }
 
-    tidied(plan_for(:neither, items, stock) catch _ { fail refusal }, items, stock)
+    tidied(plan_for(:neither, job) catch _ { fail refusal }, job)
   }
 }
 
 // Wins back what it can of the aims that a plan gave up, since only some drives may be tight.
-fn tidied(loads: [Load], items: [Item], stock: [Drive]) -> List<Load> {
-  claim result == loads or is_plan_for(result, items.map(item => item.piece), stock)
+fn tidied(take loads: List<Load>, job: Job) -> List<Load> {
+  claim result == old loads or is_plan_for(result, job.pieces(), job.stock)
 
-  drives = stock.sorted_by(drive => -drive.capacity)
-  entries = arrange(items, drives, :by_folder)
-  improve(FolderTree(Guide(entries, drives)), loads)
+  improve(FolderTree(job.guide(:by_folder)), loads) else loads
 }
 
 // If this is false, there's no plan. Splitting a piece can't save room, since each part takes at
@@ -126,79 +131,72 @@ fn has_room_in_total(items: [Item], stock: [Drive]) -> Bool {
   room >= 0
 }
 
-fn plan_for(aims: Aims, items: [Item], stock: [Drive]) -> List<Load> {
-  claim if succeeds { is_plan_for(result, items.map(item => item.piece), stock) }
+fn plan_for(aims: Aims, job: Job) -> List<Load> {
+  claim if succeeds { is_plan_for(result, job.pieces(), job.stock) }
   claim if fails { tidiest_plan failed _ }
-  claim before tidiest_plan(seen, offered) {
-    offered == stock
+  claim before tidiest_plan(seen) {
+    seen.stock == job.stock
       and if aims is :neither {
-        every item in seen { item.path == "" and not item.is_first }
+        every item in seen.items { item.path == "" and not item.is_first }
       }
   }
 
-  tidiest_plan(items.map(item => aims.view(item)), stock)
+  items = job.items.map(item => aims.view(item))
+  tidiest_plan(Job { ..job, items })
 }
 
-fn tidiest_plan(items: [Item], stock: [Drive]) -> List<Load> {
-  claim if succeeds { is_plan_for(result, items.map(item => item.piece), stock) }
+fn tidiest_plan(job: Job) -> List<Load> {
+  claim if succeeds { is_plan_for(result, job.pieces(), job.stock) }
 
   // Looking for a tidier plan never costs the customer the one that was found.
   claim if pack_unreserved returned _ { succeeds }
 
-  drives = stock.sorted_by(drive => -drive.capacity)
-  entries = arrange(items, drives, :by_folder)
-  guide = Guide(entries, drives)
-  tree = FolderTree(guide)
-  (strategy, loads) = pack_unreserved(items, guide) catch refusal {
-    rescued = improve(tree, [])
-    if rescued.is_empty() { fail refusal }
-    return rescued
+  tree = FolderTree(job.guide(:by_folder))
+  (strategy, loads) = pack_unreserved(job, tree.guide) catch refusal {
+    return improve(tree, none) else fail refusal
   }
 
   // The other strategies also scatter what's too large for one drive, which `divided` leaves out.
   if strategy is :by_folder and tree.scatter(loads).divided.is_empty() { return loads }
-  improve(tree, loads)
+  improve(tree, loads) else loads
 }
 
-// Returns the first strategy that works, and its plan. The guide is for `by_folder`.
-fn pack_unreserved(items: [Item], guide: Guide) -> (Strategy, List<Load>) {
-  spec pieces = items.map(item => item.piece)
-  proved require obeys_splitting_rule(guide.entries, guide.stock)
-  proved require is_permutation(guide.entries.map(entry => entry.piece), pieces)
-  claim if succeeds { is_plan_for(result.1, pieces, guide.stock) }
+// Returns the first strategy that works, and its plan. The guide is the job's for `by_folder`.
+fn pack_unreserved(job: Job, guide: Guide) -> (Strategy, List<Load>) {
+  proved require is_guide_for(guide, job)
+  claim if succeeds { is_plan_for(result.1, job.pieces(), job.stock) }
 
   (:by_folder, pack(guide, keeps_groups: true)) catch _ {
-    pack_by(:awkward_then_by_folder, items, guide.stock) catch _ {
-      pack_by(:by_size, items, guide.stock)
-    }
+    pack_by(:awkward_then_by_folder, job) catch _ { pack_by(:by_size, job) }
   }
 }
 
-fn pack_by(strategy: Strategy, items: [Item], stock: [Drive]) -> (Strategy, List<Load>) {
-  claim if succeeds { is_plan_for(result.1, items.map(item => item.piece), stock) }
+fn pack_by(strategy: Strategy, job: Job) -> (Strategy, List<Load>) {
+  claim if succeeds { is_plan_for(result.1, job.pieces(), job.stock) }
 
-  entries = arrange(items, stock, strategy)
-  (strategy, pack(Guide(entries, stock), keeps_groups: strategy is not :by_size))
+  (strategy, pack(job.guide(strategy), keeps_groups: strategy is not :by_size))
 }
 
 // Packs by folder under each policy's reservations, until nothing is divided that a drive could
-// hold. A plan only gives way to one that's less scattered. An empty list stands for no plan.
-fn improve(tree: FolderTree, start: [Load]) -> List<Load> {
+// hold. Returns the least scattered plan, or none if none was found that beats `to_beat`.
+fn improve(tree: FolderTree, to_beat: [Load]?) -> List<Load>? {
   proved require obeys_splitting_rule(tree.guide.entries, tree.guide.stock)
   spec pieces = tree.guide.entries.map(entry => entry.piece)
-  claim result == start or is_plan_for(result, pieces, tree.guide.stock)
+  claim if result is some(loads) { is_plan_for(loads, pieces, tree.guide.stock) }
 
-  var best = copy start
+  var found: List<Load>? = none
   for policy in Policy.all {
+    best: [Load]? = if found is some(loads) { loads } else { to_beat }
     reservations = policy.reserve(tree, best)
     if reservations.is_empty() { continue }
     loads = pack(tree.guide, keeps_groups: true, reservations) catch _ { continue }
     scatter = tree.scatter(loads)
-    if best.is_empty() or scatter < tree.scatter(best) { best = loads }
+    is_tidier = if best is some(rival) { scatter < tree.scatter(rival) } else { true }
+    if is_tidier { found = loads }
     if scatter.divided.is_empty() { break }
   }
 
-  best
+  found
 }
 
 spec fn obeys_splitting_rule(entries: [Entry], stock: [Drive]) -> Bool {
@@ -207,14 +205,27 @@ spec fn obeys_splitting_rule(entries: [Entry], stock: [Drive]) -> Bool {
   }
 }
 
-fn arrange(items: [Item], stock: [Drive], strategy: Strategy) -> List<Entry> {
-  claim is_permutation(result.map(entry => entry.piece), items.map(item => item.piece))
-  claim obeys_splitting_rule(result, stock)
+spec fn is_guide_for(guide: Guide, job: Job) -> Bool {
+  guide.stock == job.stock
+    and is_permutation(guide.entries.map(entry => entry.piece), job.pieces())
+    and obeys_splitting_rule(guide.entries, guide.stock)
+}
 
+fn Job.guide(self, strategy: Strategy) -> Guide {
+  claim is_guide_for(result, self)
+
+  Guide(arrange(self, strategy), @stock)
+}
+
+fn arrange(job: Job, strategy: Strategy) -> List<Entry> {
+  claim is_permutation(result.map(entry => entry.piece), job.pieces())
+  claim obeys_splitting_rule(result, job.stock)
+
+  Job { items, stock, may_recut } = job
   awkward_above = stock.map(drive => min(drive.capacity / 8, drive.max_file_size)).min()
   entries = items.map(item => {
     is_awkward = awkward_above is some(limit) and item.piece.length() > limit
-    may_split = is_oversized(item.piece, stock) or (item.may_recut and not item.piece.is_whole())
+    may_split = is_oversized(item.piece, stock) or (may_recut and not item.piece.is_whole())
     entry_for(item, may_split, is_awkward, strategy)
   })
 
@@ -222,7 +233,7 @@ fn arrange(items: [Item], stock: [Drive], strategy: Strategy) -> List<Entry> {
 }
 
 fn entry_for(item: Item, may_split: Bool, is_awkward: Bool, strategy: Strategy) -> Entry {
-  Item { piece, path, is_first, .. } = item
+  Item { piece, path, is_first } = item
   wave = if is_first { 0 } else { 2 }
   loose = Entry { piece, may_split, is_first, wave, folder: "", rank: -piece.length() }
   match strategy {

@@ -68,8 +68,8 @@ expect not has_room_in_total(whole_files([1, 1, 1]), [drive("A", 1999), drive("B
 
 test "earlier files, whole or split, leave the room that's reserved for a later one" {
   stock = [drive("A", 20_000), drive("B", 15_000), drive("C", 15_000)]
-  entries = arrange(whole_files([each(5000, 21_000), 16_000]), stock, :by_folder)
-  guide = Guide(entries, stock)
+  items = whole_files([each(5000, 21_000), 16_000])
+  guide = Job { items, stock }.guide(:by_folder)
   expect pack(guide, keeps_groups: true) fails :not_enough_drives
 
   reservations = [Reservation { drive: 0, start: 1, bytes: 16_000 }]

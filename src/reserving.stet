@@ -8,14 +8,13 @@ import ./reservations { Reservation }
 // They're tried in this order. Something is choosy if not every drive in stock could hold it.
 pub type Policy = choosy_groups | own_drives | choosy_files_in_place | all_files_in_place
 
-// Returns no reservations if the policy can't be followed. `best` is the best plan so far, and is
-// empty if there's none.
-pub fn Policy.reserve(self, tree: FolderTree, best: [Load]) -> List<Reservation> {
+// Returns no reservations if the policy can't be followed. `best` is the best plan so far.
+pub fn Policy.reserve(self, tree: FolderTree, best: [Load]?) -> List<Reservation> {
   match self {
     :choosy_groups => share_drives(tree)
     :own_drives => give_own_drives(tree)
-    :choosy_files_in_place => keep_in_place(tree, best, file => tree.is_choosy(file))
-    :all_files_in_place => keep_in_place(tree, best, _ => true)
+    :choosy_files_in_place => keep_in_place(tree, best else return [], file => tree.is_choosy(file))
+    :all_files_in_place => keep_in_place(tree, best else return [], _ => true)
   }
 }
 
