@@ -5,9 +5,20 @@ import ./load { footprint }
 import ./packing { Packing }
 import ./piece { Piece }
 
+// The batches in which pieces are placed, in order. One that isn't by folder goes largest first.
+// The last two are for packing by size alone, where pieces that may be split fill the gaps.
+pub table Wave   | is_by_folder: Bool {
+  urgent_awkward | false
+  urgent_folders | true
+  other_awkward  | false
+  other_folders  | true
+  unsplittable   | false
+  gap_fillers    | false
+}
+
 // A piece that's waiting for a drive. Entries are placed in order of wave, folder and rank. A
 // folder is "" or ends in a slash, so all that's below it comes together within a wave.
-pub data Entry { piece: Piece, may_split: Bool, is_first: Bool, wave: Int, folder: Str, rank: Int }
+pub data Entry { piece: Piece, may_split: Bool, is_first: Bool, wave: Wave, folder: Str, rank: Int }
 
 pub type Target = started(Size) | spare(Size) | anywhere
 
