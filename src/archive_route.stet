@@ -4,14 +4,15 @@ import server/http { Request, Staff }
 import server/verbs { Verbs }
 import ./access
 import ./archive { Archive }
-import ./restores
+import ./refusals
+import ./route_limits
 import ./state { database }
 
 pub fn add_routes(edit router: http.Router<Text>) {
   // An older file with no spans is read in full before a part is sent, and a damaged one never gets
   // any. A limit on CPU time would stop its archive for good. The reading gives others their turns.
   router.any_cpu(unlimited => {
-    unlimited.with(http.Options { memory: restores.whole_backup.memory }, group => {
+    unlimited.with(http.Options { memory: route_limits.whole_restore.memory }, group => {
       group.write_stream("GET /restores/:id/drives/:number/archive", download)
     })
   })
@@ -27,7 +28,7 @@ fn download(
   archive = database.read(request, state => {
     restore = access.any_restore(state, technician, id)
     at = error.found(restore.layout.position_of(number))
-    if restore.layout.drives[at].has_failed() { fail restores.already_failed() }
+    if restore.layout.drives[at].has_failed() { fail refusals.already_failed() }
     if restore.layout.drives[at].was_shipped {
       fail error.conflict("That drive has already been shipped.", code: "already_shipped")
     }

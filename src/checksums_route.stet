@@ -3,11 +3,12 @@ import error
 import server/http { Request, Response, SignedIn }
 import server/verbs { Verbs }
 import ./access
-import ./restores
+import ./refusals
+import ./route_limits
 import ./state { database }
 
 pub fn add_routes(edit router: http.Router<Text>) {
-  router.with(restores.whole_backup, group => {
+  router.with(route_limits.whole_restore, group => {
     group.read("GET /restores/:id/drives/:number/checksums", show)
   })
 }
@@ -17,7 +18,7 @@ fn show(caller: SignedIn<Text>, request: Request, id: Str, number: Int) -> Respo
   database.read(request, state => {
     restore = access.restore(state, caller, id)
     at = error.found(restore.layout.position_of(number))
-    if restore.layout.drives[at].has_failed() { fail restores.already_failed() }
+    if restore.layout.drives[at].has_failed() { fail refusals.already_failed() }
     lines = state.checksums.get((id, at))
       else fail error.conflict("No checksum list has been saved for that drive.", code: "no_list")
     files = state.files_in(restore.customer, restore.backup)

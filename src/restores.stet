@@ -8,19 +8,18 @@ import ./layout { DriveStatus, Layout, Progress, Verdict }
 import ./packing { NoPlan }
 import ./pages
 import ./paths { TreePath }
+import ./refusals
 import ./restore_rules { is_valid_edit, is_valid_new }
+import ./route_limits
 import ./selection { BadSelection, Selection, needed_first }
 import ./shipment { Shipment }
 import ./state { database, Restore, State }
-
-// The limits for a route that may go through every file of the largest backup.
-pub const whole_backup = http.Options { cpu: 10s, memory: 1 << 30 }
 
 pub fn add_routes(edit router: http.Router<Text>) {
   router.read("GET /restores", list)
   router.read("GET /restores/:id", show)
   router.write("DELETE /restores/:id", close)
-  router.with(whole_backup, group => {
+  router.with(route_limits.whole_restore, group => {
     group.write("POST /restores", create)
     group.write("POST /restores/:id/drives/:number/verification", report)
     group.write("POST /restores/:id/replan", replan)
@@ -210,16 +209,12 @@ pub fn record_verdict(state: State, edit restore: Restore, at: Size, verdict: Ve
     }
   }
 
-  restore.layout.report(at, verdict) catch _ { fail already_failed() }
+  restore.layout.report(at, verdict) catch _ { fail refusals.already_failed() }
 
   // The failure is saved even if the stock can't make it good. The restore's status then says so.
   if restore.layout.drives[at].status is :failed {
     replace_failed(state, edit restore) catch NoPlan(_) {}
   }
-}
-
-pub fn already_failed() -> error.Error {
-  error.conflict("That drive has already failed.", code: "already_failed")
 }
 
 fn replan(technician: Staff<Text>, request: Request, id: Str) -> Response {

@@ -4,13 +4,15 @@ import json { Json }
 import server/http { Request, Response, SignedIn, Staff }
 import server/verbs { Verbs }
 import ./access
+import ./refusals
 import ./restore_rules { is_valid_edit, ships_parcel }
 import ./restores { view }
+import ./route_limits
 import ./shipment { Address, Shipment, Tracking }
 import ./state { database, Restore, State }
 
 pub fn add_routes(edit router: http.Router<Text>) {
-  router.with(restores.whole_backup, group => {
+  router.with(route_limits.whole_restore, group => {
     group.write("PUT /restores/:id/address", set_address)
     group.write("POST /restores/:id/shipments", ship)
     group.write("POST /restores/:id/drives/:number/receipt", report_arrival)
@@ -116,7 +118,7 @@ fn record_arrival(state: State, edit restore: Restore, at: Size, arrival: Arriva
   }
 
   match arrival {
-    :received => restore.layout.deliver(at) catch _ { fail restores.already_failed() }
+    :received => restore.layout.deliver(at) catch _ { fail refusals.already_failed() }
     :failed => restores.record_verdict(state, edit restore, at, :failed)
   }
 }
