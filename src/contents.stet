@@ -51,16 +51,24 @@ fn Content.open(self) -> io.File {
 
 fn damaged(id: Str) -> error.Error { error.other("the stored content {id} is damaged") }
 
-// Passes the whole file to `add`. If it's been damaged here, this fails at the end, so that nobody
-// blames their own drive.
-pub fn Content.read(self, add: fn([u8]) fails error.Error) {
+// Runs `read`, passes on to `add` each chunk that it gives, and returns their SHA-256.
+fn hash_through<E>(
+  add: fn([u8]) fails error.Error,
+  read: fn(fn([u8]) fails error.Error) fails E,
+) -> Text {
   var hash = Sha256.new()
-  @open().read_with(0, @size, chunk => {
+  read(chunk => {
     hash.add(chunk)
     add(chunk)
   })
 
-  if codec.hex(hash.digest()) != @sha256 { fail damaged(@id) }
+  codec.hex(hash.digest())
+}
+
+// Passes the whole file to `add`. If it's been damaged here, this fails at the end, so that nobody
+// blames their own drive.
+pub fn Content.read(self, add: fn([u8]) fails error.Error) {
+  if hash_through(add, pass => @open().read_with(0, @size, pass)) != @sha256 { fail damaged(@id) }
 }
 
 // Works out the spans from the stored bytes, and fails if those aren't what was uploaded.
@@ -104,13 +112,9 @@ pub fn Content.reader(self) -> Reader? {
 
 // Passes the whole file to `add`, and returns whether it's what was uploaded.
 pub fn Reader.read_whole(self, add: fn([u8]) fails error.Error) -> Bool {
-  var hash = Sha256.new()
-  is_readable = @read_padded(0, @content.size, chunk => {
-    hash.add(chunk)
-    add(chunk)
-  })
-
-  is_same = codec.hex(hash.digest()) == @content.sha256
+  var is_readable = false
+  checksum = hash_through(add, pass => is_readable = @read_padded(0, @content.size, pass))
+  is_same = checksum == @content.sha256
   if not is_same { log_damage(@content.id) }
   is_readable and is_same
 }
@@ -168,13 +172,7 @@ pub fn PartReader.read(
     @read_up_to(start, _ => {})
   }
 
-  var hash = Sha256.new()
-  @read_up_to(end, chunk => {
-    hash.add(chunk)
-    add(chunk)
-  })
-
-  codec.hex(hash.digest())
+  hash_through(add, pass => @read_up_to(end, pass))
 }
 
 fn PartReader.position(self) -> Size { @start + @seen.size }
