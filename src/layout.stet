@@ -2,7 +2,7 @@
 import server/store
 import ./drive { Drive }
 import ./load { Load, is_on }
-import ./piece { FileId, Piece, add_up_to, copies, joined }
+import ./piece { FileId, Piece, copies, joined }
 import ./planner { Item, fits_on_any, is_from_stock }
 import ./selection { BackupFile }
 
@@ -315,24 +315,18 @@ pub fn Layout.replace_failed(edit self, files: [BackupFile], is_first: [Bool], s
   claim is_urgent_first(@added_since(old self))
   claim is_from_stock(loads_of(@added_since(old self)), stock)
 
-  // A whole file stays whole if any drive in stock can hold it.
-  claim if succeeds {
-    every piece in lost {
-      if piece.is_whole() and fits_on_any(stock, piece.file_size) {
-        is_on(loads_of(@added_since(old self)), piece)
-      }
-    }
-  }
-
-  // A split file is then made whole again, if all of its parts were on the failed drives.
+  // If a drive in stock can hold a file, it ends up whole in two cases: it was whole on a failed
+  // drive, or it was split and all of its parts were on the failed drives.
   claim if succeeds {
     every file: FileId {
-      if has_all_failed(old @drives, file) and fits_on_any(stock, file.size) {
-        is_on(loads_of(@added_since(old self)), Piece.whole(file.position, file.size))
+      whole = Piece.whole(file.position, file.size)
+      if fits_on_any(stock, file.size) and (lost.has(whole) or has_all_failed(old @drives, file)) {
+        is_on(loads_of(@added_since(old self)), whole)
       }
     }
   }
 
+  // This is the same rule as `State.rules` asks for it, which looks only at the new drives.
   claim splits_only_oversized(@added_since(old self), stock)
 
   items = joined(failed_pieces(@drives))
