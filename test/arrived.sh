@@ -50,7 +50,7 @@ ann_finds received
 # The customer's own files don't clash with the list, whatever they're called.
 begin
 printf abc | upload drive-1.sha256
-: | upload my%20caf%C3%A9/empty
+: | upload 'my café/empty'
 add_drive D1 100000
 request_restore
 fill
@@ -61,7 +61,7 @@ guards 'files/my café/empty'
 
 # On a full drive, an empty list fits while its only file is damaged.
 begin
-printf 'the only file' | upload 'a%20%20D1/b'
+printf 'the only file' | upload 'a  D1/b'
 add_drive D1 512
 request_restore
 stored=$(grep -lF 'the only file' "${DATA:-data}"/contents/*)

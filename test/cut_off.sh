@@ -19,7 +19,7 @@ with_fault cut/1024 fill
 test "$(status)" = copying
 
 # No fault gets a drive passed, even if an earlier download has left all of its files there.
-technician "$url/restores/$restore/drives/1/archive" -o whole.tar
+archive > whole.tar
 size=$(wc -c < whole.tar)
 for fault in $(seq -f cut/%g 0 256 $((size - 1))) cut/$((size - 1)) refuse/302 refuse/503; do
   tar -xf whole.tar

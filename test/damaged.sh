@@ -3,35 +3,30 @@
 . "$(dirname "$0")/helpers.sh"
 
 # Each file is its own name, padded to 100 bytes.
-backup=$(customer "$url/backups" --json '{"name":"home"}' | jq -r .id)
-for name in 'a b' a '*' -n " it's \"Zoë\" "; do
-  path=$(jq -rn --arg name "$name" '$name | @uri')
-  printf '%-100s' "<$name>" | customer -T - "$url/backups/$backup/files/$path" -o /dev/null
-done
-technician "$url/drives" --json '{"serial":"D1","capacity":9000,"block_size":512}' -o /dev/null
-restore=$(customer "$url/restores" --json "{\"backup\":\"$backup\"}" | jq -r .id)
+new_backup
+for name in 'a b' a '*' -n " it's \"Zoë\" "; do printf '%-100s' "<$name>" | upload "$name"; done
+add_drive D1 9000
+request_restore
 
-contents=${DATA:-data}/contents
 cp -R "$contents" good
 damage() {
-  for name in "$@"; do
-    printf X | dd of="$(grep -lF "<$name>" "$contents"/*)" conv=notrunc status=none
-  done
+  for name in "$@"; do change_first_byte "$(grep -lF "<$name>" "$contents"/*)"; done
 }
 
-leaves() {
+# Filling the drive passes it, and puts just these files on it. Each name ends with a slash.
+fills_with() {
   fill | grep -F '"status":"verified"'
   test "$(LC_ALL=C ls -A D1/files | tr '\n' /)" = "$1"
 }
 
 damage 'a b' '*' " it's \"Zoë\" "
-leaves -n/a/
+fills_with -n/a/
 test "$(wc -l < D1.sha256)" = 3  # The last is for the drive's own list.
 
 damage a -n
-leaves ''
+fills_with ''
 
 # The earlier list of damaged names mustn't delete files that have been mended.
 cp good/* "$contents"
-leaves " it's \"Zoë\" /*/-n/a/a b/"
+fills_with " it's \"Zoë\" /*/-n/a/a b/"
 test ! -e D1.damaged

@@ -2,7 +2,6 @@
 # Deletes a backup that has some stored copies that can't be removed.
 . "$(dirname "$0")/helpers.sh"
 
-contents=${DATA:-data}/contents
 echo diary > diary
 
 # Ids sort in the order that they're made, so the copies are listed in the order of their paths.
@@ -17,7 +16,7 @@ jam() {
 }
 
 # Waits until just the copies that these files list are left.
-leaves() {
+wait_until_left() {
   sort "$@" > expected
   for _ in $(seq 90); do
     if ls "$contents" | cmp -s - expected; then return; fi
@@ -35,7 +34,7 @@ new_backup
 upload_all 0000-2499
 jam '4p; 1504p'
 test "$(customer -X DELETE "$url/backups/$backup" -w '%{http_code}')" = 204
-leaves others jammed
+wait_until_left others jammed
 for id in $(cat jammed); do grep -qF "$id" server.log; done
 
 kill "$server"
@@ -47,7 +46,7 @@ for path in $(cat paths); do
   cp diary "$path"
 done
 kill -CONT "$server"
-leaves others
+wait_until_left others
 test "$(customer "$url/backups/$kept/files/[0-2]" | grep -cx diary)" = 3
 
 # The server takes 1,000 at a time, and has to get past a whole batch of them.
@@ -55,4 +54,4 @@ new_backup
 upload_all 0000-1009
 jam 4,1008p
 customer -X DELETE "$url/backups/$backup"
-leaves others jammed
+wait_until_left others jammed

@@ -1,17 +1,5 @@
-# What the scripts that follow README.md's steps share. It starts the server, and signs everyone in.
-set -e
-
-tests=$(dirname "$0")
-readme=$tests/../README.md
-url=$URL
-
-start() {
-  ADMIN_NAME=admin ADMIN_PASSWORD='admin password' "$PROGRAM" >> server.log 2>&1 &
-  server=$!
-  curl -fs --retry 30 --retry-all-errors --retry-delay 1 -o /dev/null "$url/healthz"
-}
-trap 'kill "$server"' EXIT
-start
+# What the scripts share. It starts the server, and signs in Ann and the admin.
+. "$(dirname "$0")/server.sh"
 
 enter() { curl -fsS "$url/$1" -d "name=$2&password=$2+password" | jq -r .token; }
 admin=$(enter login admin)
@@ -20,8 +8,12 @@ customer() { curl -fsS -H "Authorization: Bearer $ann" "$@"; }
 technician() { curl -fsS -H "Authorization: Bearer $admin" "$@"; }
 
 new_backup() { backup=$(customer "$url/backups" --json '{"name":"home"}' | jq -r .id); }
-upload() { customer -T - "$url/backups/$backup/files/$1" -o /dev/null; }
+file_url() {
+  echo "$url/backups/$backup/files/$(jq -rn --arg path "$1" '$path | split("/") | map(@uri) | join("/")')"
+}
+upload() { customer -T - "$(file_url "$1")" -o /dev/null; }
 letters() { head -c "$1" /dev/zero | tr '\0' "$2"; }
+change_first_byte() { printf X | dd of="$1" conv=notrunc status=none; }
 
 # Takes a serial, a capacity, and optionally a file limit and a block size.
 add_drive() {
@@ -58,10 +50,16 @@ two_files() {
 
 # These take a drive's number, which is 1 if it's left out.
 status() { customer "$url/restores/$restore" | jq -r ".drives[${1:-1} - 1].status"; }
+archive() { technician "$url/restores/$restore/drives/${1:-1}/archive"; }
 ship() {
   customer -X PUT "$url/restores/$restore/address" --json '{"address":"Elm St"}' -o /dev/null
   technician "$url/restores/$restore/shipments" -o /dev/null \
     --json "{\"drives\":[${1:-1}],\"tracking\":\"T1\",\"address\":\"Elm St\"}"
+}
+
+# Takes a drive's number, and "passed" or "failed".
+report() {
+  technician "$url/restores/$restore/drives/$1/verification" --json "{\"result\":\"$2\"}" -o /dev/null
 }
 
 # Runs the paragraph of README.md whose comment begins with $1, for drive $2. As in a reader's own

@@ -1,25 +1,7 @@
 #!/bin/sh
 # Takes a real folder through the built server, tar and the rejoining script, with a crash and a
 # failed drive on the way, and compares what comes out.
-set -e
-
-export ADMIN_NAME=admin ADMIN_PASSWORD='admin password'
-start() {
-  "$PROGRAM" >> server.log 2>&1 &
-  server=$!
-  curl -fs --retry 30 --retry-all-errors --retry-delay 1 -o /dev/null "$URL/healthz"
-}
-trap 'kill "$server"' EXIT
-start
-
-enter() { curl -fsS "$URL/$1" -d "name=$2&password=$2+password" | jq -r .token; }
-call() {
-  token=$1 route=$2
-  shift 2
-  curl -fsS -H "Authorization: Bearer $token" "$URL$route" "$@"
-}
-admin=$(enter login admin)
-ann=$(enter join ann)
+. "$(dirname "$0")/helpers.sh"
 
 long=$(printf '%0250d' 0)
 mkdir -p home/work "home/$long/$long/$long/$long" home/films
@@ -29,27 +11,16 @@ echo 'odd name' > 'home/work/50% #1?+;.txt'
 head -c 70000 /dev/urandom > "home/$long/$long/$long/$long/deep"
 head -c 30000000 /dev/urandom > "home/films/Zoë's \"\$(exit 1)\" *.mov"
 
-backup=$(call "$ann" /backups --json '{"name":"home"}' | jq -r .id)
-route_of() {
-  path=$(jq -rn --arg path "${1#home/}" '$path | split("/") | map(@uri) | join("/")')
-  echo "/backups/$backup/files/$path"
-}
-find home -type f | while IFS= read -r file; do
-  call "$ann" "$(route_of "$file")" -T - -o /dev/null < "$file"
-done
-
-add_drive() {
-  call "$admin" /drives -o /dev/null \
-    --json "{\"serial\":\"$1\",\"capacity\":$2,\"block_size\":4096,\"max_file_size\":$3}"
-}
-add_drive A 20000000 8000000
-add_drive B 20000000 8000000
-id=$(call "$ann" /restores --json "{\"backup\":\"$backup\",\"first\":[\"work\"]}" | jq -r .id)
+new_backup
+find home -type f | while IFS= read -r file; do upload "${file#home/}" < "$file"; done
+add_drive A 20000000 8000000 4096
+add_drive B 20000000 8000000 4096
+request_restore '"work"'
 
 copy_and_verify() {
-  call "$admin" "/restores/$id/drives/$1/archive" | tar -x
+  archive "$1" | tar -x
   sha256sum --quiet --strict -c "$2.sha256"
-  call "$admin" "/restores/$id/drives/$1/verification" --json '{"result":"passed"}' -o /dev/null
+  report "$1" passed
 }
 copy_and_verify 1 A
 copy_and_verify 2 B
@@ -59,12 +30,12 @@ kill -9 "$server"
 wait "$server" || true
 start
 
-add_drive C 8000000 3000000
-add_drive D 8000000 3000000
-call "$admin" "/restores/$id/drives/2/verification" --json '{"result":"failed"}' -o /dev/null
+add_drive C 8000000 3000000 4096
+add_drive D 8000000 3000000 4096
+report 2 failed
 copy_and_verify 3 C
 copy_and_verify 4 D
-test "$(call "$ann" "/restores/$id" | jq -r .status)" = ready
+test "$(customer "$url/restores/$restore" | jq -r .status)" = ready
 
 mkdir restored
 cp -R A/. C/. restored
@@ -85,14 +56,14 @@ sh mixed/parts/*/REJOIN.txt
 diff -r home mixed/files
 
 # Damage to the server's copy is only found once the reply has begun, so the file's is cut short.
-film=$(find "${DATA:-data}/contents" -size 30000000c)
+film=$(find "$contents" -size 30000000c)
 printf 'a damaged sector' | dd of="$film" bs=1 seek=29999984 conv=notrunc status=none
-status=0
-call "$ann" "$(route_of home/films/*)" > damaged 2> /dev/null || status=$?
-test "$status" = 18  # curl's code for a partial transfer
+code=0
+customer "$(cd home && file_url films/*)" > damaged 2> /dev/null || code=$?
+test "$code" = 18  # curl's code for a partial transfer
 
 # The archive names the parts instead, and the film can't be rejoined without them.
-call "$admin" "/restores/$id/drives/4/archive" -o D.tar
+archive 4 > D.tar
 tar -xf D.tar
 test -s D.damaged
 tr '\n' '\0' < D.damaged | xargs -0 rm --

@@ -9,7 +9,7 @@ bring_back() {
   letters 10000 "$3" | upload "$2"
   add_drive "$1" 100000 4096
   request_restore
-  technician "$url/restores/$restore/drives/1/archive" | tar -x
+  archive | tar -x
   test "$(wc -c < "$1/parts/0/REJOIN.txt")" -le 2048
   folder=restore-$(sed -n 's/^#.*restore \([0-9a-f]\{32\}\).*/\1/p' "$1/parts/0/REJOIN.txt")
   cp -R "$1/." "$folder"
