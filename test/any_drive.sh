@@ -34,13 +34,5 @@ for drive in '100000 4096' '12288 8192'; do
   rm -rf sent
   cp -R D1 sent
   test -d D1/parts || test ! -e D1/drive-1.sha256
-  with_any_list received
-
-  for name in $(cd sent && find . -type f ! -name '*.sha256'); do
-    printf X | dd of="D1/$name" conv=notrunc status=none
-    with_any_list failed
-    rm "D1/$name"
-    with_any_list failed
-    cp "sent/$name" "D1/$name"
-  done
+  guards with_any_list $(cd sent && find . -type f ! -name '*.sha256')
 done

@@ -81,3 +81,20 @@ ann_finds() (
   check "$2"
   test "$(sed 's/.*"result":"\(.*\)".*/\1/' receipt)" = "$1"
 )
+
+# Expects Ann's check to pass D1 as it is, and to fail it while any one of these files is changed or
+# lost. $1 is ann_finds, or a function that calls it in several ways.
+guards() (
+  finds=$1
+  shift
+  "$finds" received
+  for name in "$@"; do
+    cp "D1/$name" kept
+    change_first_byte "D1/$name"
+    "$finds" failed
+    rm "D1/$name"
+    "$finds" failed
+    mv kept "D1/$name"
+  done
+  "$finds" received
+)
