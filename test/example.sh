@@ -4,7 +4,7 @@
 
 # Any request that's refused stops the script.
 curl() { command curl --fail --show-error "$@"; }
-eval "$(sed -n '/^ann=/,/^```/p' "$readme" | sed '$d')" > replies
+eval "$(commands_under 'A restore, from start to finish' | sed '/^url=/d')" > replies
 
 grep -qF '"tracking":"T1","address":"Ann\n1 Elm St"' replies
 grep -qxF 'files/work/tax.txt: OK' replies

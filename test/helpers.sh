@@ -62,17 +62,19 @@ report() {
   technician "$url/restores/$restore/drives/$1/verification" --json "{\"result\":\"$2\"}" -o /dev/null
 }
 
-# Runs the paragraph of README.md whose comment begins with $1, for drive $2. As in a reader's own
-# shell, a command that fails or a request that's refused doesn't stop it.
+# Runs the commands under the heading $1, for drive $2. As in a reader's own shell, a command that
+# fails or a request that's refused doesn't stop them.
 follow() (
+  commands=$(commands_under "$1")
+  test -n "$commands"
   set +e
   n=${2:-1}
-  eval "$(sed -n "/^customer()/p; /^technician()/p; /^# $1/,/^\$/p" "$readme" \
-    | sed "/^\`/d; s/D1/D$n/g; s/drive-1/drive-$n/g; s|drives/1/|drives/$n/|g")"
+  eval "$(commands_under 'Both sign in' | grep '^[a-z]*() ')"
+  eval "$(printf '%s\n' "$commands" | sed "s/D1/D$n/g; s/drive-1/drive-$n/g; s|drives/1/|drives/$n/|g")"
   true
 )
-fill() { follow 'With the drive mounted' "$1"; }
-check() { follow 'When it has come' "$1"; }
+fill() { follow 'The technician fills the drive' "$1"; }
+check() { follow 'The customer checks the drive' "$1"; }
 
 # Expects Ann's check to end with this receipt. It isn't sent, so that she can check again.
 ann_finds() (

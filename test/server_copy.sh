@@ -1,5 +1,5 @@
 #!/bin/sh
-# Backs up the server by README.md's steps, while a customer is uploading her files again.
+# Backs up the server by OPERATING.md's steps, while a customer is uploading her files again.
 # Her bytes are on another disk, behind a link, and the copy has to stand on its own.
 mkdir data other-disk
 ln -s "$PWD/other-disk" data/contents
@@ -18,7 +18,7 @@ trap 'touch copied; kill "$server"' EXIT
 
 # A real copy takes a while, so this one reads the store's own files a second after the rest.
 cp() { command cp "$@"; sleep 1; command cp data/state.* data-copy; }
-follow 'Copy the data'
+follow 'Copying the server'
 touch copied
 wait "$uploads"
 wait "$server"
