@@ -162,6 +162,7 @@ fn range_inside(files: [BackupFile], folder: Str) -> (Size, Size) {
 proof fn inside_is_a_range(path: [u8], folder: [u8]) {
   claim is_inside(path, folder) == (not path.less(folder + ['/']) and path.less(folder + ['0']))
 
+  // The path either differs from the folder within their shared length, or only after it.
   shared = min(path.size, folder.size)
   if path[..shared] == folder[..shared] {
     less_past(path, folder + ['0'], shared)

@@ -242,6 +242,10 @@ pub State is saved_state.Stored {
   // a change breaks several, the first is reported. A `proved require` only reaches the routes from
   // this function, so each rule is named here, and spelled out in its subject's module.
   fn rules(before: State, after: State, edit tx: Tx) {
+    // A new table doesn't compile until it's named here, so that its rules aren't forgotten.
+    State { backups: _, files: _, spans: _, uploads: _, drives: _, restores: _, checksums: _ } =
+      after
+
     // Backups
     own_backups = tx.keeps_rule(
       "customers change only their own backups",
