@@ -64,7 +64,7 @@ Damage
 
 A drive's archive
 - The archive of a `shipped` or `delivered` drive gets 409 `already_shipped`. The route saves what it finds, so it answers `HEAD` with 405.
-- All of it is made at each download, so a drive that was filled earlier keeps the wording of its REJOIN.txt until it's filled again. A REJOIN.txt is sent even if all of its parts are damaged.
+- All of it is made at each download, so a drive that was filled earlier keeps the wording of its REJOIN.txt until it's filled again. A REJOIN.txt gives its restore's id, and is sent even if all of its parts are damaged.
 - `SERIAL.damaged` is spelled and ordered as `SERIAL.sha256` would have had those names, and is left out if there are none. What's under such a name is never longer than planned.
 - The drive's own checksum list, `SERIAL/drive-N.sha256`, has the lines of `SERIAL.sha256`, in order, without the leading `SERIAL/`. N has no leading zeros. It has no line for itself, and is empty if everything else is damaged. `SERIAL.sha256` ends with a line for it. It isn't one of the drive's `pieces` or the restore's files.
 - Plans set no room aside for that list, so most drives of a large restore lack it. It's left out, along with its line, just if it's over the drive's file limit or its blocks don't fit beside everything else. It's never cut short. Instructions count at their real size. A damaged name counts at its planned size, since an earlier download may have left it on the drive.
